@@ -1,0 +1,116 @@
+// Numbers a round's members by their positions, and answers quickly who may review whom.
+
+import ./round { InputError, Round, has_no_repeats }
+
+pub type Roster {
+  numbers: Map<Text, Size>,
+  // For each member, the positions of their teams in the round.
+  teams_of: List<List<Size>>,
+  forbidden: Set<(Size, Size)>,
+}
+
+pub fn Roster.of(round: Round) -> Roster fails InputError {
+  claim if succeeds { result.describes(round) }
+
+  numbers = number_members(round.members)
+  Roster {
+    teams_of: index_teams(round, numbers),
+    forbidden: index_forbidden(round, numbers),
+    numbers,
+  }
+}
+
+pub fn Roster.size(self) -> Size { @teams_of.size }
+
+pub fn Roster.find(self, name: Str) -> Size? { @numbers.get(name) }
+
+pub fn Roster.allows(self, reviewer: Size, author: Size) -> Bool {
+  require reviewer < @size() and author < @size()
+  claim every round: Round {
+    if @describes(round) {
+      result == round.allows(round.members[reviewer], round.members[author])
+    }
+  }
+
+  reviewer != author
+    and not @teams_of[reviewer].any(team => @teams_of[author].has(team))
+    and not @forbidden.has((reviewer, author))
+    and not @forbidden.has((author, reviewer))
+}
+
+fn number_members(members: [Text]) -> Map<Text, Size> fails InputError {
+  claim succeeds == has_no_repeats(members)
+  claim if succeeds { is_numbering(result, members) }
+
+  var numbers = Map<Text, Size>()
+  for number, name in members {
+    invariant is_numbering(numbers, members[..number])
+
+    if numbers.put(name, number) is not none { fail :duplicate_member(name) }
+  }
+
+  numbers
+}
+
+// An unknown name is refused, here and in a forbidden pair, since a misspelling would otherwise
+// let a conflict through.
+fn index_teams(round: Round, numbers: Map<Text, Size>) -> List<List<Size>> fails InputError {
+  proved require is_numbering(numbers, round.members)
+  claim if succeeds { is_team_index(result, round.members, round.teams) }
+
+  var teams_of = List.filled(round.members.size, List<Size>())
+  for team, names in round.teams {
+    invariant is_team_index(teams_of, round.members, round.teams[..team])
+
+    for at, name in names {
+      invariant is_team_index(teams_of, round.members, round.teams[..team] + [names[..at]])
+
+      member = numbers.get(name) else fail :unknown_member(name)
+      teams_of[member].push(team)
+    }
+  }
+
+  teams_of
+}
+
+fn index_forbidden(round: Round, numbers: Map<Text, Size>) -> Set<(Size, Size)> fails InputError {
+  proved require is_numbering(numbers, round.members)
+  claim if succeeds { is_pair_index(result, round.members, round.forbidden) }
+
+  var pairs = Set<(Size, Size)>()
+  for at, (one, other) in round.forbidden {
+    invariant is_pair_index(pairs, round.members, round.forbidden[..at])
+
+    first = numbers.get(one) else fail :unknown_member(one)
+    second = numbers.get(other) else fail :unknown_member(other)
+    pairs.add((first, second))
+  }
+
+  pairs
+}
+
+pub spec fn Roster.describes(self, round: Round) -> Bool {
+  is_numbering(@numbers, round.members)
+    and is_team_index(@teams_of, round.members, round.teams)
+    and is_pair_index(@forbidden, round.members, round.forbidden)
+}
+
+spec fn is_numbering(numbers: Map<Text, Size>, members: [Text]) -> Bool {
+  (every number, name in members { numbers.get(name) == number })
+    and every name, number in numbers { number < members.size and members[number] == name }
+}
+
+spec fn is_team_index(teams_of: [List<Size>], members: [Text], teams: [[Text]]) -> Bool {
+  teams_of.size == members.size and every member, name in members {
+    (every team in teams_of[member] { team < teams.size and teams[team].has(name) })
+      and every team, names in teams {
+        if names.has(name) { teams_of[member].has(team) }
+      }
+  }
+}
+
+spec fn is_pair_index(pairs: Set<(Size, Size)>, members: [Text], named: [(Text, Text)]) -> Bool {
+  every first, one in members {
+    every second, other in members { pairs.has((first, second)) == named.has((one, other)) }
+  }
+}

@@ -1,0 +1,41 @@
+// What a caller asks for, and the rules that an answer has to keep. The rules are written for a
+// reader and for the prover, and are never run.
+
+pub data Review { reviewer: Text, author: Text }
+
+// One round of reviews. Names are compared exactly, so they can be any ids.
+pub data Round {
+  members: List<Text>,
+  // How many reviews each member gives, and how many each receives.
+  reviews_each: Size,
+  // A member may be in any number of teams, or in none.
+  teams: List<List<Text>> = [],
+  // Neither member of a pair may review the other.
+  forbidden: List<(Text, Text)> = [],
+}
+
+// A mistake in what the caller passed.
+pub type InputError = duplicate_member(Text) | unknown_member(Text)
+
+InputError is Shown {
+  fn text(self) -> Text {
+    match self {
+      :duplicate_member(name) => "{name} is listed as a member twice"
+      :unknown_member(name) => "{name} isn't a member"
+    }
+  }
+}
+
+// Whether nothing stands in the way of one member reviewing another.
+pub spec fn Round.allows(self, reviewer: Text, author: Text) -> Bool {
+  reviewer != author
+    and not @forbidden.has((reviewer, author))
+    and not @forbidden.has((author, reviewer))
+    and every team in @teams { not (team.has(reviewer) and team.has(author)) }
+}
+
+pub spec fn has_no_repeats<T: Exact + Equal>(items: [T]) -> Bool {
+  every j in 0..items.size {
+    every i in 0..j { items[i] != items[j] }
+  }
+}
