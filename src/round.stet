@@ -26,6 +26,19 @@ InputError is Shown {
   }
 }
 
+pub spec fn Round.is_met_by(self, reviews: [Review]) -> Bool {
+  has_no_repeats(reviews)
+    and (every review in reviews {
+      @members.has(review.reviewer)
+        and @members.has(review.author)
+        and @allows(review.reviewer, review.author)
+    })
+    and every name in @members {
+      reviews.count(review => review.reviewer == name) == @reviews_each
+        and reviews.count(review => review.author == name) == @reviews_each
+    }
+}
+
 // Whether nothing stands in the way of one member reviewing another.
 pub spec fn Round.allows(self, reviewer: Text, author: Text) -> Bool {
   reviewer != author
