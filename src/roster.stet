@@ -6,6 +6,7 @@ pub type Roster {
   numbers: Map<Text, Size>,
   // For each member, the positions of their teams in the round.
   teams_of: List<List<Size>>,
+  team_sizes: List<Size>,
   forbidden: Set<(Size, Size)>,
 }
 
@@ -15,6 +16,7 @@ pub fn Roster.of(round: Round) -> Roster fails InputError {
   numbers = number_members(round.members)
   Roster {
     teams_of: index_teams(round, numbers),
+    team_sizes: round.teams.map(team => team.size),
     forbidden: index_forbidden(round, numbers),
     numbers,
   }
@@ -23,6 +25,12 @@ pub fn Roster.of(round: Round) -> Roster fails InputError {
 pub fn Roster.size(self) -> Size { @teams_of.size }
 
 pub fn Roster.find(self, name: Str) -> Size? { @numbers.get(name) }
+
+pub fn Roster.is_in_team(self, member: Size, team: Size) -> Bool { @teams_of[member].has(team) }
+
+pub fn Roster.largest_team(self, member: Size) -> Size? {
+  @teams_of[member].max_by(team => @team_sizes[team])
+}
 
 pub fn Roster.allows(self, reviewer: Size, author: Size) -> Bool {
   require reviewer < @size() and author < @size()
@@ -33,7 +41,7 @@ pub fn Roster.allows(self, reviewer: Size, author: Size) -> Bool {
   }
 
   reviewer != author
-    and not @teams_of[reviewer].any(team => @teams_of[author].has(team))
+    and not @teams_of[reviewer].any(team => @is_in_team(author, team))
     and not @forbidden.has((reviewer, author))
     and not @forbidden.has((author, reviewer))
 }
