@@ -3,8 +3,48 @@
 
 pub module
 
-import ./src/round
+import random
+import ./src/check
+import ./src/network { Network, Outcome, Pair }
+import ./src/roster { Roster }
+import ./src/round as rules
+import ./src/shortage
 
-pub type Round = round.Round
-pub type Review = round.Review
-pub type InputError = round.InputError
+pub type Round = rules.Round
+pub type Review = rules.Review
+pub type InputError = rules.InputError
+pub type Shortage = shortage.Shortage
+
+// Returns who reviews whom, ordered by reviewer and then by author, as they're listed in the round.
+pub fn assign(round: Round) -> List<Review> fails Shortage | InputError {
+  claim if succeeds { round.is_met_by(result) }
+
+  roster = Roster.of(round)
+  match search(round, roster) {
+    :balanced(pairs) => {
+      reviews = named(round, pairs)
+      if not check.meets_round(round, roster, reviews) { panic("the assignment breaks a rule") }
+      reviews
+    }
+    :stuck(reviewers) => fail shortage.measure(round, roster, reviewers)
+  }
+}
+
+fn search(round: Round, roster: Roster) -> Outcome {
+  var circle = List.filled_by(roster.size(), member => Size(member))
+
+  // A search would link every pair of members before it found this out.
+  if 0 < circle.size <= round.reviews_each { return :stuck([circle[0]]) }
+
+  var rng = random.new(round.seed)
+  rng.shuffle(edit circle)
+  var network = Network.new(roster, circle, round.reviews_each)
+  for shift in 1..min(round.reviews_each + 1, circle.size) { network.choose_shift(shift) }
+  network.balance()
+}
+
+fn named(round: Round, pairs: [Pair]) -> List<Review> {
+  pairs.sorted_by(pair => (pair.reviewer, pair.author)).map(pair => {
+    Review { reviewer: round.members[pair.reviewer], author: round.members[pair.author] }
+  })
+}

@@ -12,6 +12,8 @@ pub data Round {
   teams: List<List<Text>> = [],
   // Neither member of a pair may review the other.
   forbidden: List<(Text, Text)> = [],
+  // Seats the members around the circle. The same round always gets the same answer.
+  seed: Int = 0,
 }
 
 // A mistake in what the caller passed.

@@ -1,0 +1,66 @@
+import ./src/shorthand { names, reviews }
+
+test "with no conflicts, one review each goes around a single circle" {
+  assigned = assign(Round { members: names("abcdefg"), reviews_each: 1, seed: each(0..5) })
+  next = Map.of(assigned, review => (review.reviewer, review.author))
+  var visited = Set<Text>(), name: Text = "a"
+  while visited.add(name) { name = next[name] }
+  expect visited.size == 7
+}
+
+test "reviews come in the order of the members" {
+  expect assign(Round { members: names("cab"), reviews_each: 2 }) == reviews("ca cb ac ab bc ba")
+}
+
+test "the seed decides the draw" {
+  round = Round { members: names("abcdefgh"), reviews_each: 2 }
+  expect assign(round) == assign(round)
+  expect assign(round) != assign(Round { ..round, seed: 1 })
+}
+
+test "conflicts are rerouted to the only assignment that there is" {
+  round = Round {
+    members: names("abcdef"),
+    reviews_each: 1,
+    teams: [names("abc"), names("def")],
+    forbidden: [("a", "e"), ("a", "f"), ("f", "b")],
+    seed: each(0..20),
+  }
+
+  expect assign(round) == reviews("ad be cf da eb fc")
+}
+
+test "a team of more than half the members is short of partners" {
+  round = Round {
+    members: names("abcde"),
+    reviews_each: 2,
+    teams: [names("ace")],
+    seed: each(0..5),
+  }
+
+  expect assign(round) fails Shortage { members: ["a", "c", "e"], needed: 6, available: 4 }
+}
+
+test "a shortage leaves out the members who have partners to spare" {
+  teams = [names("abcd"), names("abef")]
+  round = Round { members: names("abcdefg"), reviews_each: 1, teams, seed: each(0..5) }
+  expect assign(round) fails Shortage { members: ["a", "b"], needed: 2, available: 1 }
+}
+
+test "nobody can give more reviews than there are other members" {
+  needed = each(3, 4, Size.largest())
+  round = Round { members: names("abc"), reviews_each: needed }
+  expect assign(round) fails Shortage { members: ["a"], needed, available: 2 }
+}
+
+test "no members or no reviews make an empty assignment" {
+  expect assign(Round { members: [], reviews_each: each(0, 3, Size.largest()) }) == []
+  expect assign(Round { members: names(each("a", "ab")), reviews_each: 0 }) == []
+}
+
+test "failures explain themselves" {
+  expect "{Shortage { members: names("ab"), needed: 2, available: 1 }}"
+    == "a, b must give 2 reviews, but can give at most 1"
+  expect "{InputError.unknown_member("x")}" == "x isn't a member"
+  expect "{InputError.duplicate_member("x")}" == "x is listed as a member twice"
+}

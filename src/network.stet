@@ -1,0 +1,233 @@
+// Evens out a choice of reviews by rerouting it along alternating chains.
+//
+// Each member has a node as a reviewer and a node as an author. A chain starts at a reviewer who
+// has a review left to give, and alternates between choosing a review and dropping one, until it
+// ends at an author who lacks one. Everyone in between keeps their numbers. This is a flow problem,
+// and each sweep follows many shortest chains at once, as in Dinic's algorithm.
+
+import ./pool { Pool }
+import ./roster { Roster }
+
+// A review, by the numbers of its members.
+pub data Pair { reviewer: Size, author: Size }
+
+// A link leads from its reviewer to its author, or the other way while it's chosen.
+type Link { pair: Pair, is_chosen: Bool }
+
+pub type Network {
+  roster: read Roster,
+  circle: [Size],
+  links: List<Link> = [],
+  // The pairs that have links. Any other pair is found through a Pool, and is linked on first use.
+  listed: Set<Pair> = Set(),
+  // For each node, the positions of the links at it.
+  links_at: List<List<Size>>,
+  // For each node, how many more chains have to start there, or if it's negative, to end there.
+  surplus: List<Int>,
+}
+
+pub type Outcome =
+  | balanced(List<Pair>)
+  // These reviewers can't all give their reviews.
+  | stuck(List<Size>)
+
+// How many links each node is from the nearest surplus, or none if no chain reaches it.
+type Depths = List<Size?>
+
+// How far a sweep has got at each node.
+type Sweep {
+  depths: Depths,
+  // The authors at each depth.
+  pools: List<Pool>,
+  link_cursors: List<Size>,
+  pool_cursors: List<Size>,
+  is_dead_end: List<Bool>,
+}
+
+// The circle has the members who take part, in the order in which they sit.
+pub fn Network.new(roster: Roster, circle: [Size], reviews_each: Size) -> Network {
+  node_count = 2 * roster.size()
+  var network = Network {
+    roster,
+    circle,
+    links_at: List.filled(node_count, List<Size>()),
+    surplus: List.filled(node_count, 0),
+  }
+
+  for member in circle {
+    network.surplus[network.reviewer_node(member)] = reviews_each
+    network.surplus[network.author_node(member)] = -reviews_each
+  }
+
+  network
+}
+
+// Has each member review the one who sits this many places on, where both can take it.
+pub fn Network.choose_shift(edit self, shift: Size) {
+  for seat, reviewer in @circle {
+    pair = Pair { reviewer, author: @circle[(seat + shift) % @circle.size] }
+    has_room = @surplus[@reviewer_node(reviewer)] > 0 and @surplus[@author_node(pair.author)] < 0
+    if has_room and @roster.allows(reviewer, pair.author) and not @listed.has(pair) {
+      @flip(@add_link(pair))
+    }
+  }
+}
+
+pub fn Network.balance(edit self) -> Outcome {
+  while @surplus.any(count => count > 0) {
+    depths = @measure_depths()
+    if not @reaches_deficit(depths) {
+      return :stuck(@circle.filter(member => depths[@reviewer_node(member)] is not none))
+    }
+
+    @sweep(depths)
+  }
+
+  :balanced(@links.filter(link => link.is_chosen).map(link => link.pair))
+}
+
+fn Network.reviewer_node(self, member: Size) -> Size { member }
+
+fn Network.author_node(self, member: Size) -> Size { @roster.size() + member }
+
+fn Network.reviewer_at(self, node: Size) -> Size? {
+  if node < @roster.size() { node } else { none }
+}
+
+// The nodes that a link now leads from and to.
+fn Network.ends(self, link: Size) -> (Size, Size) {
+  Link { pair, is_chosen } = @links[link]
+  (reviewer, author) = (@reviewer_node(pair.reviewer), @author_node(pair.author))
+  if is_chosen { (author, reviewer) } else { (reviewer, author) }
+}
+
+// Where a chain gets to by this link, if it may leave the node that way.
+fn Network.follow(self, node: Size, link: Size) -> Size? {
+  (from, to) = @ends(link)
+  if from == node { to } else { none }
+}
+
+fn Network.add_link(edit self, pair: Pair) -> Size {
+  link = @links.size
+  @links.push(Link { pair, is_chosen: false })
+  @listed.add(pair)
+  (from, to) = @ends(link)
+  @links_at[from].push(link)
+  @links_at[to].push(link)
+  link
+}
+
+// Chooses a review, or drops one that was chosen.
+fn Network.flip(edit self, link: Size) {
+  (from, to) = @ends(link)
+  @surplus[from] -= 1
+  @surplus[to] += 1
+  @links[link].is_chosen = not @links[link].is_chosen
+}
+
+fn Network.pool(self, authors: [Size]) -> Pool {
+  Pool.of(@roster, authors.sorted_by(author => @roster.largest_team(author) else -1))
+}
+
+// The next author in the pool whom this node may review, and has no link to.
+fn Network.seek_unlisted(self, node: Size, edit pool: Pool, edit cursor: Size) -> Pair? {
+  reviewer = try @reviewer_at(node)
+  author = try pool.seek(edit cursor, @roster, reviewer, author => {
+    not @listed.has(Pair { reviewer, author })
+  })
+
+  Pair { reviewer, author }
+}
+
+fn Network.measure_depths(self) -> Depths {
+  var depths = Depths.filled(@surplus.size, none), queue = Deque<(Size, Size)>()
+  for node, count in @surplus {
+    if count > 0 { reach(edit depths, edit queue, node, 0) }
+  }
+
+  var unreached = @pool(@circle)
+  while queue.pop_front() is some((node, depth)) {
+    for link in @links_at[node] {
+      if @follow(node, link) is some(next) { reach(edit depths, edit queue, next, depth + 1) }
+    }
+
+    var cursor: Size = 0
+    while @seek_unlisted(node, edit unreached, edit cursor) is some(pair) {
+      reach(edit depths, edit queue, @author_node(pair.author), depth + 1)
+      unreached.remove(cursor)
+    }
+  }
+
+  depths
+}
+
+fn reach(edit depths: Depths, edit queue: Deque<(Size, Size)>, node: Size, depth: Size) {
+  if depths[node] is none {
+    depths[node] = depth
+    queue.push_back((node, depth))
+  }
+}
+
+fn Network.reaches_deficit(self, depths: Depths) -> Bool {
+  any node, count in @surplus { count < 0 and depths[node] is not none }
+}
+
+// Flips chains whose every link leads one deeper, until there are no more.
+fn Network.sweep(edit self, depths: Depths) {
+  var layers = List.filled(depths.size + 1, List<Size>())
+  for author in @circle {
+    if depths[@author_node(author)] is some(depth) { layers[depth].push(author) }
+  }
+
+  var sweep = Sweep {
+    depths,
+    pools: layers.map(authors => @pool(authors)),
+    link_cursors: List.filled(depths.size, Size(0)),
+    pool_cursors: List.filled(depths.size, Size(0)),
+    is_dead_end: List.filled(depths.size, false),
+  }
+
+  for start in 0..depths.size {
+    while @surplus[start] > 0 and @find_chain(edit sweep, start) is some(chain) {
+      for link in chain { @flip(link) }
+    }
+  }
+}
+
+// Searches depth first, without recursion, since a chain can pass through every member.
+fn Network.find_chain(edit self, edit sweep: Sweep, start: Size) -> List<Size>? {
+  var chain = List<Size>(), node = start
+  while @surplus[node] >= 0 {
+    if @next_link(edit sweep, node, chain.size + 1) is some(link) {
+      chain.push(link)
+      node = @ends(link).1
+    } else {
+      sweep.is_dead_end[node] = true
+      node = @ends(try chain.pop()).0
+    }
+  }
+
+  chain
+}
+
+// A link from this node to one at the given depth that isn't known to be a dead end.
+fn Network.next_link(edit self, edit sweep: Sweep, node: Size, depth: Size) -> Size? {
+  while @links_at[node].get(sweep.link_cursors[node]) is some(link) {
+    if @follow(node, link) is some(next)
+        and sweep.depths[next] == depth
+        and not sweep.is_dead_end[next] {
+      return link
+    }
+
+    sweep.link_cursors[node] += 1
+  }
+
+  edit pool = sweep.pools[depth]
+  edit cursor = sweep.pool_cursors[node]
+  while @seek_unlisted(node, edit pool, edit cursor) is some(pair) {
+    if not sweep.is_dead_end[@author_node(pair.author)] { return @add_link(pair) }
+    pool.remove(cursor)
+  }
+
+  none
+}
