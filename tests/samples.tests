@@ -1,0 +1,21 @@
+// Random rounds, with enough conflicts that some have no assignment and many have few.
+
+import peer_review { Round }
+import random { Rng }
+
+pub fn random_round(edit rng: Rng, size: Size, reviews_each: Size) -> Round {
+  members = List.filled_by(size, number => "m{number}")
+  var round = Round { members, reviews_each, seed: rng.below(1000) }
+  for _ in 0..rng.below(4) {
+    round.teams.push(rng.sample(members, rng.below(size / 2 + 2)))
+  }
+
+  density = rng.float() * rng.float()
+  for at, one in members {
+    for other in members[..at] {
+      if rng.chance(density) { round.forbidden.push((one, other)) }
+    }
+  }
+
+  round
+}
