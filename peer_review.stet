@@ -16,6 +16,7 @@ pub type InputError = rules.InputError
 pub type Shortage = shortage.Shortage
 
 // Returns who reviews whom, ordered by reviewer and then by author, as they're listed in the round.
+// No other assignment repeats earlier reviews less, counting each as often as it was given.
 pub fn assign(round: Round) -> List<Review> fails Shortage | InputError {
   claim if succeeds { round.is_met_by(result) }
 
@@ -39,8 +40,21 @@ fn search(round: Round, roster: Roster) -> Outcome {
   var rng = random.new(round.seed)
   rng.shuffle(edit circle)
   var network = Network.new(roster, circle, round.reviews_each)
+  for pair, times in count_earlier(round, roster) { network.offer(pair, times) }
   for shift in 1..min(round.reviews_each + 1, circle.size) { network.choose_shift(shift) }
   network.balance()
+}
+
+// How many times each review that's allowed now was given in earlier rounds.
+fn count_earlier(round: Round, roster: Roster) -> Map<Pair, Int> {
+  var times = Map<Pair, Int>()
+  for review in round.earlier {
+    reviewer = roster.find(review.reviewer) else continue
+    author = roster.find(review.author) else continue
+    if roster.allows(reviewer, author) { times.increment(Pair { reviewer, author }) }
+  }
+
+  times
 }
 
 fn named(round: Round, pairs: [Pair]) -> List<Review> {

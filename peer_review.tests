@@ -30,6 +30,25 @@ test "conflicts are rerouted to the only assignment that there is" {
   expect assign(round) == reviews("ad be cf da eb fc")
 }
 
+test "round after round, everyone meets everyone before anyone is met again" {
+  var round = Round { members: names("abcdefg"), reviews_each: 2, seed: each(0..5) }
+  for lap in 1..=3 {
+    for _ in 0..3 { round.earlier += assign(round) }
+    expect round.earlier.all(review => round.earlier.count(other => other == review) == lap)
+  }
+}
+
+test "reviewing someone who reviewed you is fresh" {
+  round = Round { members: names("abc"), reviews_each: 1, earlier: reviews("ab"), seed: each(0..9) }
+  expect assign(round) == reviews("ac ba cb")
+}
+
+test "earlier reviews never override a conflict, and may name people who have gone" {
+  earlier = reviews("ab ba aa xa by ac ca bd db")
+  round = Round { members: names("abcd"), reviews_each: 1, teams: [names("ab")], earlier }
+  expect assign(round) == reviews("ad bc cb da")
+}
+
 test "a team of more than half the members is short of partners" {
   round = Round {
     members: names("abcde"),

@@ -4,6 +4,11 @@
 // has a review left to give, and alternates between choosing a review and dropping one, until it
 // ends at an author who lacks one. Everyone in between keeps their numbers. This is a flow problem,
 // and each sweep follows many shortest chains at once, as in Dinic's algorithm.
+//
+// Some reviews have a cost, and the total is kept least as in the Hungarian method. Each node has a
+// price. A link's slack is what flipping it costs, plus the rise in price along it. No slack is
+// ever negative, and chains use only links that have none. When no such chain is left, prices go up
+// until another link has none.
 
 import ./pool { Pool }
 import ./roster { Roster }
@@ -12,18 +17,19 @@ import ./roster { Roster }
 pub data Pair { reviewer: Size, author: Size }
 
 // A link leads from its reviewer to its author, or the other way while it's chosen.
-type Link { pair: Pair, is_chosen: Bool }
+type Link { pair: Pair, cost: Int, is_chosen: Bool }
 
 pub type Network {
   roster: read Roster,
   circle: [Size],
   links: List<Link> = [],
-  // The pairs that have links. Any other pair is found through a Pool, and is linked on first use.
+  // The pairs that have links. Any other costs nothing, and is linked once a Pool yields it.
   listed: Set<Pair> = Set(),
   // For each node, the positions of the links at it.
   links_at: List<List<Size>>,
   // For each node, how many more chains have to start there, or if it's negative, to end there.
   surplus: List<Int>,
+  prices: List<Int>,
 }
 
 pub type Outcome =
@@ -52,6 +58,7 @@ pub fn Network.new(roster: Roster, circle: [Size], reviews_each: Size) -> Networ
     circle,
     links_at: List.filled(node_count, List<Size>()),
     surplus: List.filled(node_count, 0),
+    prices: List.filled(node_count, 0),
   }
 
   for member in circle {
@@ -62,13 +69,16 @@ pub fn Network.new(roster: Roster, circle: [Size], reviews_each: Size) -> Networ
   network
 }
 
-// Has each member review the one who sits this many places on, where both can take it.
+// Gives an allowed review its cost. This has to come before any shift.
+pub fn Network.offer(edit self, pair: Pair, cost: Size) { _ = @add_link(pair, cost) }
+
+// Has each member review the one who sits this many places on, if both can take it at no cost.
 pub fn Network.choose_shift(edit self, shift: Size) {
   for seat, reviewer in @circle {
     pair = Pair { reviewer, author: @circle[(seat + shift) % @circle.size] }
     has_room = @surplus[@reviewer_node(reviewer)] > 0 and @surplus[@author_node(pair.author)] < 0
     if has_room and @roster.allows(reviewer, pair.author) and not @listed.has(pair) {
-      @flip(@add_link(pair))
+      @flip(@add_link(pair, 0))
     }
   }
 }
@@ -76,11 +86,15 @@ pub fn Network.choose_shift(edit self, shift: Size) {
 pub fn Network.balance(edit self) -> Outcome {
   while @surplus.any(count => count > 0) {
     depths = @measure_depths()
-    if not @reaches_deficit(depths) {
+    if @reaches_deficit(depths) {
+      @sweep(depths)
+    } else if @least_slack_out(depths) is some(slack) {
+      for node, depth in depths {
+        if depth is not none { @prices[node] += slack }
+      }
+    } else {
       return :stuck(@circle.filter(member => depths[@reviewer_node(member)] is not none))
     }
-
-    @sweep(depths)
   }
 
   :balanced(@links.filter(link => link.is_chosen).map(link => link.pair))
@@ -96,20 +110,30 @@ fn Network.reviewer_at(self, node: Size) -> Size? {
 
 // The nodes that a link now leads from and to.
 fn Network.ends(self, link: Size) -> (Size, Size) {
-  Link { pair, is_chosen } = @links[link]
+  Link { pair, is_chosen, .. } = @links[link]
   (reviewer, author) = (@reviewer_node(pair.reviewer), @author_node(pair.author))
   if is_chosen { (author, reviewer) } else { (reviewer, author) }
+}
+
+fn Network.slack(self, link: Size) -> Int {
+  Link { cost, is_chosen, .. } = @links[link]
+  (from, to) = @ends(link)
+  (if is_chosen { -cost } else { cost }) + @prices[to] - @prices[from]
+}
+
+fn Network.unlisted_slack(self, pair: Pair) -> Int {
+  @prices[@author_node(pair.author)] - @prices[@reviewer_node(pair.reviewer)]
 }
 
 // Where a chain gets to by this link, if it may leave the node that way.
 fn Network.follow(self, node: Size, link: Size) -> Size? {
   (from, to) = @ends(link)
-  if from == node { to } else { none }
+  if from == node and @slack(link) == 0 { to } else { none }
 }
 
-fn Network.add_link(edit self, pair: Pair) -> Size {
+fn Network.add_link(edit self, pair: Pair, cost: Int) -> Size {
   link = @links.size
-  @links.push(Link { pair, is_chosen: false })
+  @links.push(Link { pair, cost, is_chosen: false })
   @listed.add(pair)
   (from, to) = @ends(link)
   @links_at[from].push(link)
@@ -125,8 +149,13 @@ fn Network.flip(edit self, link: Size) {
   @links[link].is_chosen = not @links[link].is_chosen
 }
 
+// The lowest price comes first, so each reviewer finds authors in order of slack.
 fn Network.pool(self, authors: [Size]) -> Pool {
-  Pool.of(@roster, authors.sorted_by(author => @roster.largest_team(author) else -1))
+  in_order = authors.sorted_by(author => {
+    (@prices[@author_node(author)], @roster.largest_team(author) else -1)
+  })
+
+  Pool.of(@roster, in_order)
 }
 
 // The next author in the pool whom this node may review, and has no link to.
@@ -137,6 +166,12 @@ fn Network.seek_unlisted(self, node: Size, edit pool: Pool, edit cursor: Size) -
   })
 
   Pair { reviewer, author }
+}
+
+// The same, if a chain may use that pair.
+fn Network.follow_unlisted(self, node: Size, edit pool: Pool, edit cursor: Size) -> Pair? {
+  pair = try @seek_unlisted(node, edit pool, edit cursor)
+  if @unlisted_slack(pair) == 0 { pair } else { none }
 }
 
 fn Network.measure_depths(self) -> Depths {
@@ -152,7 +187,7 @@ fn Network.measure_depths(self) -> Depths {
     }
 
     var cursor: Size = 0
-    while @seek_unlisted(node, edit unreached, edit cursor) is some(pair) {
+    while @follow_unlisted(node, edit unreached, edit cursor) is some(pair) {
       reach(edit depths, edit queue, @author_node(pair.author), depth + 1)
       unreached.remove(cursor)
     }
@@ -171,6 +206,27 @@ fn reach(edit depths: Depths, edit queue: Deque<(Size, Size)>, node: Size, depth
 fn Network.reaches_deficit(self, depths: Depths) -> Bool {
   any node, count in @surplus { count < 0 and depths[node] is not none }
 }
+
+// The least slack of any way out of the nodes that were reached, or none if there's no way out.
+fn Network.least_slack_out(self, depths: Depths) -> Int? {
+  var least: Int? = none
+  for link in 0..@links.size {
+    (from, to) = @ends(link)
+    if depths[from] is not none and depths[to] is none { lower(edit least, @slack(link)) }
+  }
+
+  var unreached = @pool(@circle.filter(author => depths[@author_node(author)] is none))
+  for node, depth in depths {
+    var cursor: Size = 0
+    if depth is not none and @seek_unlisted(node, edit unreached, edit cursor) is some(pair) {
+      lower(edit least, @unlisted_slack(pair))
+    }
+  }
+
+  least
+}
+
+fn lower(edit least: Int?, slack: Int) { least = min(least else slack, slack) }
 
 // Flips chains whose every link leads one deeper, until there are no more.
 fn Network.sweep(edit self, depths: Depths) {
@@ -224,8 +280,8 @@ fn Network.next_link(edit self, edit sweep: Sweep, node: Size, depth: Size) -> S
 
   edit pool = sweep.pools[depth]
   edit cursor = sweep.pool_cursors[node]
-  while @seek_unlisted(node, edit pool, edit cursor) is some(pair) {
-    if not sweep.is_dead_end[@author_node(pair.author)] { return @add_link(pair) }
+  while @follow_unlisted(node, edit pool, edit cursor) is some(pair) {
+    if not sweep.is_dead_end[@author_node(pair.author)] { return @add_link(pair, 0) }
     pool.remove(cursor)
   }
 

@@ -12,6 +12,8 @@ pub data Round {
   teams: List<List<Text>> = [],
   // Neither member of a pair may review the other.
   forbidden: List<(Text, Text)> = [],
+  // The reviews of all earlier rounds, to avoid where possible. Those of non-members are ignored.
+  earlier: List<Review> = [],
   // Seats the members around the circle. The same round always gets the same answer.
   seed: Int = 0,
 }

@@ -19,6 +19,10 @@ pub fn given(reviews: [Review], name: Text) -> Int { reviews.count(each => each.
 
 pub fn received(reviews: [Review], name: Text) -> Int { reviews.count(each => each.author == name) }
 
+pub fn repeats(round: Round, reviews: [Review]) -> Int {
+  round.earlier.count(review => reviews.has(review))
+}
+
 // Every choice among the options in which each of the members gives and receives `count` reviews.
 pub fn even_choices(options: [Review], members: [Text], count: Int) -> List<List<Review>> {
   completions([], options, members, count)

@@ -1,6 +1,6 @@
 // Random rounds, with enough conflicts that some have no assignment and many have few.
 
-import peer_review { Round }
+import peer_review { Review, Round }
 import random { Rng }
 
 pub fn random_round(edit rng: Rng, size: Size, reviews_each: Size) -> Round {
@@ -15,6 +15,13 @@ pub fn random_round(edit rng: Rng, size: Size, reviews_each: Size) -> Round {
     for other in members[..at] {
       if rng.chance(density) { round.forbidden.push((one, other)) }
     }
+  }
+
+  for _ in 0..rng.below(1 + size * size * rng.below(5)) {
+    round.earlier.push(Review {
+      reviewer: members[rng.below(size)],
+      author: members[rng.below(size)],
+    })
   }
 
   round

@@ -21,6 +21,7 @@ fn check_assign(round: Round) -> Bool {
   }
 
   expect choices.has(reviews)
+  expect model.repeats(round, reviews) == choices.map(choice => model.repeats(round, choice)).min()
   true
 }
 
