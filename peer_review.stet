@@ -6,6 +6,7 @@ pub module
 import random
 import ./src/check
 import ./src/network { Network, Outcome, Pair }
+import ./src/progress { Progress }
 import ./src/roster { Roster }
 import ./src/round as rules
 import ./src/shortage
@@ -24,7 +25,10 @@ pub fn assign(round: Round) -> List<Review> fails Shortage | InputError {
   match search(round, roster) {
     :balanced(pairs) => {
       reviews = named(round, pairs)
-      if not check.meets_round(round, roster, reviews) { panic("the assignment breaks a rule") }
+      if not check.completes(round, roster, Progress {}, reviews) {
+        panic("the assignment breaks a rule")
+      }
+
       reviews
     }
     :stuck(reviewers) => fail shortage.measure(round, roster, reviewers)

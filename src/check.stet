@@ -1,15 +1,25 @@
 // Checks an assignment against the rules, so that the search that found it needn't be trusted.
 
+import ./progress { Progress }
 import ./roster { Roster }
 import ./round { Review, Round, has_no_repeats }
 
-pub fn meets_round(round: Round, roster: Roster, reviews: [Review]) -> Bool {
+pub fn completes(round: Round, roster: Roster, progress: Progress, reviews: [Review]) -> Bool {
   proved require roster.describes(round)
-  claim result == round.is_met_by(reviews)
+  claim result == progress.is_completed_by(round, reviews)
 
+  dropouts = Set.of(progress.dropouts)
+  finished = Set.of(progress.finished)
+  kept = Set.of(reviews)
   are_distinct(reviews)
     and reviews.all(review => is_allowed(roster, review))
-    and are_even(round.members, round.reviews_each, reviews)
+    and reviews.all(review => finished.has(review) or not involves(review, dropouts))
+    and progress.finished.all(review => kept.has(review) or involves(review, dropouts))
+    and are_even(round, dropouts, reviews)
+}
+
+fn involves(review: Review, names: Set<Text>) -> Bool {
+  names.has(review.reviewer) or names.has(review.author)
 }
 
 fn is_allowed(roster: Roster, review: Review) -> Bool {
@@ -33,11 +43,9 @@ fn are_distinct(reviews: [Review]) -> Bool {
   true
 }
 
-fn are_even(members: [Text], reviews_each: Size, reviews: [Review]) -> Bool {
-  claim result == every name in members {
-    reviews.count(review => review.reviewer == name) == reviews_each
-      and reviews.count(review => review.author == name) == reviews_each
-  }
+fn are_even(round: Round, dropouts: Set<Text>, reviews: [Review]) -> Bool {
+  claim result
+    == every name in round.members { dropouts.has(name) or round.is_even_for(name, reviews) }
 
   var given = Map<Text, Int>(), received = Map<Text, Int>()
   for at, next in reviews {
@@ -50,7 +58,8 @@ fn are_even(members: [Text], reviews_each: Size, reviews: [Review]) -> Bool {
     received.increment(next.author)
   }
 
-  members.all(name => {
-    (given.get(name) else 0) == reviews_each and (received.get(name) else 0) == reviews_each
+  round.members.all(name => {
+    counts = (given.get(name) else 0, received.get(name) else 0)
+    dropouts.has(name) or counts == (round.reviews_each, round.reviews_each)
   })
 }

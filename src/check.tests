@@ -1,6 +1,8 @@
 import ./shorthand { names, reviews }
 
-fn passes(round: Round, pairs: Str) -> Bool { meets_round(round, Roster.of(round), reviews(pairs)) }
+fn passes(round: Round, pairs: Str, progress: Progress = Progress {}) -> Bool {
+  completes(round, Roster.of(round), progress, reviews(pairs))
+}
 
 const four = Round { members: names("abcd"), reviews_each: 1 }
 
@@ -18,4 +20,15 @@ test "a review of oneself, of a stranger or of the same person twice is caught" 
 test "a conflict is caught" {
   expect not passes(Round { ..four, teams: [names("ab")] }, "ab bc cd da")
   expect not passes(Round { ..four, forbidden: [("b", "a")] }, "ab bc cd da")
+}
+
+test "a dropout's reviews count only if they're finished" {
+  expect passes(four, "ab bc ca", Progress { dropouts: ["d"] })
+  expect passes(four, "ab bc cd da", Progress { dropouts: ["d"], finished: reviews("cd da") })
+  finished = reviews(each("", "cd", "da"))
+  expect not passes(four, "ab bc cd da", Progress { dropouts: ["d"], finished })
+}
+
+test "losing a finished review is caught" {
+  expect not passes(four, "ab bc ca", Progress { dropouts: ["d"], finished: reviews("ba") })
 }

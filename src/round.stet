@@ -32,15 +32,19 @@ InputError is Shown {
 
 pub spec fn Round.is_met_by(self, reviews: [Review]) -> Bool {
   has_no_repeats(reviews)
-    and (every review in reviews {
-      @members.has(review.reviewer)
-        and @members.has(review.author)
-        and @allows(review.reviewer, review.author)
-    })
-    and every name in @members {
-      reviews.count(review => review.reviewer == name) == @reviews_each
-        and reviews.count(review => review.author == name) == @reviews_each
-    }
+    and (every review in reviews { @permits(review) })
+    and every name in @members { @is_even_for(name, reviews) }
+}
+
+pub spec fn Round.is_even_for(self, name: Text, reviews: [Review]) -> Bool {
+  reviews.count(review => review.reviewer == name) == @reviews_each
+    and reviews.count(review => review.author == name) == @reviews_each
+}
+
+pub spec fn Round.permits(self, review: Review) -> Bool {
+  @members.has(review.reviewer)
+    and @members.has(review.author)
+    and @allows(review.reviewer, review.author)
 }
 
 // Whether nothing stands in the way of one member reviewing another.
