@@ -1,18 +1,18 @@
 // Assigns members to one another's work, so that everyone gives and receives the same number of
-// reviews.
+// reviews, and repairs the assignment when somebody drops out.
 
 pub module
 
-import random
 import ./src/check
-import ./src/network { Network, Outcome, Pair }
-import ./src/progress { Progress }
+import ./src/progress as under_way
 import ./src/roster { Roster }
 import ./src/round as rules
+import ./src/search
 import ./src/shortage
 
 pub type Round = rules.Round
 pub type Review = rules.Review
+pub type Progress = under_way.Progress
 pub type InputError = rules.InputError
 pub type Shortage = shortage.Shortage
 
@@ -21,48 +21,28 @@ pub type Shortage = shortage.Shortage
 pub fn assign(round: Round) -> List<Review> fails Shortage | InputError {
   claim if succeeds { round.is_met_by(result) }
 
+  complete(round, Progress {})
+}
+
+// Returns reviews that give everyone who stays their exact numbers. It counts as many finished
+// reviews as it can, then cancels as few others as it can, and then repeats as little as it can.
+pub fn repair(round: Round, progress: Progress) -> List<Review> fails Shortage | InputError {
+  complete(round, progress)
+}
+
+fn complete(round: Round, progress: Progress) -> List<Review> fails Shortage | InputError {
+  claim if succeeds { progress.is_completed_by(round, result) }
+
   roster = Roster.of(round)
-  match search(round, roster) {
-    :balanced(pairs) => {
-      reviews = named(round, pairs)
-      if not check.completes(round, roster, Progress {}, reviews) {
-        panic("the assignment breaks a rule")
+  under_way.validate(round, roster, progress)
+  match take search.propose(round, roster, progress) {
+    :reviews(reviews) => {
+      if not check.completes(round, roster, progress, reviews) {
+        panic("the search found an assignment that breaks a rule")
       }
 
       reviews
     }
-    :stuck(reviewers) => fail shortage.measure(round, roster, reviewers)
+    :stuck(reviewers) => fail shortage.measure(round, roster, progress, reviewers)
   }
-}
-
-fn search(round: Round, roster: Roster) -> Outcome {
-  var circle = List.filled_by(roster.size(), member => Size(member))
-
-  // A search would link every pair of members before it found this out.
-  if 0 < circle.size <= round.reviews_each { return :stuck([circle[0]]) }
-
-  var rng = random.new(round.seed)
-  rng.shuffle(edit circle)
-  var network = Network.new(roster, circle, round.reviews_each)
-  for pair, times in count_earlier(round, roster) { network.offer(pair, times) }
-  for shift in 1..min(round.reviews_each + 1, circle.size) { network.choose_shift(shift) }
-  network.balance()
-}
-
-// How many times each review that's allowed now was given in earlier rounds.
-fn count_earlier(round: Round, roster: Roster) -> Map<Pair, Int> {
-  var times = Map<Pair, Int>()
-  for review in round.earlier {
-    reviewer = roster.find(review.reviewer) else continue
-    author = roster.find(review.author) else continue
-    if roster.allows(reviewer, author) { times.increment(Pair { reviewer, author }) }
-  }
-
-  times
-}
-
-fn named(round: Round, pairs: [Pair]) -> List<Review> {
-  pairs.sorted_by(pair => (pair.reviewer, pair.author)).map(pair => {
-    Review { reviewer: round.members[pair.reviewer], author: round.members[pair.author] }
-  })
 }

@@ -83,3 +83,52 @@ test "failures explain themselves" {
   expect "{InputError.unknown_member("x")}" == "x isn't a member"
   expect "{InputError.duplicate_member("x")}" == "x is listed as a member twice"
 }
+
+const four = Round { members: names("abcd"), reviews_each: 1 }
+
+fn after(assigned: Str, finished: Str, dropouts: Str) -> Progress {
+  Progress { assigned: reviews(assigned), finished: reviews(finished), dropouts: names(dropouts) }
+}
+
+test "the circle closes over a dropout" {
+  expect repair(four, after("ab bc cd da", each("", "ab", "ab bc ab"), "d")) == reviews("ab bc ca")
+}
+
+test "a review that's under way is moved only if it has to be" {
+  round = Round { members: names("abcde"), reviews_each: 1, seed: each(0..5) }
+  expect repair(round, after("ab ba cd de ec", "", "e")) == reviews("ab ba cd dc")
+  expect repair(round, after("ab ba cd de ec", "cd de", "a")) == reviews("bc cd de eb")
+}
+
+test "keeping a review that's under way comes before avoiding a repeat" {
+  round = Round { ..four, earlier: reviews("ab ab bc ca ca") }
+  expect repair(round, after("ab bc cd da", "", "d")) == reviews("ab bc ca")
+}
+
+test "a dropout's finished reviews count when they even out" {
+  expect repair(four, after("ab bc cd da", "cd da", "d")) == reviews("ab bc cd da")
+}
+
+test "a repair is refused rather than take away a finished review" {
+  expect repair(four, after("ab ba cd dc", "ab ba", "d")) fails Shortage {
+    members: ["c"],
+    needed: 1,
+    available: 0,
+  }
+}
+
+test "a repair takes in a latecomer and a new conflict" {
+  round = Round { members: names("abcde"), reviews_each: 1, forbidden: [("d", "a")] }
+  expect repair(round, after("ab bc cd da", "", "")) == reviews("ab bc cd de ea")
+}
+
+test "progress that doesn't fit the round is refused" {
+  expect repair(four, after("ab", "", "x")) fails :unknown_member("x")
+  expect repair(four, after(each("ax", "xa"), "", "")) fails :unknown_member("x")
+  expect repair(four, after("", each("ax", "xa"), "")) fails :unknown_member("x")
+  expect repair(four, after("", each("ab ac", "ba ca"), "")) fails :too_many_finished("a")
+  expect repair(
+    Round { ..four, teams: [names("ab")] },
+    after("", "ab", ""),
+  ) fails :finished_conflict(Review { reviewer: "a", author: "b" })
+}

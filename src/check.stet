@@ -12,7 +12,7 @@ pub fn completes(round: Round, roster: Roster, progress: Progress, reviews: [Rev
   finished = Set.of(progress.finished)
   kept = Set.of(reviews)
   are_distinct(reviews)
-    and reviews.all(review => is_allowed(roster, review))
+    and reviews.all(review => roster.permits(review.reviewer, review.author))
     and reviews.all(review => finished.has(review) or not involves(review, dropouts))
     and progress.finished.all(review => kept.has(review) or involves(review, dropouts))
     and are_even(round, dropouts, reviews)
@@ -20,12 +20,6 @@ pub fn completes(round: Round, roster: Roster, progress: Progress, reviews: [Rev
 
 fn involves(review: Review, names: Set<Text>) -> Bool {
   names.has(review.reviewer) or names.has(review.author)
-}
-
-fn is_allowed(roster: Roster, review: Review) -> Bool {
-  reviewer = roster.find(review.reviewer) else return false
-  author = roster.find(review.author) else return false
-  roster.allows(reviewer, author)
 }
 
 fn are_distinct(reviews: [Review]) -> Bool {

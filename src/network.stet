@@ -9,7 +9,11 @@
 // price. A link's slack is what flipping it costs, plus the rise in price along it. No slack is
 // ever negative, and chains use only links that have none. When no such chain is left, prices go up
 // until another link has none.
+//
+// Dropouts share one node, for both roles. So any of their finished reviews may be chosen, as long
+// as they give as many in all as they receive. Otherwise the others' numbers couldn't add up.
 
+import ./cost { Cost, free }
 import ./pool { Pool }
 import ./roster { Roster }
 
@@ -17,19 +21,22 @@ import ./roster { Roster }
 pub data Pair { reviewer: Size, author: Size }
 
 // A link leads from its reviewer to its author, or the other way while it's chosen.
-type Link { pair: Pair, cost: Int, is_chosen: Bool }
+type Link { pair: Pair, cost: Cost, is_chosen: Bool }
 
 pub type Network {
   roster: read Roster,
   circle: [Size],
+  seated: List<Bool>,
+  // The pairs that are chosen for good, which need no links.
+  settled: List<Pair> = [],
   links: List<Link> = [],
-  // The pairs that have links. Any other costs nothing, and is linked once a Pool yields it.
+  // The pairs that are settled or linked. Any other is free, and is linked once a Pool yields it.
   listed: Set<Pair> = Set(),
   // For each node, the positions of the links at it.
   links_at: List<List<Size>>,
   // For each node, how many more chains have to start there, or if it's negative, to end there.
   surplus: List<Int>,
-  prices: List<Int>,
+  prices: List<Cost>,
 }
 
 pub type Outcome =
@@ -50,18 +57,20 @@ type Sweep {
   is_dead_end: List<Bool>,
 }
 
-// The circle has the members who take part, in the order in which they sit.
+// The circle has the members who stay, in the order in which they sit.
 pub fn Network.new(roster: Roster, circle: [Size], reviews_each: Size) -> Network {
-  node_count = 2 * roster.size()
+  node_count = 2 * roster.size() + 1
   var network = Network {
     roster,
     circle,
+    seated: List.filled(roster.size(), false),
     links_at: List.filled(node_count, List<Size>()),
     surplus: List.filled(node_count, 0),
-    prices: List.filled(node_count, 0),
+    prices: List.filled(node_count, free),
   }
 
   for member in circle {
+    network.seated[member] = true
     network.surplus[network.reviewer_node(member)] = reviews_each
     network.surplus[network.author_node(member)] = -reviews_each
   }
@@ -69,8 +78,22 @@ pub fn Network.new(roster: Roster, circle: [Size], reviews_each: Size) -> Networ
   network
 }
 
-// Gives an allowed review its cost. This has to come before any shift.
-pub fn Network.offer(edit self, pair: Pair, cost: Size) { _ = @add_link(pair, cost) }
+pub fn Network.is_seated(self, member: Size) -> Bool { @seated[member] }
+
+// Chooses a review that no chain may drop. Like `offer`, this has to come before any shift.
+pub fn Network.settle(edit self, pair: Pair) {
+  @settled.push(pair)
+  @listed.add(pair)
+  @surplus[@reviewer_node(pair.reviewer)] -= 1
+  @surplus[@author_node(pair.author)] += 1
+}
+
+// Gives an allowed review its cost. One that's better than free starts out chosen, so that its
+// slack isn't negative.
+pub fn Network.offer(edit self, pair: Pair, cost: Cost) {
+  link = @add_link(pair, cost)
+  if cost < free { @flip(link) }
+}
 
 // Has each member review the one who sits this many places on, if both can take it at no cost.
 pub fn Network.choose_shift(edit self, shift: Size) {
@@ -78,7 +101,7 @@ pub fn Network.choose_shift(edit self, shift: Size) {
     pair = Pair { reviewer, author: @circle[(seat + shift) % @circle.size] }
     has_room = @surplus[@reviewer_node(reviewer)] > 0 and @surplus[@author_node(pair.author)] < 0
     if has_room and @roster.allows(reviewer, pair.author) and not @listed.has(pair) {
-      @flip(@add_link(pair, 0))
+      @flip(@add_link(pair, free))
     }
   }
 }
@@ -90,19 +113,25 @@ pub fn Network.balance(edit self) -> Outcome {
       @sweep(depths)
     } else if @least_slack_out(depths) is some(slack) {
       for node, depth in depths {
-        if depth is not none { @prices[node] += slack }
+        if depth is not none { @prices[node] = @prices[node].plus(slack) }
       }
     } else {
       return :stuck(@circle.filter(member => depths[@reviewer_node(member)] is not none))
     }
   }
 
-  :balanced(@links.filter(link => link.is_chosen).map(link => link.pair))
+  :balanced(@settled + @links.filter(link => link.is_chosen).map(link => link.pair))
 }
 
-fn Network.reviewer_node(self, member: Size) -> Size { member }
+fn Network.dropout_node(self) -> Size { 2 * @roster.size() }
 
-fn Network.author_node(self, member: Size) -> Size { @roster.size() + member }
+fn Network.reviewer_node(self, member: Size) -> Size {
+  if @seated[member] { member } else { @dropout_node() }
+}
+
+fn Network.author_node(self, member: Size) -> Size {
+  if @seated[member] { @roster.size() + member } else { @dropout_node() }
+}
 
 fn Network.reviewer_at(self, node: Size) -> Size? {
   if node < @roster.size() { node } else { none }
@@ -115,23 +144,24 @@ fn Network.ends(self, link: Size) -> (Size, Size) {
   if is_chosen { (author, reviewer) } else { (reviewer, author) }
 }
 
-fn Network.slack(self, link: Size) -> Int {
+fn Network.slack(self, link: Size) -> Cost {
   Link { cost, is_chosen, .. } = @links[link]
   (from, to) = @ends(link)
-  (if is_chosen { -cost } else { cost }) + @prices[to] - @prices[from]
+  rise = @prices[to].minus(@prices[from])
+  if is_chosen { rise.minus(cost) } else { rise.plus(cost) }
 }
 
-fn Network.unlisted_slack(self, pair: Pair) -> Int {
-  @prices[@author_node(pair.author)] - @prices[@reviewer_node(pair.reviewer)]
+fn Network.unlisted_slack(self, pair: Pair) -> Cost {
+  @prices[@author_node(pair.author)].minus(@prices[@reviewer_node(pair.reviewer)])
 }
 
 // Where a chain gets to by this link, if it may leave the node that way.
 fn Network.follow(self, node: Size, link: Size) -> Size? {
   (from, to) = @ends(link)
-  if from == node and @slack(link) == 0 { to } else { none }
+  if from == node and @slack(link) == free { to } else { none }
 }
 
-fn Network.add_link(edit self, pair: Pair, cost: Int) -> Size {
+fn Network.add_link(edit self, pair: Pair, cost: Cost) -> Size {
   link = @links.size
   @links.push(Link { pair, cost, is_chosen: false })
   @listed.add(pair)
@@ -171,7 +201,7 @@ fn Network.seek_unlisted(self, node: Size, edit pool: Pool, edit cursor: Size) -
 // The same, if a chain may use that pair.
 fn Network.follow_unlisted(self, node: Size, edit pool: Pool, edit cursor: Size) -> Pair? {
   pair = try @seek_unlisted(node, edit pool, edit cursor)
-  if @unlisted_slack(pair) == 0 { pair } else { none }
+  if @unlisted_slack(pair) == free { pair } else { none }
 }
 
 fn Network.measure_depths(self) -> Depths {
@@ -208,8 +238,8 @@ fn Network.reaches_deficit(self, depths: Depths) -> Bool {
 }
 
 // The least slack of any way out of the nodes that were reached, or none if there's no way out.
-fn Network.least_slack_out(self, depths: Depths) -> Int? {
-  var least: Int? = none
+fn Network.least_slack_out(self, depths: Depths) -> Cost? {
+  var least: Cost? = none
   for link in 0..@links.size {
     (from, to) = @ends(link)
     if depths[from] is not none and depths[to] is none { lower(edit least, @slack(link)) }
@@ -226,7 +256,7 @@ fn Network.least_slack_out(self, depths: Depths) -> Int? {
   least
 }
 
-fn lower(edit least: Int?, slack: Int) { least = min(least else slack, slack) }
+fn lower(edit least: Cost?, slack: Cost) { least = min(least else slack, slack) }
 
 // Flips chains whose every link leads one deeper, until there are no more.
 fn Network.sweep(edit self, depths: Depths) {
@@ -281,7 +311,7 @@ fn Network.next_link(edit self, edit sweep: Sweep, node: Size, depth: Size) -> S
   edit pool = sweep.pools[depth]
   edit cursor = sweep.pool_cursors[node]
   while @follow_unlisted(node, edit pool, edit cursor) is some(pair) {
-    if not sweep.is_dead_end[@author_node(pair.author)] { return @add_link(pair, 0) }
+    if not sweep.is_dead_end[@author_node(pair.author)] { return @add_link(pair, free) }
     pool.remove(cursor)
   }
 

@@ -1,6 +1,7 @@
 // How far a round has got, and what a repair of it has to keep.
 
-import ./round { Review, Round, has_no_repeats }
+import ./roster { Roster }
+import ./round { InputError, Review, Round, has_no_repeats }
 
 // A review or a name that's listed twice counts once.
 pub data Progress {
@@ -10,6 +11,33 @@ pub data Progress {
   finished: List<Review> = [],
   // Everyone who has dropped out so far. They stay among the round's members.
   dropouts: List<Text> = [],
+}
+
+pub fn validate(round: Round, roster: Roster, progress: Progress) fails InputError {
+  for name in progress.dropouts { require_member(roster, name) }
+  for review in progress.assigned + progress.finished {
+    require_member(roster, review.reviewer)
+    require_member(roster, review.author)
+  }
+
+  dropouts = Set.of(progress.dropouts)
+  var given = Map<Text, Int>(), received = Map<Text, Int>()
+  for review in Set.of(progress.finished) {
+    if not roster.permits(review.reviewer, review.author) { fail :finished_conflict(review) }
+    if not dropouts.has(review.reviewer) and not dropouts.has(review.author) {
+      count_finished(edit given, review.reviewer, round.reviews_each)
+      count_finished(edit received, review.author, round.reviews_each)
+    }
+  }
+}
+
+fn require_member(roster: Roster, name: Str) fails InputError {
+  if roster.find(name) is none { fail :unknown_member(name) }
+}
+
+fn count_finished(edit counts: Map<Text, Int>, name: Text, most: Size) fails InputError {
+  counts.increment(name)
+  if counts[name] > most { fail :too_many_finished(name) }
 }
 
 pub spec fn Progress.involves_dropout(self, review: Review) -> Bool {

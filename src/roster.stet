@@ -46,6 +46,11 @@ pub fn Roster.allows(self, reviewer: Size, author: Size) -> Bool {
     and not @forbidden.has((author, reviewer))
 }
 
+// The same by name. It's false unless both are members.
+pub fn Roster.permits(self, reviewer: Str, author: Str) -> Bool {
+  @find(reviewer) is some(one) and @find(author) is some(other) and @allows(one, other)
+}
+
 fn number_members(members: [Text]) -> Map<Text, Size> fails InputError {
   claim succeeds == has_no_repeats(members)
   claim if succeeds { is_numbering(result, members) }

@@ -19,13 +19,22 @@ pub data Round {
 }
 
 // A mistake in what the caller passed.
-pub type InputError = duplicate_member(Text) | unknown_member(Text)
+pub type InputError =
+  | duplicate_member(Text)
+  | unknown_member(Text)
+  // A finished review breaks the round's rules, so it can be neither kept nor taken away.
+  | finished_conflict(Review)
+  // Among those who stay, this member has already given or received more than the round asks for.
+  | too_many_finished(Text)
 
 InputError is Shown {
   fn text(self) -> Text {
     match self {
       :duplicate_member(name) => "{name} is listed as a member twice"
       :unknown_member(name) => "{name} isn't a member"
+      :finished_conflict(review) =>
+        "{review.reviewer} has reviewed {review.author}, which isn't allowed"
+      :too_many_finished(name) => "{name} has given or received too many finished reviews"
     }
   }
 }

@@ -1,0 +1,30 @@
+// What choosing a review costs. Costs are compared field by field, so no amount of a later field
+// outweighs one of an earlier field.
+pub data Cost {
+  // -1 for a finished review by or of a dropout, which is extra work unless it's chosen.
+  extra: Int = 0,
+  // -1 for a review that's under way, which is canceled unless it's chosen.
+  canceled: Int = 0,
+  // How many times it was given in earlier rounds.
+  repeats: Int = 0,
+}
+
+pub Cost is Ordered
+
+pub const free = Cost {}
+
+pub fn Cost.plus(self, other: Cost) -> Cost {
+  Cost {
+    extra: @extra + other.extra,
+    canceled: @canceled + other.canceled,
+    repeats: @repeats + other.repeats,
+  }
+}
+
+pub fn Cost.minus(self, other: Cost) -> Cost {
+  Cost {
+    extra: @extra - other.extra,
+    canceled: @canceled - other.canceled,
+    repeats: @repeats - other.repeats,
+  }
+}
