@@ -3,6 +3,7 @@
 
 pub module
 
+import ./src/changes
 import ./src/check
 import ./src/progress as under_way
 import ./src/roster { Roster }
@@ -13,6 +14,7 @@ import ./src/shortage
 pub type Round = rules.Round
 pub type Review = rules.Review
 pub type Progress = under_way.Progress
+pub type Repair = changes.Repair
 pub type InputError = rules.InputError
 pub type Shortage = shortage.Shortage
 
@@ -26,8 +28,31 @@ pub fn assign(round: Round) -> List<Review> fails Shortage | InputError {
 
 // Returns reviews that give everyone who stays their exact numbers. It counts as many finished
 // reviews as it can, then cancels as few others as it can, and then repeats as little as it can.
-pub fn repair(round: Round, progress: Progress) -> List<Review> fails Shortage | InputError {
-  complete(round, progress)
+pub fn repair(round: Round, progress: Progress) -> Repair fails Shortage | InputError {
+  claim if succeeds {
+    progress.is_completed_by(round, result.counted) and result.follows(progress)
+  }
+
+  // Nobody's finished work is lost or called off.
+  claim if succeeds {
+    every review in progress.finished {
+      result.all().has(review) and not result.canceled.has(review)
+    }
+  }
+
+  // Nobody is given work for a dropout, or left waiting for one.
+  claim if succeeds {
+    every review in result.all() {
+      progress.finished.has(review) or not progress.involves_dropout(review)
+    }
+  }
+
+  // Without a dropout, nobody does more than was asked.
+  claim if succeeds {
+    every review in result.extra { progress.involves_dropout(review) }
+  }
+
+  changes.compare(progress, complete(round, progress))
 }
 
 fn complete(round: Round, progress: Progress) -> List<Review> fails Shortage | InputError {

@@ -91,22 +91,53 @@ fn after(assigned: Str, finished: Str, dropouts: Str) -> Progress {
 }
 
 test "the circle closes over a dropout" {
-  expect repair(four, after("ab bc cd da", each("", "ab", "ab bc ab"), "d")) == reviews("ab bc ca")
+  expect repair(four, after("ab bc cd da", each("", "ab", "ab bc ab"), "d")).counted
+    == reviews("ab bc ca")
 }
 
 test "a review that's under way is moved only if it has to be" {
   round = Round { members: names("abcde"), reviews_each: 1, seed: each(0..5) }
-  expect repair(round, after("ab ba cd de ec", "", "e")) == reviews("ab ba cd dc")
-  expect repair(round, after("ab ba cd de ec", "cd de", "a")) == reviews("bc cd de eb")
+  expect repair(round, after("ab ba cd de ec", "", "e")).counted == reviews("ab ba cd dc")
+  expect repair(round, after("ab ba cd de ec", "cd de", "a")).counted == reviews("bc cd de eb")
 }
 
 test "keeping a review that's under way comes before avoiding a repeat" {
   round = Round { ..four, earlier: reviews("ab ab bc ca ca") }
-  expect repair(round, after("ab bc cd da", "", "d")) == reviews("ab bc ca")
+  expect repair(round, after("ab bc cd da", "", "d")).counted == reviews("ab bc ca")
 }
 
 test "a dropout's finished reviews count when they even out" {
-  expect repair(four, after("ab bc cd da", "cd da", "d")) == reviews("ab bc cd da")
+  expect repair(four, after("ab bc cd da", "cd da", "d")).counted == reviews("ab bc cd da")
+}
+
+test "a repair says what's new and what's called off" {
+  expect repair(four, after("ab bc cd da cd", "ab", "d")) == Repair {
+    counted: reviews("ab bc ca"),
+    extra: [],
+    added: reviews("ca"),
+    canceled: reviews("cd da"),
+  }
+}
+
+test "a finished review that can't be counted stands as an extra" {
+  extra = reviews(each("cd", "da"))
+  repaired = repair(four, Progress { ..after("ab bc cd da", "", "d"), finished: extra + extra })
+  expect repaired.extra == extra and repaired.added == reviews("ca")
+  expect repaired.all() == reviews("ab bc ca") + extra
+}
+
+test "a second dropout can make an extra review count again" {
+  round = Round { members: names("abcde"), reviews_each: 1 }
+  first = repair(round, after("ab bc cd de ea", "de", "e"))
+  expect first.extra == reviews("de") and first.added == reviews("da")
+  second = repair(round, Progress { ..after("", "de ab", "ea"), assigned: first.all() })
+  expect second
+    == Repair { counted: reviews("ab bc cd de"), extra: [], added: [], canceled: reviews("da") }
+}
+
+test "when everyone has dropped out, the finished reviews still stand" {
+  repaired = repair(four, after("ab bc cd da", "bc", "abcd"))
+  expect repaired.all() == reviews("bc") and repaired.canceled == reviews("ab cd da")
 }
 
 test "a repair is refused rather than take away a finished review" {
@@ -119,7 +150,7 @@ test "a repair is refused rather than take away a finished review" {
 
 test "a repair takes in a latecomer and a new conflict" {
   round = Round { members: names("abcde"), reviews_each: 1, forbidden: [("d", "a")] }
-  expect repair(round, after("ab bc cd da", "", "")) == reviews("ab bc cd de ea")
+  expect repair(round, after("ab bc cd da", "", "")).counted == reviews("ab bc cd de ea")
 }
 
 test "progress that doesn't fit the round is refused" {
