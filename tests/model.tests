@@ -1,6 +1,6 @@
 // A slow and obvious version of the rules, which shares no code with the package.
 
-import peer_review { Review, Round }
+import peer_review { Progress, Review, Round }
 
 pub fn may_review(round: Round, reviewer: Text, author: Text) -> Bool {
   if reviewer == author { return false }
@@ -8,24 +8,50 @@ pub fn may_review(round: Round, reviewer: Text, author: Text) -> Bool {
   round.forbidden.all(pair => pair != (reviewer, author) and pair != (author, reviewer))
 }
 
-pub fn allowed_reviews(round: Round) -> List<Review> {
-  round.members.flat_map(reviewer => {
-    authors = round.members.filter(author => may_review(round, reviewer, author))
+pub fn staying(round: Round, progress: Progress) -> List<Text> {
+  round.members.filter(name => not progress.dropouts.has(name))
+}
+
+// How many of a review's two members have dropped out.
+pub fn dropouts_in(progress: Progress, review: Review) -> Int {
+  Int(progress.dropouts.has(review.reviewer)) + Int(progress.dropouts.has(review.author))
+}
+
+// The reviews that could count toward somebody's numbers.
+pub fn options(round: Round, progress: Progress) -> List<Review> {
+  members = staying(round, progress)
+  between_members = members.flat_map(reviewer => {
+    authors = members.filter(author => may_review(round, reviewer, author))
     authors.map(author => Review { reviewer, author })
   })
+
+  between_members + progress.finished.filter(review => dropouts_in(progress, review) == 1)
+}
+
+// The finished reviews that have to be counted.
+pub fn fixed(progress: Progress) -> List<Review> {
+  progress.finished.filter(review => dropouts_in(progress, review) == 0)
 }
 
 pub fn given(reviews: [Review], name: Text) -> Int { reviews.count(each => each.reviewer == name) }
 
 pub fn received(reviews: [Review], name: Text) -> Int { reviews.count(each => each.author == name) }
 
-pub fn repeats(round: Round, reviews: [Review]) -> Int {
-  round.earlier.count(review => reviews.has(review))
+// How much finished work goes uncounted, how much is canceled, and how much is repeated.
+pub fn harm(round: Round, progress: Progress, reviews: [Review]) -> (Int, Int, Int) {
+  to_do = reviews.filter(review => not progress.finished.has(review))
+  (
+    progress.finished.count(review => not reviews.has(review)),
+    progress.assigned.count(review => not progress.finished.has(review) and not to_do.has(review)),
+    round.earlier.count(review => to_do.has(review)),
+  )
 }
 
-// Every choice among the options in which each of the members gives and receives `count` reviews.
-pub fn even_choices(options: [Review], members: [Text], count: Int) -> List<List<Review>> {
-  completions([], options, members, count)
+// Every assignment that keeps the rules.
+pub fn assignments(round: Round, progress: Progress) -> List<List<Review>> {
+  chosen = fixed(progress)
+  open = options(round, progress).filter(review => not chosen.has(review))
+  completions(chosen, open, staying(round, progress), round.reviews_each)
 }
 
 fn completions(

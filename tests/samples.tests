@@ -1,6 +1,6 @@
 // Random rounds, with enough conflicts that some have no assignment and many have few.
 
-import peer_review { Review, Round }
+import peer_review { Progress, Review, Round }
 import random { Rng }
 
 pub fn random_round(edit rng: Rng, size: Size, reviews_each: Size) -> Round {
@@ -25,4 +25,13 @@ pub fn random_round(edit rng: Rng, size: Size, reviews_each: Size) -> Round {
   }
 
   round
+}
+
+// A few members drop out, after anything from none to all of the reviews are finished.
+pub fn random_progress(edit rng: Rng, round: Round, assigned: [Review]) -> Progress {
+  Progress {
+    assigned,
+    finished: rng.sample(assigned, rng.below(assigned.size + 1)),
+    dropouts: rng.sample(round.members, rng.between(1, 1 + round.members.size / 4)),
+  }
 }

@@ -1,28 +1,37 @@
 // Compares the package with a search of every possible assignment, on rounds of a few members.
 
-import peer_review { Round, Shortage, assign }
+import peer_review { Progress, Review, Round, Shortage, assign, repair }
 import random
 import ./model
 import ./samples
 
-// Returns whether the round has an assignment.
-fn check_assign(round: Round) -> Bool {
-  choices = model.even_choices(model.allowed_reviews(round), round.members, round.reviews_each)
-  reviews = assign(round) catch Shortage(shortage) {
+// Returns whether there's an assignment.
+fn check(round: Round, progress: Progress) -> Bool {
+  choices = model.assignments(round, progress)
+  reviews = (if progress == Progress {} {
+    assign(round)
+  } else {
+    repair(round, progress).counted
+  }) catch Shortage(shortage) {
     expect choices.is_empty()
-    expect shortage.needed == shortage.members.size * round.reviews_each
-    expect shortage.available < shortage.needed
-    expect shortage.available == round.members.sum(author => {
-      partners = shortage.members.count(reviewer => model.may_review(round, reviewer, author))
-      min(partners, round.reviews_each)
-    })
-
+    check_numbers(round, progress, shortage)
     return false
   }
 
-  expect choices.has(reviews)
-  expect model.repeats(round, reviews) == choices.map(choice => model.repeats(round, choice)).min()
+  expect choices.any(choice => Set.of(choice) == Set.of(reviews) and choice.size == reviews.size)
+  harms = choices.map(choice => model.harm(round, progress, choice))
+  expect model.harm(round, progress, reviews) == harms.min()
   true
+}
+
+fn check_numbers(round: Round, progress: Progress, shortage: Shortage) {
+  expect shortage.needed == shortage.members.size * round.reviews_each
+  expect 0 <= shortage.available < shortage.needed
+  if not progress.finished.is_empty() { return }
+  expect shortage.available == model.staying(round, progress).sum(author => {
+    partners = shortage.members.count(reviewer => model.may_review(round, reviewer, author))
+    min(partners, round.reviews_each)
+  })
 }
 
 test "every way to forbid pairs among five members" {
@@ -39,7 +48,7 @@ test "every way to forbid pairs among five members" {
       if (bits >> at) % 2 == 1 { round.forbidden.push(pair) }
     }
 
-    _ = check_assign(round)
+    _ = check(round, Progress {})
   }
 }
 
@@ -47,8 +56,38 @@ test "random rounds of up to six members" {
   var rng = random.new(1), assigned = 0
   for _ in 0..400 {
     (size, reviews_each) = (rng.between(1, 6), rng.between(1, 2))
-    assigned += Int(check_assign(samples.random_round(edit rng, size, reviews_each)))
+    assigned += Int(check(samples.random_round(edit rng, size, reviews_each), Progress {}))
   }
 
   expect 100 < assigned < 300
+}
+
+test "every way that a round of four can stand when members drop out" {
+  round = Round { members: ["a", "b", "c", "d"], reviews_each: each(1..=3), seed: each(0..2) }
+  dropouts = copy round.members[..each(0..=3)]
+  assigned = assign(round)
+  for bits in 0..1 << assigned.size {
+    var finished = List<Review>()
+    for at, review in assigned {
+      if (bits >> at) % 2 == 1 { finished.push(review) }
+    }
+
+    _ = check(round, Progress { assigned, finished, dropouts })
+  }
+}
+
+test "random repairs of up to seven members" {
+  var rng = random.new(2), repaired = 0, refused = 0
+  for _ in 0..1000 {
+    (size, reviews_each) = (rng.between(3, 7), rng.between(1, 2))
+    round = samples.random_round(edit rng, size, reviews_each)
+    assigned = assign(round) catch Shortage(_) { continue }
+    if check(round, samples.random_progress(edit rng, round, assigned)) {
+      repaired += 1
+    } else {
+      refused += 1
+    }
+  }
+
+  expect repaired > 100 and refused > 100
 }
