@@ -20,34 +20,85 @@ Shortage is Shown {
   }
 }
 
-// Counts afresh what these reviewers need and what's open to them.
+// The reviews that are finished, sorted by how they bear on one group of reviewers.
+type Tally {
+  // For each author, those from members who stay and aren't in the group.
+  from_others: Map<Text, Int> = Map(),
+  // For each author, those from dropouts.
+  from_dropouts: Map<Text, Int> = Map(),
+  // Those that the group gave to dropouts.
+  to_dropouts: Int = 0,
+}
+
+// Counts afresh what these reviewers need and what's open to them. It's fastest if they're in a
+// random order.
 pub fn measure(round: Round, roster: Roster, progress: Progress, reviewers: [Text]) -> Shortage {
   group = Set.of(reviewers)
   dropouts = Set.of(progress.dropouts)
-  var taken = Map<Text, Int>(), from_dropouts = Map<Text, Int>(), to_dropouts = 0
-  for review in Set.of(progress.finished) {
-    if dropouts.has(review.reviewer) {
-      from_dropouts.increment(review.author)
-    } else if not group.has(review.reviewer) {
-      taken.increment(review.author)
-    } else if dropouts.has(review.author) {
-      to_dropouts += 1
-    }
-  }
+  staying = round.members.filter(name => not dropouts.has(name))
+  tally = tally_finished(Set.of(progress.finished).keys(), group, dropouts)
+  partners = count_partners(round, roster, reviewers, staying)
 
   // A review of a dropout can count only if one by a dropout does too, and that takes up room at
   // its author. So there are two limits.
-  var direct = to_dropouts, shared = 0
-  for author in round.members.filter(name => not dropouts.has(name)) {
-    room = round.reviews_each - (taken.get(author) else 0)
-    partners = reviewers.count(reviewer => roster.permits(reviewer, author))
-    direct += min(room, partners)
-    shared += min(room, partners + (from_dropouts.get(author) else 0))
+  var direct = tally.to_dropouts, shared = 0
+  for at, author in staying {
+    room = round.reviews_each - (tally.from_others.get(author) else 0)
+    direct += min(room, partners[at])
+    shared += min(room, partners[at] + (tally.from_dropouts.get(author) else 0))
   }
 
   Shortage {
-    members: round.members.filter(name => group.has(name)),
+    members: staying.filter(name => group.has(name)),
     needed: reviewers.size * round.reviews_each,
     available: min(direct, shared),
   }
+}
+
+fn tally_finished(finished: [Review], group: Set<Text>, dropouts: Set<Text>) -> Tally {
+  var tally = Tally {}
+  for next in finished {
+    if dropouts.has(next.reviewer) {
+      tally.from_dropouts.increment(next.author)
+    } else if not group.has(next.reviewer) {
+      tally.from_others.increment(next.author)
+    } else if dropouts.has(next.author) {
+      tally.to_dropouts += 1
+    }
+  }
+
+  tally
+}
+
+// For each author, how many of the reviewers may review them, up to the number that they take.
+fn count_partners(round: Round, roster: Roster, reviewers: [Text], authors: [Text]) -> List<Int> {
+  // The usual shortage is a team that's too large. Trying each of its members on every other would
+  // take quadratic time, so for a large team, the reviewers outside it are found once.
+  var outsiders = Map<Size, List<Text>>(), counts = List<Int>()
+  for author in authors {
+    member = roster.find(author) else panic("the authors are members")
+    if roster.largest_team(member) is some(team) and 2 * round.teams[team].size > reviewers.size {
+      if not outsiders.has(team) { outsiders[team] = outside(round.teams[team], reviewers) }
+      counts.push(count_up_to(round, roster, outsiders[team], author))
+    } else {
+      counts.push(count_up_to(round, roster, reviewers, author))
+    }
+  }
+
+  counts
+}
+
+fn outside(team: [Text], names: [Text]) -> List<Text> {
+  teammates = Set.of(team)
+  names.filter(name => not teammates.has(name))
+}
+
+fn count_up_to(round: Round, roster: Roster, reviewers: [Text], author: Text) -> Int {
+  var count = 0
+  for reviewer in reviewers {
+    if count == round.reviews_each { break }
+    if roster.permits(reviewer, author) { count += 1 }
+  }
+
+  count
 }

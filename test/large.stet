@@ -1,0 +1,89 @@
+// Runs rounds of a real size through the built package, in the shapes that make a search work
+// hardest, and prints how long each took. Every answer is checked by the package itself.
+
+import peer_review { Progress, Review, Round, Shortage, assign, repair }
+import random
+
+const course_size = 100_000
+
+fn round_of(size: Size, reviews_each: Size, team_size: Size) -> Round {
+  members = List.filled_by(size, number => "member {number}")
+  Round { teams: members.chunks(team_size).map(team => copy team), members, reviews_each }
+}
+
+fn repeats(round: Round, reviews: [Review]) -> Int {
+  earlier = Set.of(round.earlier)
+  reviews.count(review => earlier.has(review))
+}
+
+fn timed<E>(title: Str, work: fn() -> Bool fails E) fails E {
+  start = Clock.monotonic()
+  if not work() { panic("a large round got the wrong answer") }
+  Console.print("{(Clock.monotonic() - start).ms()} ms: {title}")
+}
+
+fn is_short_of(round: Round, size: Size) -> Bool {
+  _ = assign(round) catch Shortage(shortage) { return shortage.members.size == size }
+  false
+}
+
+fn run_course() {
+  var round = round_of(course_size, 3, 5)
+  for week in 1..=4 {
+    timed("week {week} of a course in teams of five", () => {
+      reviews = assign(round)
+      is_fresh = repeats(round, reviews) == 0
+      round.earlier += reviews
+      is_fresh
+    })
+  }
+
+  assigned = assign(round)
+  var rng = random.new(1)
+  var progress = Progress { finished: rng.sample(assigned, assigned.size / 2), assigned }
+  for count in [1, course_size / 10] {
+    progress.dropouts = rng.sample(round.members, count)
+    timed(
+      "a repair after {count} dropped out",
+      () => repair(round, progress).added.size <= 3 * count,
+    )
+  }
+}
+
+// Nearly every pair has met, most of them several times, so there are many different prices.
+fn run_crowded_history(size: Size) {
+  var round = round_of(size, 3, 1), rng = random.new(2)
+  for reviewer in round.members {
+    for author in round.members {
+      for _ in 0..rng.below(size).isqrt().isqrt() {
+        round.earlier.push(Review { reviewer, author })
+      }
+    }
+  }
+
+  timed("{size} members who have nearly all met", () => assign(round).size == 3 * size)
+}
+
+// Each member may be paired only with their neighbors in a line, so chains are as long as can be.
+fn run_line(size: Size) {
+  var round = round_of(size, 1, 1)
+  for at, one in round.members {
+    for other in round.members[..max(at - 1, 0)] { round.forbidden.push((one, other)) }
+  }
+
+  timed("{size} members in a line", () => assign(round).size == size)
+}
+
+fn main() {
+  run_course()
+  half = course_size / 2
+  timed("two equal teams", () => assign(round_of(course_size, 3, half)).size == 3 * course_size)
+  timed("a team of just over half", () => is_short_of(round_of(course_size, 3, half + 1), half + 1))
+  timed(
+    "one team of everyone",
+    () => is_short_of(round_of(course_size, 3, course_size), course_size),
+  )
+  timed("400 reviews each", () => assign(round_of(1000, 400, 500)).size == 400_000)
+  run_crowded_history(500)
+  run_line(1000)
+}
