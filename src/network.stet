@@ -26,6 +26,8 @@ type Link { pair: Pair, cost: Cost, is_chosen: Bool }
 pub type Network {
   roster: read Roster,
   circle: [Size],
+  // The same members, in the order that suits a Pool.
+  by_team: List<Size>,
   seated: List<Bool>,
   // The pairs that are chosen for good, which need no links.
   settled: List<Pair> = [],
@@ -63,6 +65,7 @@ pub fn Network.new(roster: Roster, circle: [Size], reviews_each: Size) -> Networ
   var network = Network {
     roster,
     circle,
+    by_team: roster.grouped_by_team(circle),
     seated: List.filled(roster.size(), false),
     links_at: List.filled(node_count, List<Size>()),
     surplus: List.filled(node_count, 0),
@@ -181,11 +184,7 @@ fn Network.flip(edit self, link: Size) {
 
 // The lowest price comes first, so each reviewer finds authors in order of slack.
 fn Network.pool(self, authors: [Size]) -> Pool {
-  in_order = authors.sorted_by(author => {
-    (@prices[@author_node(author)], @roster.largest_team(author) else -1)
-  })
-
-  Pool.of(@roster, in_order)
+  Pool.of(@roster, authors.sorted_by(author => @prices[@author_node(author)]))
 }
 
 // The next author in the pool whom this node may review, and has no link to.
@@ -210,7 +209,7 @@ fn Network.measure_depths(self) -> Depths {
     if count > 0 { reach(edit depths, edit queue, node, 0) }
   }
 
-  var unreached = @pool(@circle)
+  var unreached = @pool(@by_team)
   while queue.pop_front() is some((node, depth)) {
     for link in @links_at[node] {
       if @follow(node, link) is some(next) { reach(edit depths, edit queue, next, depth + 1) }
@@ -245,7 +244,7 @@ fn Network.least_slack_out(self, depths: Depths) -> Cost? {
     if depths[from] is not none and depths[to] is none { lower(edit least, @slack(link)) }
   }
 
-  var unreached = @pool(@circle.filter(author => depths[@author_node(author)] is none))
+  var unreached = @pool(@by_team.filter(author => depths[@author_node(author)] is none))
   for node, depth in depths {
     var cursor: Size = 0
     if depth is not none and @seek_unlisted(node, edit unreached, edit cursor) is some(pair) {
@@ -261,7 +260,7 @@ fn lower(edit least: Cost?, slack: Cost) { least = min(least else slack, slack) 
 // Flips chains whose every link leads one deeper, until there are no more.
 fn Network.sweep(edit self, depths: Depths) {
   var layers = List.filled(depths.size + 1, List<Size>())
-  for author in @circle {
+  for author in @by_team {
     if depths[@author_node(author)] is some(depth) { layers[depth].push(author) }
   }
 

@@ -6,26 +6,28 @@
 
 import ./roster { Roster }
 
+// Every author from some place up to `end` is in this team.
+type Run { team: Size, end: Size }
+
 type Place {
   author: Size,
-  team: Size?,
-  // The first place after this one that has another team.
-  run_end: Size,
+  // The run that starts here for each of the author's teams.
+  runs: List<Run>,
   // This place itself until it's removed, and then a later one.
   forward: Size,
 }
 
 pub type Pool { places: List<Place> }
 
-// Searches are fastest if the authors are grouped by their largest teams.
+// Searches are fastest if teammates are next to each other.
 pub fn Pool.of(roster: Roster, authors: [Size]) -> Pool {
-  var places = List<Place>()
-  for run in authors.chunks_by(author => roster.largest_team(author)) {
-    team = roster.largest_team(run[0])
-    run_end = places.size + run.size
-    for author in run {
-      places.push(Place { author, team, run_end, forward: places.size })
-    }
+  var places =
+    List.filled_by(authors.size, at => Place { author: authors[at], runs: [], forward: at })
+  for at, author in reverse authors {
+    places[at].runs = roster.teams(author).map(team => {
+      rest = places.get(at + 1)?.runs.first_where(run => run.team == team)
+      Run { team, end: rest?.end else (at + 1) }
+    })
   }
 
   Pool { places }
@@ -43,12 +45,10 @@ pub fn Pool.seek(
   loop {
     cursor = @skip_removed(cursor)
     place = try @places.get(cursor)
-    if place.team is some(team) and roster.is_in_team(reviewer, team) {
-      cursor = place.run_end
-    } else if roster.allows(reviewer, place.author) and is_wanted(place.author) {
-      return place.author
-    } else {
-      cursor += 1
+    if roster.allows(reviewer, place.author) and is_wanted(place.author) { return place.author }
+    cursor += 1
+    for run in place.runs {
+      if roster.is_in_team(reviewer, run.team) { cursor = max(cursor, run.end) }
     }
   }
 }

@@ -29,7 +29,9 @@ test "a pool finds what a plain scan finds" (authors: List<Member>, steps: List<
   }
 }
 
-test "a reviewer passes over their own team without looking at its members" {
-  roster = Roster.of(Round { members: names("abcd"), reviews_each: 1, teams: [names("abc")] })
-  expect Pool.of(roster, [0, 1, 2, 3]).places.map(place => place.run_end) == [3, 3, 3, 4]
+test "each team's run ends at the first author who isn't in it" {
+  teams = [names("abc"), names("bcd")]
+  roster = Roster.of(Round { members: names("abcde"), reviews_each: 1, teams })
+  ends = Pool.of(roster, [0, 1, 2, 3, 4]).places.map(place => place.runs.map(run => run.end))
+  expect ends == [[3], [3, 4], [3, 4], [4], []]
 }

@@ -28,8 +28,11 @@ pub fn Roster.find(self, name: Str) -> Size? { @numbers.get(name) }
 
 pub fn Roster.is_in_team(self, member: Size, team: Size) -> Bool { @teams_of[member].has(team) }
 
-pub fn Roster.largest_team(self, member: Size) -> Size? {
-  @teams_of[member].max_by(team => @team_sizes[team])
+pub fn Roster.teams(self, member: Size) -> [Size] { @teams_of[member] }
+
+// Puts teammates next to each other. Where teams overlap, the largest stay together.
+pub fn Roster.grouped_by_team(self, members: [Size]) -> List<Size> {
+  members.sorted_by(member => @teams_of[member].map(team => (-@team_sizes[team], team)).sorted())
 }
 
 pub fn Roster.allows(self, reviewer: Size, author: Size) -> Bool {

@@ -73,24 +73,23 @@ fn tally_finished(finished: [Review], group: Set<Text>, dropouts: Set<Text>) -> 
 // For each author, how many of the reviewers may review them, up to the number that they take.
 fn count_partners(round: Round, roster: Roster, reviewers: [Text], authors: [Text]) -> List<Int> {
   // The usual shortage is a team that's too large. Trying each of its members on every other would
-  // take quadratic time, so for a large team, the reviewers outside it are found once.
-  var outsiders = Map<Size, List<Text>>(), counts = List<Int>()
+  // take quadratic time, so authors in the same large teams share a list of those outside them.
+  var outsiders = Map<List<Size>, List<Text>>(), counts = List<Int>()
   for author in authors {
-    member = roster.find(author) else panic("the authors are members")
-    if roster.largest_team(member) is some(team) and 2 * round.teams[team].size > reviewers.size {
-      if not outsiders.has(team) { outsiders[team] = outside(round.teams[team], reviewers) }
-      counts.push(count_up_to(round, roster, outsiders[team], author))
-    } else {
-      counts.push(count_up_to(round, roster, reviewers, author))
-    }
+    large = teams_of(roster, author).filter(team => 2 * round.teams[team].size > reviewers.size)
+    if not outsiders.has(large) { outsiders[large] = outside(roster, large, reviewers) }
+    counts.push(count_up_to(round, roster, outsiders[large], author))
   }
 
   counts
 }
 
-fn outside(team: [Text], names: [Text]) -> List<Text> {
-  teammates = Set.of(team)
-  names.filter(name => not teammates.has(name))
+fn teams_of(roster: Roster, name: Str) -> [Size] {
+  roster.teams(roster.find(name) else panic("only members are measured"))
+}
+
+fn outside(roster: Roster, teams: [Size], names: [Text]) -> List<Text> {
+  names.filter(name => not teams_of(roster, name).any(team => teams.has(team)))
 }
 
 fn count_up_to(round: Round, roster: Roster, reviewers: [Text], author: Text) -> Int {

@@ -74,6 +74,15 @@ fn run_line(size: Size) {
   timed("{size} members in a line", () => assign(round).size == size)
 }
 
+// Everyone is in one of two departments and in one of two offices, which leaves them a quarter of
+// the members to review. If the quarters aren't equal, that's too few.
+fn crossed_teams(size: Size) -> Round {
+  var round = round_of(size, 3, size.ceil_div(2)), offices: List<List<Text>> = [[], []]
+  for number, name in round.members { offices[number % 2].push(name) }
+  round.teams += offices
+  round
+}
+
 fn main() {
   run_course()
   half = course_size / 2
@@ -84,6 +93,11 @@ fn main() {
     () => is_short_of(round_of(course_size, 3, course_size), course_size),
   )
   timed("400 reviews each", () => assign(round_of(1000, 400, 500)).size == 400_000)
+  timed("departments and offices", () => assign(crossed_teams(course_size)).size == 3 * course_size)
+  timed(
+    "the same, with one member too many",
+    () => is_short_of(crossed_teams(course_size + 1), course_size / 4 + 1),
+  )
   run_crowded_history(500)
   run_line(1000)
 }
