@@ -22,6 +22,9 @@ pub type Shortage = shortage.Shortage
 // No other assignment repeats earlier reviews less, counting each as often as it was given.
 pub fn assign(round: Round) -> List<Review> fails Shortage | InputError {
   claim if succeeds { round.is_met_by(result) }
+  claim if fails Shortage(_) {
+    every reviews: List<Review> { not round.is_met_by(reviews) }
+  }
 
   complete(round, Progress {})
 }
@@ -32,6 +35,8 @@ pub fn repair(round: Round, progress: Progress) -> Repair fails Shortage | Input
   claim if succeeds {
     progress.is_completed_by(round, result.counted) and result.follows(progress)
   }
+
+  claim if fails Shortage(_) { progress.is_hopeless(round) }
 
   // Nobody's finished work is lost or called off.
   claim if succeeds {
@@ -57,6 +62,7 @@ pub fn repair(round: Round, progress: Progress) -> Repair fails Shortage | Input
 
 fn complete(round: Round, progress: Progress) -> List<Review> fails Shortage | InputError {
   claim if succeeds { progress.is_completed_by(round, result) }
+  claim if fails Shortage(_) { progress.is_hopeless(round) }
 
   roster = Roster.of(round)
   under_way.validate(round, roster, progress)
@@ -68,6 +74,10 @@ fn complete(round: Round, progress: Progress) -> List<Review> fails Shortage | I
 
       reviews
     }
-    :stuck(reviewers) => fail shortage.measure(round, roster, progress, reviewers)
+    :stuck(suspects) => {
+      confirmed = shortage.confirm(round, roster, progress, suspects)
+        else panic("the search gave up on members who aren't short of partners")
+      fail confirmed
+    }
   }
 }

@@ -55,3 +55,8 @@ pub spec fn Progress.is_completed_by(self, round: Round, reviews: [Review]) -> B
     and (every review in @finished { @involves_dropout(review) or reviews.has(review) })
     and every name in round.members { @dropouts.has(name) or round.is_even_for(name, reviews) }
 }
+
+// Whether no reviews at all would complete the round.
+pub spec fn Progress.is_hopeless(self, round: Round) -> Bool {
+  every reviews: List<Review> { not @is_completed_by(round, reviews) }
+}

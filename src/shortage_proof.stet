@@ -1,0 +1,211 @@
+// Why a shortage rules out every assignment. The proof counts the group's reviews twice: once by
+// reviewer, which gives what they need, and once by author, which gives what's available.
+
+part of shortage
+
+spec fn Inquiry.is_about(self, round: Round, progress: Progress) -> Bool {
+  has_no_repeats(@group)
+    and has_no_repeats(@staying)
+    and has_no_repeats(@finished)
+    and @dropouts == progress.dropouts
+    and (every name in @group { @staying.has(name) })
+    and (every name in @staying { round.members.has(name) and not @dropouts.has(name) })
+    and (every name in round.members { @staying.has(name) or @dropouts.has(name) })
+    and (every review in @finished { progress.finished.has(review) })
+    and every review in progress.finished { @finished.has(review) }
+}
+
+spec fn Tally.counts(self, inquiry: Inquiry, reviews: [Review]) -> Bool {
+  @to_dropouts == inquiry.to_dropouts(reviews)
+    and (every author: Text {
+      (@from_others.get(author) else 0) == inquiry.from_others(reviews, author)
+    })
+    and every author: Text {
+      (@from_dropouts.get(author) else 0) == inquiry.from_dropouts(reviews, author)
+    }
+}
+
+spec fn Inquiry.from_group(self, reviews: [Review], author: Text) -> Int {
+  reviews.count(review => review.author == author and @group.has(review.reviewer))
+}
+
+proof fn needs_fit_in_capacity(
+  round: Round,
+  progress: Progress,
+  inquiry: Inquiry,
+  reviews: [Review],
+) {
+  require inquiry.is_about(round, progress), progress.is_completed_by(round, reviews)
+  claim inquiry.group.size * round.reviews_each <= inquiry.capacity(round)
+
+  group_gives_its_share(round, progress, inquiry, reviews)
+  dropouts_give_what_they_get(round, progress, inquiry, reviews)
+  count_within(
+    reviews,
+    inquiry.finished,
+    review => inquiry.group.has(review.reviewer) and inquiry.dropouts.has(review.author),
+  )
+  prove every author in inquiry.staying {
+    inquiry.from_group(reviews, author) <= inquiry.direct_limit(round, author)
+      and inquiry.from_group(reviews, author) + inquiry.from_dropouts(reviews, author)
+        <= inquiry.shared_limit(round, author)
+  } by {
+    author_takes_no_more(round, progress, inquiry, reviews, author)
+  }
+}
+
+proof fn group_gives_its_share(
+  round: Round,
+  progress: Progress,
+  inquiry: Inquiry,
+  reviews: [Review],
+) {
+  require inquiry.is_about(round, progress), progress.is_completed_by(round, reviews)
+  claim inquiry.group.size * round.reviews_each
+    == inquiry.to_dropouts(reviews)
+      + inquiry.staying.sum(author => inquiry.from_group(reviews, author))
+
+  count_even(round, reviews, inquiry.group)
+  count_by_author(reviews, inquiry.group, inquiry.staying)
+  prove reviews.count(review => inquiry.group.has(review.reviewer))
+    == inquiry.to_dropouts(reviews) + between(reviews, inquiry.group, inquiry.staying)
+}
+
+// Those who stay give as many reviews as they receive, so the dropouts must too.
+proof fn dropouts_give_what_they_get(
+  round: Round,
+  progress: Progress,
+  inquiry: Inquiry,
+  reviews: [Review],
+) {
+  require inquiry.is_about(round, progress), progress.is_completed_by(round, reviews)
+  claim inquiry.to_dropouts(reviews)
+    <= inquiry.staying.sum(author => inquiry.from_dropouts(reviews, author))
+
+  count_even(round, reviews, inquiry.staying)
+  count_by_author(reviews, inquiry.dropouts, inquiry.staying)
+  count_splits(
+    reviews,
+    review => inquiry.staying.has(review.author),
+    review => inquiry.staying.has(review.reviewer) and inquiry.staying.has(review.author),
+    review => inquiry.dropouts.has(review.reviewer) and inquiry.staying.has(review.author),
+  )
+  count_splits(
+    reviews,
+    review => inquiry.staying.has(review.reviewer),
+    review => inquiry.staying.has(review.reviewer) and inquiry.staying.has(review.author),
+    review => inquiry.staying.has(review.reviewer) and inquiry.dropouts.has(review.author),
+  )
+  prove inquiry.to_dropouts(reviews) <= between(reviews, inquiry.staying, inquiry.dropouts)
+}
+
+proof fn author_takes_no_more(
+  round: Round,
+  progress: Progress,
+  inquiry: Inquiry,
+  reviews: [Review],
+  author: Text,
+) {
+  require inquiry.is_about(round, progress), progress.is_completed_by(round, reviews)
+  require inquiry.staying.has(author)
+  claim inquiry.from_group(reviews, author) <= partners(round, inquiry.group, author)
+  claim inquiry.from_dropouts(reviews, author) <= inquiry.from_dropouts(inquiry.finished, author)
+  claim inquiry.from_group(reviews, author) + inquiry.from_dropouts(reviews, author)
+    <= round.reviews_each - inquiry.from_others(inquiry.finished, author)
+
+  pigeonhole(
+    reviews.filter(review => review.author == author and inquiry.group.has(review.reviewer)),
+    review => review.reviewer,
+    inquiry.group.filter(reviewer => round.allows(reviewer, author)),
+  )
+  count_within(
+    reviews,
+    inquiry.finished,
+    review => review.author == author and inquiry.dropouts.has(review.reviewer),
+  )
+  count_within(inquiry.finished, reviews, review => {
+    review.author == author
+      and not inquiry.dropouts.has(review.reviewer)
+      and not inquiry.group.has(review.reviewer)
+  })
+
+  prove inquiry.from_group(reviews, author)
+      + inquiry.from_dropouts(reviews, author)
+      + inquiry.from_others(reviews, author)
+    == reviews.count(review => review.author == author)
+}
+
+spec fn between(reviews: [Review], reviewers: [Text], authors: [Text]) -> Int {
+  reviews.count(review => reviewers.has(review.reviewer) and authors.has(review.author))
+}
+
+proof fn count_even(round: Round, reviews: [Review], names: [Text]) {
+  require has_no_repeats(names), every name in names { round.is_even_for(name, reviews) }
+  claim reviews.count(review => names.has(review.reviewer)) == names.size * round.reviews_each
+  claim reviews.count(review => names.has(review.author)) == names.size * round.reviews_each
+
+  if names.last() is some(last) {
+    rest = names[..names.size - 1]
+    count_even(round, reviews, rest)
+    count_splits(
+      reviews,
+      review => names.has(review.reviewer),
+      review => rest.has(review.reviewer),
+      review => review.reviewer == last,
+    )
+    count_splits(
+      reviews,
+      review => names.has(review.author),
+      review => rest.has(review.author),
+      review => review.author == last,
+    )
+  }
+}
+
+proof fn count_splits(
+  reviews: [Review],
+  both: fn(Review) -> Bool,
+  one: fn(Review) -> Bool,
+  other: fn(Review) -> Bool,
+) {
+  require every review in reviews { Int(both(review)) == Int(one(review)) + Int(other(review)) }
+  claim reviews.count(both) == reviews.count(one) + reviews.count(other)
+}
+
+proof fn count_by_author(reviews: [Review], reviewers: [Text], authors: [Text]) {
+  require has_no_repeats(authors)
+  claim between(reviews, reviewers, authors) == authors.sum(author => {
+    reviews.count(review => review.author == author and reviewers.has(review.reviewer))
+  })
+
+  if authors.size > 0 {
+    count_by_author(reviews, reviewers, authors[..authors.size - 1])
+  }
+}
+
+proof fn count_within(part: [Review], whole: [Review], is_counted: fn(Review) -> Bool) {
+  require has_no_repeats(part),
+    every review in part {
+      if is_counted(review) { whole.has(review) }
+    }
+
+  claim part.count(is_counted) <= whole.count(is_counted)
+
+  pigeonhole(part.filter(is_counted), review => review, whole.filter(is_counted))
+}
+
+spec fn is_outside(round: Round, teams: [Size], name: Text) -> Bool {
+  every team in teams {
+    not (team < round.teams.size and round.teams[team].has(name))
+  }
+}
+
+spec fn not_in(round: Round, teams: [Size], names: [Text]) -> [Text] {
+  names.filter(name => is_outside(round, teams, name))
+}
+
+proof fn teammates_are_no_partners(round: Round, teams: [Size], reviewers: [Text], author: Text) {
+  require every team in teams { team < round.teams.size and round.teams[team].has(author) }
+  claim partners(round, not_in(round, teams, reviewers), author)
+    == partners(round, reviewers, author)
+}
