@@ -26,7 +26,9 @@ pub fn assign(round: Round) -> List<Review> fails Shortage | InputError {
     every reviews: List<Review> { not round.is_met_by(reviews) }
   }
 
-  complete(round, Progress {})
+  claim (fails InputError(_)) == not round.is_well_formed()
+
+  complete(round, Roster.of(round), Progress {})
 }
 
 // Returns reviews that give everyone who stays their exact numbers. It counts as many finished
@@ -52,20 +54,21 @@ pub fn repair(round: Round, progress: Progress) -> Repair fails Shortage | Input
     }
   }
 
-  // Without a dropout, nobody does more than was asked.
+  // Only a dropout can leave somebody's finished work uncounted.
   claim if succeeds {
     every review in result.extra { progress.involves_dropout(review) }
   }
 
-  changes.compare(progress, complete(round, progress))
+  roster = Roster.of(round)
+  under_way.validate(round, roster, progress)
+  changes.compare(progress, complete(round, roster, progress))
 }
 
-fn complete(round: Round, progress: Progress) -> List<Review> fails Shortage | InputError {
+fn complete(round: Round, roster: Roster, progress: Progress) -> List<Review> fails Shortage {
+  proved require roster.describes(round)
   claim if succeeds { progress.is_completed_by(round, result) }
   claim if fails Shortage(_) { progress.is_hopeless(round) }
 
-  roster = Roster.of(round)
-  under_way.validate(round, roster, progress)
   match take search.propose(round, roster, progress) {
     :reviews(reviews) => {
       if not check.completes(round, roster, progress, reviews) {

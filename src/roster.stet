@@ -11,6 +11,7 @@ pub type Roster {
 }
 
 pub fn Roster.of(round: Round) -> Roster fails InputError {
+  claim succeeds == round.is_well_formed()
   claim if succeeds { result.describes(round) }
 
   numbers = number_members(round.members)
@@ -72,6 +73,7 @@ fn number_members(members: [Text]) -> Map<Text, Size> fails InputError {
 // let a conflict through.
 fn index_teams(round: Round, numbers: Map<Text, Size>) -> List<List<Size>> fails InputError {
   proved require is_numbering(numbers, round.members)
+  claim succeeds == round.has_known_teams()
   claim if succeeds { is_team_index(result, round.members, round.teams) }
 
   var teams_of = List.filled(round.members.size, List<Size>())
@@ -91,6 +93,7 @@ fn index_teams(round: Round, numbers: Map<Text, Size>) -> List<List<Size>> fails
 
 fn index_forbidden(round: Round, numbers: Map<Text, Size>) -> Set<(Size, Size)> fails InputError {
   proved require is_numbering(numbers, round.members)
+  claim succeeds == round.has_known_pairs()
   claim if succeeds { is_pair_index(result, round.members, round.forbidden) }
 
   var pairs = Set<(Size, Size)>()

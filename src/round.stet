@@ -39,6 +39,21 @@ InputError is Shown {
   }
 }
 
+// Whether the round lists each member once, and names nobody else in a team or a forbidden pair.
+pub spec fn Round.is_well_formed(self) -> Bool {
+  has_no_repeats(@members) and @has_known_teams() and @has_known_pairs()
+}
+
+pub spec fn Round.has_known_teams(self) -> Bool {
+  every team in @teams {
+    every name in team { @members.has(name) }
+  }
+}
+
+pub spec fn Round.has_known_pairs(self) -> Bool {
+  every pair in @forbidden { @members.has(pair.0) and @members.has(pair.1) }
+}
+
 pub spec fn Round.is_met_by(self, reviews: [Review]) -> Bool {
   has_no_repeats(reviews)
     and (every review in reviews { @permits(review) })
