@@ -9,11 +9,28 @@
   asked for another. The alternatives are to refuse the repair or to leave an author short.
 
 ## Rules that must always hold
-1. I give exactly the requested number of reviews, and I receive exactly that many.
+1. I give exactly the requested number of reviews, and I receive exactly that many, apart from extras.
 2. I never review myself, a teammate, someone I'm forbidden to be paired with, or anyone twice.
 3. A review that's finished is never taken away.
 4. After I drop out, I'm asked for no review, and nobody is asked to review me.
 5. I'm told that there's no assignment only if there is none, and the members who are named really
    have too few partners between them.
-6. Nobody gets a past pairing again if a wholly fresh assignment exists.
-7. A repair cancels no more of the reviews that are under way than it has to.
+6. A new round gives nobody a past pairing again if a wholly fresh assignment exists.
+7. A repair counts all the finished work that it can, and cancels no more of the reviews that are
+   under way than that takes.
+
+## Other rules
+- A past pairing has a direction. If I reviewed you, your reviewing me is still fresh.
+- Two members may review each other in the same round.
+- Earlier reviews that name a non-member are ignored. Anywhere else, such a name is refused.
+- With no members, or no reviews each, the assignment is empty.
+- If the number of reviews is at least the number of members, the shortage names just the first
+  member who stays.
+- A shortage always names reviewers. If it's an author who can't be served in a repair, it names the
+  reviewers who are left with too few others to review, and they may be many.
+- A repair may be given a changed round. It takes in new members, and cancels an unfinished review
+  that has become a conflict. A finished one that has become a conflict is refused.
+- A finished review is kept even if it was never assigned.
+- A review or a dropout that's listed twice in the progress counts once.
+- A finished review between two dropouts is extra.
+- An extra may be counted again by a later repair, which may then cancel the review that replaced it.
