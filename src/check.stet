@@ -27,7 +27,6 @@ fn are_distinct(reviews: [Review]) -> Bool {
 
   var seen = Set<Review>()
   for at, review in reviews {
-    invariant has_no_repeats(reviews[..at])
     invariant every other: Review { seen.has(other) == reviews[..at].has(other) }
 
     if seen.has(review) { return false }

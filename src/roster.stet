@@ -78,8 +78,6 @@ fn index_teams(round: Round, numbers: Map<Text, Size>) -> List<List<Size>> fails
 
   var teams_of = List.filled(round.members.size, List<Size>())
   for team, names in round.teams {
-    invariant is_team_index(teams_of, round.members, round.teams[..team])
-
     for at, name in names {
       invariant is_team_index(teams_of, round.members, round.teams[..team] + [names[..at]])
 

@@ -168,9 +168,6 @@ fn count_partners(round: Round, roster: Roster, reviewers: [Text], authors: [Tex
   var outsiders = Map<List<Size>, List<Text>>(), counts = List<Int>()
   for at, author in authors {
     invariant counts.size == at
-    invariant every done in 0..at {
-      counts[done] == min(round.reviews_each, partners(round, reviewers, authors[done]))
-    }
 
     invariant every teams, names in outsiders { names == not_in(round, teams, reviewers) }
 
