@@ -54,6 +54,9 @@ pub fn repair(round: Round, progress: Progress) -> Repair fails Shortage | Input
     }
   }
 
+  // Nobody reviews the same person twice, even as an extra.
+  claim if succeeds { rules.has_no_repeats(result.all()) }
+
   // Only a dropout can leave somebody's finished work uncounted.
   claim if succeeds {
     every review in result.extra { progress.involves_dropout(review) }

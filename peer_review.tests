@@ -119,6 +119,15 @@ test "a repair says what's new and what's called off" {
   }
 }
 
+test "a review or a dropout that's listed twice is reported once" {
+  expect repair(four, after("ab bc cd da da ab", "cd ab cd ab", "dd")) == Repair {
+    counted: reviews("ab bc ca"),
+    extra: reviews("cd"),
+    added: reviews("ca"),
+    canceled: reviews("da"),
+  }
+}
+
 test "a finished review that can't be counted stands as an extra" {
   extra = reviews(each("cd", "da"))
   repaired = repair(four, Progress { ..after("ab bc cd da", "", "d"), finished: extra + extra })
