@@ -39,6 +39,19 @@ pub fn repair(round: Round, progress: Progress) -> Repair fails Shortage | Input
   }
 
   claim if fails Shortage(_) { progress.is_hopeless(round) }
+  claim (fails InputError(_)) == not (round.is_well_formed() and progress.fits(round))
+
+  // A round that can still be completed isn't refused, unless a name or a finished review is wrong.
+  claim every reviews: List<Review> {
+    if round.is_well_formed()
+        and progress.names_only(round.members)
+        and (every review in progress.finished { round.permits(review) })
+        and progress.is_completed_by(round, reviews) {
+      succeeds
+    }
+  } by {
+    under_way.fits_if_completed(round, progress, reviews)
+  }
 
   // Nobody's finished work is lost or called off.
   claim if succeeds {
@@ -54,8 +67,10 @@ pub fn repair(round: Round, progress: Progress) -> Repair fails Shortage | Input
     }
   }
 
-  // Nobody reviews the same person twice, even as an extra.
-  claim if succeeds { rules.has_no_repeats(result.all()) }
+  // Nobody reviews themselves, a teammate, a forbidden partner or anyone twice, even as an extra.
+  claim if succeeds {
+    rules.has_no_repeats(result.all()) and every review in result.all() { round.permits(review) }
+  }
 
   // Only a dropout can leave somebody's finished work uncounted.
   claim if succeeds {

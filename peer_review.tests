@@ -82,6 +82,10 @@ test "failures explain themselves" {
     == "a, b must give 2 reviews, but can give at most 1"
   expect "{InputError.unknown_member("x")}" == "x isn't a member"
   expect "{InputError.duplicate_member("x")}" == "x is listed as a member twice"
+  expect "{InputError.finished_conflict(reviews("ab")[0])}"
+    == "a has reviewed b, which isn't allowed"
+  expect "{InputError.too_many_finished("x")}"
+    == "x has given or received too many finished reviews"
 }
 
 const four = Round { members: names("abcd"), reviews_each: 1 }
@@ -171,4 +175,14 @@ test "progress that doesn't fit the round is refused" {
     Round { ..four, teams: [names("ab")] },
     after("", "ab", ""),
   ) fails :finished_conflict(Review { reviewer: "a", author: "b" })
+}
+
+test "a finished review with a conflict is refused even if it would only be an extra" {
+  round = Round { ..four, teams: [names("ad")], forbidden: [("d", "b")] }
+  finished = each("dd", "ad", "da", "bd", "db")
+  expect repair(round, after("", finished, "d")) fails :finished_conflict(_)
+}
+
+test "finished reviews by or of dropouts are never too many" {
+  expect repair(four, after("", "ab ad db dc", "d")).extra == reviews("ad db dc")
 }

@@ -35,7 +35,9 @@ pub fn compare(progress: Progress, take counted: List<Review>) -> Repair {
 fn select(reviews: [Review], is_wanted: pure fn(Review) -> Bool) -> List<Review> {
   proved require has_no_repeats(reviews)
   claim has_no_repeats(result)
-  claim every review: Review { result.has(review) == (reviews.has(review) and is_wanted(review)) }
+  claim every review: Review {
+    result.has(review) == (reviews.has(review) and is_wanted(review))
+  }
 
   reviews.filter(is_wanted)
 }

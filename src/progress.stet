@@ -1,5 +1,6 @@
 // How far a round has got, and what a repair of it has to keep.
 
+import ./counting { count_within }
 import ./roster { Roster }
 import ./round { InputError, Review, Round, has_no_repeats }
 
@@ -14,20 +15,43 @@ pub data Progress {
 }
 
 pub fn validate(round: Round, roster: Roster, progress: Progress) fails InputError {
+  proved require roster.describes(round)
+  claim succeeds == progress.fits(round)
+
+  require_members(round, roster, progress)
+  dropouts = Set.of(progress.dropouts)
+  finished = Set.of(progress.finished).keys()
+  var given = Map<Text, Int>(), received = Map<Text, Int>()
+  for at, review in finished {
+    invariant every earlier in finished[..at] { round.permits(earlier) }
+    invariant every name: Text {
+      (given.get(name) else 0) == progress.given(finished[..at], name) <= round.reviews_each
+    }
+
+    invariant every name: Text {
+      (received.get(name) else 0) == progress.received(finished[..at], name) <= round.reviews_each
+    }
+
+    if not roster.permits(review.reviewer, review.author) { fail :finished_conflict(review) }
+    if not dropouts.has(review.reviewer) and not dropouts.has(review.author) {
+      prove progress.given(finished[..at + 1], review.reviewer)
+        <= progress.given(finished, review.reviewer)
+      prove progress.received(finished[..at + 1], review.author)
+        <= progress.received(finished, review.author)
+      count_finished(edit given, review.reviewer, round.reviews_each)
+      count_finished(edit received, review.author, round.reviews_each)
+    }
+  }
+}
+
+fn require_members(round: Round, roster: Roster, progress: Progress) fails InputError {
+  proved require roster.describes(round)
+  claim succeeds == progress.names_only(round.members)
+
   for name in progress.dropouts { require_member(roster, name) }
   for review in progress.assigned + progress.finished {
     require_member(roster, review.reviewer)
     require_member(roster, review.author)
-  }
-
-  dropouts = Set.of(progress.dropouts)
-  var given = Map<Text, Int>(), received = Map<Text, Int>()
-  for review in Set.of(progress.finished) {
-    if not roster.permits(review.reviewer, review.author) { fail :finished_conflict(review) }
-    if not dropouts.has(review.reviewer) and not dropouts.has(review.author) {
-      count_finished(edit given, review.reviewer, round.reviews_each)
-      count_finished(edit received, review.author, round.reviews_each)
-    }
   }
 }
 
@@ -38,6 +62,32 @@ fn require_member(roster: Roster, name: Str) fails InputError {
 fn count_finished(edit counts: Map<Text, Int>, name: Text, most: Size) fails InputError {
   counts.increment(name)
   if counts[name] > most { fail :too_many_finished(name) }
+}
+
+// Whether the progress names only members, and its finished reviews haven't broken a rule already.
+pub spec fn Progress.fits(self, round: Round) -> Bool {
+  finished = Set.of(@finished).keys()
+  @names_only(round.members)
+    and (every review in @finished { round.permits(review) })
+    and every name in round.members {
+      @given(finished, name) <= round.reviews_each
+        and @received(finished, name) <= round.reviews_each
+    }
+}
+
+pub spec fn Progress.names_only(self, members: [Text]) -> Bool {
+  (every name in @dropouts { members.has(name) }) and every review in @assigned + @finished {
+    members.has(review.reviewer) and members.has(review.author)
+  }
+}
+
+// How many of these reviews a member gives, leaving out those by or of dropouts.
+spec fn Progress.given(self, reviews: [Review], name: Text) -> Int {
+  reviews.count(review => review.reviewer == name and not @involves_dropout(review))
+}
+
+spec fn Progress.received(self, reviews: [Review], name: Text) -> Int {
+  reviews.count(review => review.author == name and not @involves_dropout(review))
 }
 
 pub spec fn Progress.involves_dropout(self, review: Review) -> Bool {
@@ -59,4 +109,28 @@ pub spec fn Progress.is_completed_by(self, round: Round, reviews: [Review]) -> B
 // Whether no reviews at all would complete the round.
 pub spec fn Progress.is_hopeless(self, round: Round) -> Bool {
   every reviews: List<Review> { not @is_completed_by(round, reviews) }
+}
+
+// Nobody has finished too many reviews if an assignment has room for them all.
+pub proof fn fits_if_completed(round: Round, progress: Progress, reviews: [Review]) {
+  require progress.names_only(round.members), progress.is_completed_by(round, reviews)
+  require every review in progress.finished { round.permits(review) }
+  claim progress.fits(round)
+
+  finished = Set.of(progress.finished).keys()
+  prove every name in round.members {
+    progress.given(finished, name) <= round.reviews_each
+      and progress.received(finished, name) <= round.reviews_each
+  } by {
+    count_within(
+      finished,
+      reviews,
+      review => review.reviewer == name and not progress.involves_dropout(review),
+    )
+    count_within(
+      finished,
+      reviews,
+      review => review.author == name and not progress.involves_dropout(review),
+    )
+  }
 }

@@ -2,6 +2,7 @@
 
 part shortage_proof
 
+import ./counting { count_within }
 import ./progress { Progress }
 import ./roster { Roster }
 import ./round { Review, Round, has_no_repeats }

@@ -183,17 +183,6 @@ proof fn count_by_author(reviews: [Review], reviewers: [Text], authors: [Text]) 
   }
 }
 
-proof fn count_within(part: [Review], whole: [Review], is_counted: fn(Review) -> Bool) {
-  require has_no_repeats(part),
-    every review in part {
-      if is_counted(review) { whole.has(review) }
-    }
-
-  claim part.count(is_counted) <= whole.count(is_counted)
-
-  pigeonhole(part.filter(is_counted), review => review, whole.filter(is_counted))
-}
-
 spec fn is_outside(round: Round, teams: [Size], name: Text) -> Bool {
   every team in teams {
     not (team < round.teams.size and round.teams[team].has(name))

@@ -1,6 +1,6 @@
 // A slow and obvious version of the rules, which shares no code with the package.
 
-import peer_review { Progress, Review, Round }
+import peer_review { InputError, Progress, Review, Round }
 
 pub fn may_review(round: Round, reviewer: Text, author: Text) -> Bool {
   if reviewer == author { return false }
@@ -36,6 +36,37 @@ pub fn fixed(progress: Progress) -> List<Review> {
 pub fn given(reviews: [Review], name: Text) -> Int { reviews.count(each => each.reviewer == name) }
 
 pub fn received(reviews: [Review], name: Text) -> Int { reviews.count(each => each.author == name) }
+
+// The same progress with nothing listed twice, which the rest of this file takes for granted.
+pub fn tidied(progress: Progress) -> Progress {
+  Progress {
+    assigned: Set.of(progress.assigned).keys(),
+    finished: Set.of(progress.finished).keys(),
+    dropouts: Set.of(progress.dropouts).keys(),
+  }
+}
+
+// Everything that's wrong with the progress. A refusal may name any of them.
+pub fn mistakes(round: Round, progress: Progress) -> List<InputError> {
+  var found = List<InputError>(), names = copy progress.dropouts
+  for review in progress.assigned + progress.finished { names += [review.reviewer, review.author] }
+  for name in names {
+    if not round.members.has(name) { found.push(:unknown_member(name)) }
+  }
+
+  for review in progress.finished {
+    if not may_review(round, review.reviewer, review.author) {
+      found.push(:finished_conflict(review))
+    }
+  }
+
+  for name in round.members {
+    most = max(given(fixed(progress), name), received(fixed(progress), name))
+    if most > round.reviews_each { found.push(:too_many_finished(name)) }
+  }
+
+  found
+}
 
 // How much finished work goes uncounted, how much is canceled, and how much is repeated.
 pub fn harm(round: Round, progress: Progress, reviews: [Review]) -> (Int, Int, Int) {

@@ -2,6 +2,7 @@
 
 import peer_review { Progress, Review, Round }
 import random { Rng }
+import ./model
 
 pub fn random_round(edit rng: Rng, size: Size, reviews_each: Size) -> Round {
   members = List.filled_by(size, number => "m{number}")
@@ -34,4 +35,24 @@ pub fn random_progress(edit rng: Rng, round: Round, assigned: [Review]) -> Progr
     finished: rng.sample(assigned, rng.below(assigned.size + 1)),
     dropouts: rng.sample(round.members, rng.between(1, 1 + round.members.size / 4)),
   }
+}
+
+// Progress that no assignment led to. Anything in it may be listed twice, have a conflict or be
+// over the numbers, and now and then it names a stranger.
+pub fn untidy_progress(edit rng: Rng, round: Round) -> Progress {
+  names = if rng.chance(0.1) { round.members + ["stranger"] } else { copy round.members }
+  pairs = names.flat_map(reviewer => names.map(author => Review { reviewer, author }))
+  allowed = pairs.filter(review => model.may_review(round, review.reviewer, review.author))
+  most = round.members.size * round.reviews_each
+  Progress {
+    assigned: draw(edit rng, pairs, 2 * most),
+    finished: draw(edit rng, if rng.chance(0.1) { pairs } else { allowed }, most),
+    dropouts: draw(edit rng, names, names.size / 2),
+  }
+}
+
+// Up to `most` of the items, each of which may be drawn again.
+fn draw<T: Owned + Copy>(edit rng: Rng, items: [T], most: Size) -> List<T> {
+  if items.is_empty() { return [] }
+  List.filled_by(rng.below(most + 1), _ => items[rng.below(items.size)])
 }

@@ -1,17 +1,18 @@
 // Compares the package with a search of every possible assignment, on rounds of a few members.
 
-import peer_review { Progress, Review, Round, Shortage, assign, repair }
+import peer_review { InputError, Progress, Review, Round, Shortage, assign, repair }
 import random
 import ./model
 import ./samples
 
 // Returns whether there's an assignment.
-fn check(round: Round, progress: Progress) -> Bool {
+fn check(round: Round, given: Progress) -> Bool {
+  progress = model.tidied(given)
   choices = model.assignments(round, progress)
   reviews = (if progress == Progress {} {
     assign(round)
   } else {
-    repair(round, progress).counted
+    repair(round, given).counted
   }) catch Shortage(shortage) {
     expect choices.is_empty()
     check_numbers(round, progress, shortage)
@@ -90,4 +91,29 @@ test "random repairs of up to seven members" {
   }
 
   expect repaired > 100 and refused > 100
+}
+
+test "untidy progress is repaired, or refused for a mistake that it really has" {
+  var rng = random.new(3), repaired = 0, short = 0, mistaken = 0
+  for _ in 0..1500 {
+    (size, reviews_each) = (rng.between(2, 6), rng.between(1, 2))
+    round = samples.random_round(edit rng, size, reviews_each)
+    progress = samples.untidy_progress(edit rng, round)
+    mistakes = model.mistakes(round, model.tidied(progress))
+    if not mistakes.is_empty() {
+      expect refusal(round, progress) is some(mistake) and mistakes.has(mistake)
+      mistaken += 1
+    } else if check(round, progress) {
+      repaired += 1
+    } else {
+      short += 1
+    }
+  }
+
+  expect repaired > 200 and short > 200 and mistaken > 200
+}
+
+fn refusal(round: Round, progress: Progress) -> InputError? {
+  _ = repair(round, progress) catch InputError(mistake) { return mistake }
+  none
 }
