@@ -26,6 +26,7 @@ pub fn assign(round: Round) -> List<Review> fails Shortage | InputError {
     every reviews: List<Review> { not round.is_met_by(reviews) }
   }
 
+  claim if fails Shortage(found) { found.is_true_of(round, Progress {}) }
   claim (fails InputError(_)) == not round.is_well_formed()
 
   complete(round, Roster.of(round), Progress {})
@@ -38,7 +39,10 @@ pub fn repair(round: Round, progress: Progress) -> Repair fails Shortage | Input
     progress.is_completed_by(round, result.counted) and result.follows(progress)
   }
 
-  claim if fails Shortage(_) { progress.is_hopeless(round) }
+  claim if fails Shortage(found) {
+    progress.is_hopeless(round) and found.is_true_of(round, progress)
+  }
+
   claim (fails InputError(_)) == not (round.is_well_formed() and progress.fits(round))
 
   // A round that can still be completed isn't refused, unless a name or a finished review is wrong.
@@ -83,9 +87,11 @@ pub fn repair(round: Round, progress: Progress) -> Repair fails Shortage | Input
 }
 
 fn complete(round: Round, roster: Roster, progress: Progress) -> List<Review> fails Shortage {
-  proved require roster.describes(round)
+  proved require roster.describes(round) and progress.fits(round)
   claim if succeeds { progress.is_completed_by(round, result) }
-  claim if fails Shortage(_) { progress.is_hopeless(round) }
+  claim if fails Shortage(found) {
+    progress.is_hopeless(round) and found.is_true_of(round, progress)
+  }
 
   match take search.propose(round, roster, progress) {
     :reviews(reviews) => {

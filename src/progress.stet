@@ -1,6 +1,6 @@
 // How far a round has got, and what a repair of it has to keep.
 
-import ./counting { count_within }
+import ./counting { count_in_any_order, count_within, distinct }
 import ./roster { Roster }
 import ./round { InputError, Review, Round, has_no_repeats }
 
@@ -21,6 +21,7 @@ pub fn validate(round: Round, roster: Roster, progress: Progress) fails InputErr
   require_members(round, roster, progress)
   dropouts = Set.of(progress.dropouts)
   finished = Set.of(progress.finished).keys()
+  proof finished_in_any_order(progress, finished)
   var given = Map<Text, Int>(), received = Map<Text, Int>()
   for at, review in finished {
     invariant every earlier in finished[..at] { round.permits(earlier) }
@@ -66,7 +67,7 @@ fn count_finished(edit counts: Map<Text, Int>, name: Text, most: Size) fails Inp
 
 // Whether the progress names only members, and its finished reviews haven't broken a rule already.
 pub spec fn Progress.fits(self, round: Round) -> Bool {
-  finished = Set.of(@finished).keys()
+  finished = distinct(@finished)
   @names_only(round.members)
     and (every review in @finished { round.permits(review) })
     and every name in round.members {
@@ -94,16 +95,32 @@ pub spec fn Progress.involves_dropout(self, review: Review) -> Bool {
   @dropouts.has(review.reviewer) or @dropouts.has(review.author)
 }
 
-// Whether these reviews give everyone who stays their exact numbers, and keep the finished work
-// between them. A review by or of a dropout may be among them only if it's finished.
-pub spec fn Progress.is_completed_by(self, round: Round, reviews: [Review]) -> Bool {
+// Whether these reviews break no rule about who reviews whom, and keep the finished work between
+// those who stay. A review by or of a dropout may be among them only if it's finished.
+pub spec fn Progress.is_respected_by(self, round: Round, reviews: [Review]) -> Bool {
   has_no_repeats(reviews)
     and (every review in reviews { round.permits(review) })
     and (every review in reviews {
       if @involves_dropout(review) { @finished.has(review) }
     })
-    and (every review in @finished { @involves_dropout(review) or reviews.has(review) })
+    and every review in @finished { @involves_dropout(review) or reviews.has(review) }
+}
+
+// Whether they also give everyone who stays their exact numbers.
+pub spec fn Progress.is_completed_by(self, round: Round, reviews: [Review]) -> Bool {
+  @is_respected_by(round, reviews)
     and every name in round.members { @dropouts.has(name) or round.is_even_for(name, reviews) }
+}
+
+// Whether they could be a try at completing the round, which may fall short. Nobody who stays
+// receives too many, and each review of a dropout is made up for by one that a dropout gave.
+pub spec fn Progress.has_room_for(self, round: Round, reviews: [Review]) -> Bool {
+  @is_respected_by(round, reviews)
+    and (every name in round.members {
+      @dropouts.has(name) or reviews.count(review => review.author == name) <= round.reviews_each
+    })
+    and reviews.count(review => @dropouts.has(review.author))
+      <= reviews.count(review => @dropouts.has(review.reviewer))
 }
 
 // Whether no reviews at all would complete the round.
@@ -117,7 +134,7 @@ pub proof fn fits_if_completed(round: Round, progress: Progress, reviews: [Revie
   require every review in progress.finished { round.permits(review) }
   claim progress.fits(round)
 
-  finished = Set.of(progress.finished).keys()
+  finished = distinct(progress.finished)
   prove every name in round.members {
     progress.given(finished, name) <= round.reviews_each
       and progress.received(finished, name) <= round.reviews_each
@@ -130,6 +147,37 @@ pub proof fn fits_if_completed(round: Round, progress: Progress, reviews: [Revie
     count_within(
       finished,
       reviews,
+      review => review.author == name and not progress.involves_dropout(review),
+    )
+  }
+}
+
+// The finished reviews between those who stay are always a try, so a limit on tries says something.
+pub proof fn has_room_for_finished(round: Round, progress: Progress) {
+  require progress.fits(round)
+  claim progress.has_room_for(round, progress.settled())
+}
+
+pub spec fn Progress.settled(self) -> [Review] {
+  distinct(@finished).filter(review => not @involves_dropout(review))
+}
+
+proof fn finished_in_any_order(progress: Progress, finished: [Review]) {
+  require has_no_repeats(finished)
+  require every review: Review { finished.has(review) == progress.finished.has(review) }
+  claim every name: Text {
+    progress.given(finished, name) == progress.given(distinct(progress.finished), name)
+      and progress.received(finished, name) == progress.received(distinct(progress.finished), name)
+  } by {
+    other = distinct(progress.finished)
+    count_in_any_order(
+      finished,
+      other,
+      review => review.reviewer == name and not progress.involves_dropout(review),
+    )
+    count_in_any_order(
+      finished,
+      other,
       review => review.author == name and not progress.involves_dropout(review),
     )
   }

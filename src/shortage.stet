@@ -3,7 +3,7 @@
 part shortage_proof
 
 import ./counting { count_within }
-import ./progress { Progress }
+import ./progress { Progress, has_room_for_finished }
 import ./roster { Roster }
 import ./round { Review, Round, has_no_repeats }
 
@@ -21,6 +21,19 @@ Shortage is Shown {
     needed = @needed.with_noun("review", "reviews")
     "{@members.join(", ")} must give {needed}, but can give at most {@available}"
   }
+}
+
+// Whether it names members who stay, and no way of choosing reviews lets them give what they owe.
+pub spec fn Shortage.is_true_of(self, round: Round, progress: Progress) -> Bool {
+  has_no_repeats(@members)
+    and (every name in @members { round.members.has(name) and not progress.dropouts.has(name) })
+    and @needed == @members.size * round.reviews_each
+    and 0 <= @available < @needed
+    and every reviews: List<Review> {
+      if progress.has_room_for(round, reviews) {
+        reviews.count(review => @members.has(review.reviewer)) <= @available
+      }
+    }
 }
 
 // What it takes to judge whether one group of reviewers is short of partners.
@@ -44,8 +57,8 @@ type Tally {
 // Counts afresh what the suspects need and what's open to them, and returns none unless they're
 // really short. It's fastest if they're in a random order.
 pub fn confirm(round: Round, roster: Roster, progress: Progress, suspects: [Text]) -> Shortage? {
-  proved require roster.describes(round)
-  claim if result is some(shortage) { shortage.available < shortage.needed }
+  proved require roster.describes(round) and progress.fits(round)
+  claim if result is some(shortage) { shortage.is_true_of(round, progress) }
   claim if result is not none { progress.is_hopeless(round) }
 
   dropouts = Set.of(progress.dropouts)
@@ -62,13 +75,23 @@ pub fn confirm(round: Round, roster: Roster, progress: Progress, suspects: [Text
   available = count_available(round, roster, inquiry)
   if available >= needed { return none }
   prove inquiry.is_about(round, progress)
+  proof capacity_is_not_negative(round, progress, inquiry)
+  prove every reviews: List<Review> {
+    if progress.has_room_for(round, reviews) { inquiry.given(reviews) <= available }
+  } by {
+    gives_no_more_than_capacity(round, progress, inquiry, reviews)
+  }
+
   prove every reviews: List<Review> {
     if progress.is_completed_by(round, reviews) { needed <= available }
   } by {
-    needs_fit_in_capacity(round, progress, inquiry, reviews)
+    completion_has_room(round, progress, inquiry, reviews)
+    count_even(round, reviews, inquiry.group)
   }
 
-  Shortage { members: round.members.filter(name => group.has(name)), needed, available }
+  members = round.members.filter(name => group.has(name))
+  proof same_group(inquiry, members)
+  Shortage { members, needed, available }
 }
 
 // A review of a dropout can count only if one by a dropout does too, and that takes up room at its

@@ -1,5 +1,6 @@
-// Why a shortage rules out every assignment. The proof counts the group's reviews twice: once by
-// reviewer, which gives what they need, and once by author, which gives what's available.
+// Why a shortage's numbers are true, and rule out every assignment. The proof counts the group's
+// reviews twice: by reviewer, which gives what they need, and by author, which gives what's
+// available.
 
 part of shortage
 
@@ -29,16 +30,20 @@ spec fn Inquiry.from_group(self, reviews: [Review], author: Text) -> Int {
   reviews.count(review => review.author == author and @group.has(review.reviewer))
 }
 
-proof fn needs_fit_in_capacity(
+spec fn Inquiry.given(self, reviews: [Review]) -> Int {
+  reviews.count(review => @group.has(review.reviewer))
+}
+
+proof fn gives_no_more_than_capacity(
   round: Round,
   progress: Progress,
   inquiry: Inquiry,
   reviews: [Review],
 ) {
-  require inquiry.is_about(round, progress), progress.is_completed_by(round, reviews)
-  claim inquiry.group.size * round.reviews_each <= inquiry.capacity(round)
+  require inquiry.is_about(round, progress), progress.has_room_for(round, reviews)
+  claim inquiry.given(reviews) <= inquiry.capacity(round)
 
-  group_gives_its_share(round, progress, inquiry, reviews)
+  count_given_by_author(round, progress, inquiry, reviews)
   dropouts_give_what_they_get(round, progress, inquiry, reviews)
   count_within(
     reviews,
@@ -54,46 +59,89 @@ proof fn needs_fit_in_capacity(
   }
 }
 
-proof fn group_gives_its_share(
+proof fn capacity_is_not_negative(round: Round, progress: Progress, inquiry: Inquiry) {
+  require inquiry.is_about(round, progress), progress.fits(round)
+  claim inquiry.capacity(round) >= 0
+
+  has_room_for_finished(round, progress)
+  gives_no_more_than_capacity(round, progress, inquiry, progress.settled())
+}
+
+// The order in which the group is listed makes no difference.
+proof fn same_group(inquiry: Inquiry, members: [Text]) {
+  require has_no_repeats(inquiry.group), has_no_repeats(members)
+  require every name: Text { members.has(name) == inquiry.group.has(name) }
+  claim members.size == inquiry.group.size
+  claim every reviews: List<Review> {
+    reviews.count(review => members.has(review.reviewer)) == inquiry.given(reviews)
+  }
+
+  pigeonhole(members, name => name, inquiry.group)
+  pigeonhole(inquiry.group, name => name, members)
+}
+
+proof fn count_given_by_author(
+  round: Round,
+  progress: Progress,
+  inquiry: Inquiry,
+  reviews: [Review],
+) {
+  require inquiry.is_about(round, progress), progress.is_respected_by(round, reviews)
+  claim inquiry.given(reviews)
+    == inquiry.to_dropouts(reviews)
+      + inquiry.staying.sum(author => inquiry.from_group(reviews, author))
+
+  count_by_author(reviews, inquiry.group, inquiry.staying)
+  prove inquiry.given(reviews)
+    == inquiry.to_dropouts(reviews) + between(reviews, inquiry.group, inquiry.staying)
+}
+
+// Those who stay give as many reviews as they receive, so the dropouts must too.
+proof fn completion_has_room(
   round: Round,
   progress: Progress,
   inquiry: Inquiry,
   reviews: [Review],
 ) {
   require inquiry.is_about(round, progress), progress.is_completed_by(round, reviews)
-  claim inquiry.group.size * round.reviews_each
-    == inquiry.to_dropouts(reviews)
-      + inquiry.staying.sum(author => inquiry.from_group(reviews, author))
+  claim progress.has_room_for(round, reviews)
 
-  count_even(round, reviews, inquiry.group)
-  count_by_author(reviews, inquiry.group, inquiry.staying)
-  prove reviews.count(review => inquiry.group.has(review.reviewer))
-    == inquiry.to_dropouts(reviews) + between(reviews, inquiry.group, inquiry.staying)
+  count_even(round, reviews, inquiry.staying)
+  count_splits(
+    reviews,
+    _ => true,
+    review => inquiry.staying.has(review.author),
+    review => progress.dropouts.has(review.author),
+  )
+  count_splits(
+    reviews,
+    _ => true,
+    review => inquiry.staying.has(review.reviewer),
+    review => progress.dropouts.has(review.reviewer),
+  )
 }
 
-// Those who stay give as many reviews as they receive, so the dropouts must too.
 proof fn dropouts_give_what_they_get(
   round: Round,
   progress: Progress,
   inquiry: Inquiry,
   reviews: [Review],
 ) {
-  require inquiry.is_about(round, progress), progress.is_completed_by(round, reviews)
+  require inquiry.is_about(round, progress), progress.has_room_for(round, reviews)
   claim inquiry.to_dropouts(reviews)
     <= inquiry.staying.sum(author => inquiry.from_dropouts(reviews, author))
 
-  count_even(round, reviews, inquiry.staying)
   count_by_author(reviews, inquiry.dropouts, inquiry.staying)
   count_splits(
     reviews,
-    review => inquiry.staying.has(review.author),
-    review => inquiry.staying.has(review.reviewer) and inquiry.staying.has(review.author),
+    review => progress.dropouts.has(review.reviewer),
+    review => inquiry.dropouts.has(review.reviewer) and inquiry.dropouts.has(review.author),
     review => inquiry.dropouts.has(review.reviewer) and inquiry.staying.has(review.author),
   )
   count_splits(
     reviews,
-    review => inquiry.staying.has(review.reviewer),
-    review => inquiry.staying.has(review.reviewer) and inquiry.staying.has(review.author),
+    review => progress.dropouts.has(review.author),
+    review => inquiry.dropouts.has(review.reviewer) and inquiry.dropouts.has(review.author),
     review => inquiry.staying.has(review.reviewer) and inquiry.dropouts.has(review.author),
   )
   prove inquiry.to_dropouts(reviews) <= between(reviews, inquiry.staying, inquiry.dropouts)
@@ -106,7 +154,7 @@ proof fn author_takes_no_more(
   reviews: [Review],
   author: Text,
 ) {
-  require inquiry.is_about(round, progress), progress.is_completed_by(round, reviews)
+  require inquiry.is_about(round, progress), progress.has_room_for(round, reviews)
   require inquiry.staying.has(author)
   claim inquiry.from_group(reviews, author) <= partners(round, inquiry.group, author)
   claim inquiry.from_dropouts(reviews, author) <= inquiry.from_dropouts(inquiry.finished, author)

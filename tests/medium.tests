@@ -6,6 +6,7 @@ import peer_review { Progress, Review, Round, Shortage, assign, repair }
 import random
 import ./model
 import ./samples
+import ./shortages
 
 // The best assignment, or none if there's none. Each review that's still to give is a unit of flow.
 fn best_assignment(round: Round, progress: Progress) -> List<Review>? {
@@ -50,7 +51,8 @@ fn cost(round: Round, progress: Progress, review: Review) -> Int {
 fn check(round: Round, edit progress: Progress) -> Bool {
   best = best_assignment(round, progress)
   repaired = repair(round, progress) catch Shortage(shortage) {
-    expect best is none and shortage.available < shortage.needed
+    expect best is none
+    shortages.check(round, progress, shortage)
     return false
   }
 

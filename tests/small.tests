@@ -4,6 +4,7 @@ import peer_review { InputError, Progress, Review, Round, Shortage, assign, repa
 import random
 import ./model
 import ./samples
+import ./shortages
 
 // Returns whether there's an assignment.
 fn check(round: Round, given: Progress) -> Bool {
@@ -15,7 +16,7 @@ fn check(round: Round, given: Progress) -> Bool {
     repair(round, given).counted
   }) catch Shortage(shortage) {
     expect choices.is_empty()
-    check_numbers(round, progress, shortage)
+    shortages.check(round, progress, shortage)
     return false
   }
 
@@ -23,16 +24,6 @@ fn check(round: Round, given: Progress) -> Bool {
   harms = choices.map(choice => model.harm(round, progress, choice))
   expect model.harm(round, progress, reviews) == harms.min()
   true
-}
-
-fn check_numbers(round: Round, progress: Progress, shortage: Shortage) {
-  expect shortage.needed == shortage.members.size * round.reviews_each
-  expect 0 <= shortage.available < shortage.needed
-  if not progress.finished.is_empty() { return }
-  expect shortage.available == model.staying(round, progress).sum(author => {
-    partners = shortage.members.count(reviewer => model.may_review(round, reviewer, author))
-    min(partners, round.reviews_each)
-  })
 }
 
 test "every way to forbid pairs among five members" {
