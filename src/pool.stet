@@ -5,32 +5,17 @@
 // removed, in one step.
 
 import ./roster { Roster }
+import ./row { Row }
 
-// Every author from some place up to `end` is in this team.
-type Run { team: Size, end: Size }
-
-type Place {
-  author: Size,
-  // The run that starts here for each of the author's teams.
-  runs: List<Run>,
-  // This place itself until it's removed, and then a later one.
-  forward: Size,
+pub type Pool {
+  row: Row,
+  // For each place, that place itself until it's removed, and then a later one.
+  forward: List<Size>,
 }
 
-pub type Pool { places: List<Place> }
-
 // Searches are fastest if teammates are next to each other.
-pub fn Pool.of(roster: Roster, authors: [Size]) -> Pool {
-  var places =
-    List.filled_by(authors.size, at => Place { author: authors[at], runs: [], forward: at })
-  for at, author in reverse authors {
-    places[at].runs = roster.teams(author).map(team => {
-      rest = places.get(at + 1)?.runs.first_where(run => run.team == team)
-      Run { team, end: rest?.end else (at + 1) }
-    })
-  }
-
-  Pool { places }
+pub fn Pool.of(roster: Roster, take authors: List<Size>) -> Pool {
+  Pool { forward: List.filled_by(authors.size, at => Size(at)), row: Row.of(roster, authors) }
 }
 
 // Moves the cursor forward to the first author whom the reviewer may review, and who passes the
@@ -44,24 +29,21 @@ pub fn Pool.seek(
 ) -> Size? {
   loop {
     cursor = @skip_removed(cursor)
-    place = try @places.get(cursor)
-    if roster.allows(reviewer, place.author) and is_wanted(place.author) { return place.author }
-    cursor += 1
-    for run in place.runs {
-      if roster.is_in_team(reviewer, run.team) { cursor = max(cursor, run.end) }
-    }
+    author = try @row.authors.get(cursor)
+    if roster.allows(reviewer, author) and is_wanted(author) { return author }
+    cursor = @row.next_place(roster, reviewer, cursor)
   }
 }
 
 // Removes the author that a cursor is on, for every reviewer.
-pub fn Pool.remove(edit self, cursor: Size) { @places[cursor].forward = cursor + 1 }
+pub fn Pool.remove(edit self, cursor: Size) { @forward[cursor] = cursor + 1 }
 
 // Shortens the way as it goes, as union-find does.
 fn Pool.skip_removed(edit self, from: Size) -> Size {
   var at = from
-  while at < @places.size and @places[at].forward != at {
-    next = @places[at].forward
-    if next < @places.size { @places[at].forward = @places[next].forward }
+  while at < @forward.size and @forward[at] != at {
+    next = @forward[at]
+    if next < @forward.size { @forward[at] = @forward[next] }
     at = next
   }
 

@@ -28,10 +28,3 @@ test "a pool finds what a plain scan finds" (authors: List<Member>, steps: List<
     }
   }
 }
-
-test "each team's run ends at the first author who isn't in it" {
-  teams = [names("abc"), names("bcd")]
-  roster = Roster.of(Round { members: names("abcde"), reviews_each: 1, teams })
-  ends = Pool.of(roster, [0, 1, 2, 3, 4]).places.map(place => place.runs.map(run => run.end))
-  expect ends == [[3], [3, 4], [3, 4], [4], []]
-}

@@ -29,6 +29,10 @@ pub fn Roster.find(self, name: Str) -> Size? { @numbers.get(name) }
 
 pub fn Roster.is_in_team(self, member: Size, team: Size) -> Bool { @teams_of[member].has(team) }
 
+pub spec fn Roster.are_teammates(self, one: Size, other: Size) -> Bool {
+  one < @size() and other < @size() and any team in @teams_of[one] { @teams_of[other].has(team) }
+}
+
 pub fn Roster.teams(self, member: Size) -> [Size] { @teams_of[member] }
 
 // Puts teammates next to each other. Where teams overlap, the largest stay together.
