@@ -5,6 +5,7 @@ pub module
 
 import ./src/changes
 import ./src/check
+import ./src/cost_table { CostTable }
 import ./src/progress as under_way
 import ./src/roster { Roster }
 import ./src/round as rules
@@ -93,7 +94,8 @@ fn complete(round: Round, roster: Roster, progress: Progress) -> List<Review> fa
     progress.is_hopeless(round) and found.is_true_of(round, progress)
   }
 
-  match take search.propose(round, roster, progress) {
+  costs = CostTable.of(round, roster, progress)
+  match take search.propose(round, roster, costs) {
     :reviews(reviews) => {
       if not check.completes(round, roster, progress, reviews) {
         panic("the search found an assignment that breaks a rule")

@@ -15,10 +15,7 @@
 
 import ./cost { Cost, free }
 import ./pool { Pool }
-import ./roster { Roster }
-
-// A review, by the numbers of its members.
-pub data Pair { reviewer: Size, author: Size }
+import ./roster { Pair, Roster }
 
 // A link leads from its reviewer to its author, or the other way while it's chosen.
 type Link { pair: Pair, cost: Cost, is_chosen: Bool }
@@ -80,8 +77,6 @@ pub fn Network.new(roster: Roster, circle: [Size], reviews_each: Size) -> Networ
 
   network
 }
-
-pub fn Network.is_seated(self, member: Size) -> Bool { @seated[member] }
 
 // Chooses a review that no chain may drop. Like `offer`, this has to come before any shift.
 pub fn Network.settle(edit self, pair: Pair) {

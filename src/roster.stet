@@ -1,6 +1,17 @@
 // Numbers a round's members by their positions, and answers quickly who may review whom.
 
-import ./round { InputError, Round, has_no_repeats }
+import ./round { InputError, Review, Round, has_no_repeats }
+
+// A review, by the numbers of its members.
+pub data Pair { reviewer: Size, author: Size }
+
+pub spec fn Pair.review(self, round: Round) -> Review {
+  Review { reviewer: round.members[@reviewer], author: round.members[@author] }
+}
+
+pub spec fn Pair.is_in(self, round: Round) -> Bool {
+  @reviewer < round.members.size and @author < round.members.size
+}
 
 pub type Roster {
   numbers: Map<Text, Size>,
@@ -26,6 +37,11 @@ pub fn Roster.of(round: Round) -> Roster fails InputError {
 pub fn Roster.size(self) -> Size { @teams_of.size }
 
 pub fn Roster.find(self, name: Str) -> Size? { @numbers.get(name) }
+
+// It's none unless both are members.
+pub fn Roster.pair(self, review: Review) -> Pair? {
+  Pair { reviewer: try @find(review.reviewer), author: try @find(review.author) }
+}
 
 pub fn Roster.is_in_team(self, member: Size, team: Size) -> Bool { @teams_of[member].has(team) }
 

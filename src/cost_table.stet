@@ -1,0 +1,166 @@
+// What each review would cost, by the numbers of its members. The search chooses by this table, and
+// its answer is judged by it too, so the table is proved against the caller's own lists.
+
+import ./cost { Cost, free }
+import ./progress { Progress }
+import ./roster { Pair, Roster }
+import ./round { Review, Round }
+
+pub type CostTable {
+  // For each member, whether they stay.
+  pub readonly stays: List<Bool>,
+  // The finished reviews between those who stay, which every assignment has.
+  pub readonly settled: Set<Pair>,
+  // An open review that isn't listed is free.
+  pub readonly listed: Map<Pair, Cost>,
+}
+
+// Whether an assignment may either count this review or not.
+pub spec fn is_open(round: Round, progress: Progress, review: Review) -> Bool {
+  round.permits(review)
+    and if progress.finished.has(review) {
+      progress.dropouts.has(review.reviewer) != progress.dropouts.has(review.author)
+    } else {
+      not progress.involves_dropout(review)
+    }
+}
+
+// What it costs to count an open review.
+pub spec fn cost_of(round: Round, progress: Progress, review: Review) -> Cost {
+  if progress.finished.has(review) { return Cost { extra: -1 } }
+  Cost {
+    canceled: -Int(progress.assigned.has(review)),
+    repeats: round.earlier.count(other => other == review),
+  }
+}
+
+pub spec fn CostTable.describes(self, round: Round, progress: Progress) -> Bool {
+  marks_staying(@stays, round, progress) and every pair: Pair {
+    if pair.is_in(round) {
+      review = pair.review(round)
+      @settled.has(pair)
+          == (progress.finished.has(review) and not progress.involves_dropout(review))
+        and if is_open(round, progress, review) {
+          (@listed.get(pair) else free) == cost_of(round, progress, review)
+        }
+    }
+  }
+}
+
+pub fn CostTable.of(round: Round, roster: Roster, progress: Progress) -> CostTable {
+  proved require roster.describes(round)
+  claim result.describes(round, progress)
+
+  dropouts = Set.of(progress.dropouts)
+  stays = round.members.map(name => not dropouts.has(name))
+  var costs = unfinished_costs(round, roster, progress, stays), settled = Set<Pair>()
+  for at, review in progress.finished {
+    invariant every pair: Pair {
+      if pair.is_in(round) {
+        is_done = progress.finished[..at].has(pair.review(round))
+        settled.has(pair) == (is_done and stays[pair.reviewer] and stays[pair.author])
+      }
+    }
+
+    invariant every pair: Pair {
+      if pair.is_in(round) {
+        if progress.finished[..at].has(pair.review(round)) {
+          if stays[pair.reviewer] != stays[pair.author] { costs.get(pair) == Cost { extra: -1 } }
+        } else if is_allowed_in(round, stays, pair) {
+          is_unfinished_cost(
+            costs.get(pair) else free,
+            round.earlier,
+            progress.assigned,
+            pair.review(round),
+          )
+        }
+      }
+    }
+
+    pair = roster.pair(review) else continue
+    match (stays[pair.reviewer], stays[pair.author]) {
+      (true, true) => {
+        _ = costs.swap_remove(pair)
+        settled.add(pair)
+      }
+      (true, false) | (false, true) => costs[pair] = Cost { extra: -1 }
+      (false, false) => {}
+    }
+  }
+
+  CostTable { stays, settled, listed: costs }
+}
+
+// The numbers of the members who stay, in order.
+pub fn CostTable.staying(self) -> List<Size> {
+  List.filled_by(@stays.size, member => Size(member)).filter(member => @stays[member])
+}
+
+// The costs as they would be if no review were finished.
+fn unfinished_costs(
+  round: Round,
+  roster: Roster,
+  progress: Progress,
+  stays: [Bool],
+) -> Map<Pair, Cost> {
+  proved require roster.describes(round) and stays.size == round.members.size
+  claim has_costs(result, round, stays, round.earlier, progress.assigned)
+
+  var costs = Map<Pair, Cost>()
+  for at, review in round.earlier {
+    invariant has_costs(costs, round, stays, round.earlier[..at], [])
+
+    if roster.pair(review) is some(pair) and is_allowed(roster, stays, pair) {
+      costs.get_or_insert(pair, free).repeats += 1
+    }
+  }
+
+  for at, review in progress.assigned {
+    invariant has_costs(costs, round, stays, round.earlier, progress.assigned[..at])
+
+    if roster.pair(review) is some(pair) and is_allowed(roster, stays, pair) {
+      costs.get_or_insert(pair, free).canceled = -1
+    }
+  }
+
+  costs
+}
+
+// Whether a review could be asked for now.
+fn is_allowed(roster: Roster, stays: [Bool], pair: Pair) -> Bool {
+  stays[pair.reviewer] and stays[pair.author] and roster.allows(pair.reviewer, pair.author)
+}
+
+spec fn marks_staying(stays: [Bool], round: Round, progress: Progress) -> Bool {
+  stays.size == round.members.size
+    and every member, name in round.members { stays[member] == not progress.dropouts.has(name) }
+}
+
+spec fn is_allowed_in(round: Round, stays: [Bool], pair: Pair) -> Bool {
+  stays[pair.reviewer] and stays[pair.author] and round.permits(pair.review(round))
+}
+
+spec fn has_costs(
+  costs: Map<Pair, Cost>,
+  round: Round,
+  stays: [Bool],
+  earlier: [Review],
+  assigned: [Review],
+) -> Bool {
+  every pair: Pair {
+    if pair.is_in(round) and is_allowed_in(round, stays, pair) {
+      is_unfinished_cost(costs.get(pair) else free, earlier, assigned, pair.review(round))
+    }
+  }
+}
+
+spec fn is_unfinished_cost(
+  cost: Cost,
+  earlier: [Review],
+  assigned: [Review],
+  review: Review,
+) -> Bool {
+  cost.extra == 0
+    and cost.canceled == -Int(assigned.has(review))
+    and cost.repeats == earlier.count(other => other == review)
+}
