@@ -96,9 +96,13 @@ fn complete(round: Round, roster: Roster, progress: Progress) -> List<Review> fa
 
   costs = CostTable.of(round, roster, progress)
   match take search.propose(round, roster, costs) {
-    :reviews(reviews) => {
+    :reviews(reviews, prices) => {
       if not check.completes(round, roster, progress, reviews) {
         panic("the search found an assignment that breaks a rule")
+      }
+
+      if not prices.confirm(round, roster, progress, costs, reviews) {
+        panic("the search found an assignment that its prices don't show to be the best")
       }
 
       reviews

@@ -93,6 +93,10 @@ pub fn CostTable.of(round: Round, roster: Roster, progress: Progress) -> CostTab
 
 // The numbers of the members who stay, in order.
 pub fn CostTable.staying(self) -> List<Size> {
+  claim every member: Size {
+    result.has(member) == (member < @stays.size and @stays[member])
+  }
+
   List.filled_by(@stays.size, member => Size(member)).filter(member => @stays[member])
 }
 

@@ -15,6 +15,7 @@
 
 import ./cost { Cost, free }
 import ./pool { Pool }
+import ./prices { Prices }
 import ./roster { Pair, Roster }
 
 // A link leads from its reviewer to its author, or the other way while it's chosen.
@@ -119,6 +120,18 @@ pub fn Network.balance(edit self) -> Outcome {
   }
 
   :balanced(@settled + @links.filter(link => link.is_chosen).map(link => link.pair))
+}
+
+// Each member's prices, measured from that of the dropouts.
+pub fn Network.member_prices(self) -> Prices {
+  base = @prices[@dropout_node()]
+  Prices {
+    as_reviewer: List.filled_by(
+      @roster.size(),
+      member => @prices[@reviewer_node(member)].minus(base),
+    ),
+    as_author: List.filled_by(@roster.size(), member => @prices[@author_node(member)].minus(base)),
+  }
 }
 
 fn Network.dropout_node(self) -> Size { 2 * @roster.size() }

@@ -53,6 +53,8 @@ pub fn Roster.teams(self, member: Size) -> [Size] { @teams_of[member] }
 
 // Puts teammates next to each other. Where teams overlap, the largest stay together.
 pub fn Roster.grouped_by_team(self, members: [Size]) -> List<Size> {
+  claim is_permutation(result, members)
+
   members.sorted_by(member => @teams_of[member].map(team => (-@team_sizes[team], team)).sorted())
 }
 

@@ -4,11 +4,13 @@
 import random
 import ./cost_table { CostTable }
 import ./network { Network }
+import ./prices { Prices }
 import ./roster { Pair, Roster }
 import ./round { Review, Round }
 
 pub type Proposal =
-  | reviews(List<Review>)
+  // The prices show that no other reviews cost less.
+  | reviews(List<Review>, Prices)
   // These members can't all give their reviews. They're in the circle's random order.
   | stuck(List<Text>)
 
@@ -29,7 +31,7 @@ pub fn propose(round: Round, roster: Roster, costs: CostTable) -> Proposal {
   for pair, cost in costs.listed { network.offer(pair, cost) }
   for shift in 1..min(round.reviews_each + 1, circle.size) { network.choose_shift(shift) }
   match network.balance() {
-    :balanced(pairs) => :reviews(named(round, pairs))
+    :balanced(pairs) => :reviews(named(round, pairs), network.member_prices())
     :stuck(reviewers) => :stuck(reviewers.map(member => round.members[member]))
   }
 }
