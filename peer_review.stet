@@ -6,6 +6,7 @@ pub module
 import ./src/changes
 import ./src/check
 import ./src/cost_table { CostTable }
+import ./src/prices { justified_is_best }
 import ./src/progress as under_way
 import ./src/roster { Roster }
 import ./src/round as rules
@@ -89,7 +90,10 @@ pub fn repair(round: Round, progress: Progress) -> Repair fails Shortage | Input
 
 fn complete(round: Round, roster: Roster, progress: Progress) -> List<Review> fails Shortage {
   proved require roster.describes(round) and progress.fits(round)
-  claim if succeeds { progress.is_completed_by(round, result) }
+  claim if succeeds {
+    progress.is_completed_by(round, result) and progress.is_best_served_by(round, result)
+  }
+
   claim if fails Shortage(found) {
     progress.is_hopeless(round) and found.is_true_of(round, progress)
   }
@@ -105,6 +109,7 @@ fn complete(round: Round, roster: Roster, progress: Progress) -> List<Review> fa
         panic("the search found an assignment that its prices don't show to be the best")
       }
 
+      proof justified_is_best(round, progress, prices, reviews)
       reviews
     }
     :stuck(suspects) => {

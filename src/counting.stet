@@ -31,3 +31,75 @@ pub proof fn count_in_any_order(one: [Review], other: [Review], is_counted: fn(R
   count_within(one, other, is_counted)
   count_within(other, one, is_counted)
 }
+
+// A weight can be added up review by review, or key by key.
+pub proof fn sum_by_key<K: Exact + Equal>(
+  reviews: [Review],
+  key: fn(Review) -> K,
+  keys: [K],
+  weight: fn(K) -> Int,
+) {
+  require has_no_repeats(keys)
+  claim reviews.sum(review => if keys.has(key(review)) { weight(key(review)) } else { 0 })
+    == keys.sum(each => weight(each) * reviews.count(review => key(review) == each))
+
+  if keys.last() is some(last) {
+    sum_by_key(reviews, key, keys[..keys.size - 1], weight)
+    sum_of_one_key(reviews, key, last, weight(last))
+  }
+}
+
+proof fn sum_of_one_key<K: Exact + Equal>(
+  reviews: [Review],
+  key: fn(Review) -> K,
+  wanted: K,
+  weight: Int,
+) {
+  claim reviews.sum(review => if key(review) == wanted { weight } else { 0 })
+    == weight * reviews.count(review => key(review) == wanted)
+}
+
+// The same, if each name that has a weight is in equally many reviews.
+pub proof fn sum_of_even(
+  reviews: [Review],
+  key: fn(Review) -> Text,
+  names: [Text],
+  weight: fn(Text) -> Int,
+  times: Int,
+) {
+  require has_no_repeats(names), every review in reviews { names.has(key(review)) }
+  require every name in names {
+    weight(name) == 0 or reviews.count(review => key(review) == name) == times
+  }
+
+  claim reviews.sum(review => weight(key(review))) == names.sum(name => weight(name) * times)
+
+  sum_by_key(reviews, key, names, weight)
+}
+
+// The reviews that two lists share have the same sum in each.
+pub proof fn sum_shared(one: [Review], other: [Review], weight: fn(Review) -> Int) {
+  require has_no_repeats(one), has_no_repeats(other)
+  claim one.filter(review => other.has(review)).sum(weight)
+    == other.filter(review => one.has(review)).sum(weight)
+
+  sum_by_key(one, review => review, other, weight)
+  prove every each in other { one.count(review => review == each) == Int(one.has(each)) }
+  filter_sum(one, review => other.has(review), weight)
+  filter_sum(other, review => one.has(review), weight)
+  sum_same(
+    other,
+    each => weight(each) * one.count(review => review == each),
+    each => if one.has(each) { weight(each) } else { 0 },
+  )
+}
+
+pub proof fn count_changes_by(
+  reviews: [Review],
+  after: fn(Review) -> Bool,
+  before: fn(Review) -> Bool,
+  change: fn(Review) -> Int,
+) {
+  require every review in reviews { Int(after(review)) == Int(before(review)) + change(review) }
+  claim reviews.count(after) == reviews.count(before) + reviews.sum(change)
+}

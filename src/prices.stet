@@ -5,11 +5,14 @@
 // add the same amount to each. An assignment is therefore cheapest if it has every review whose
 // slack is negative, and none whose slack is positive.
 
+part prices_proof
+
 import ./cost { Cost, free }
 import ./cost_table { CostTable, cost_of, is_open }
+import ./counting { count_changes_by, distinct, sum_by_key, sum_of_even, sum_shared }
 import ./progress { Progress }
 import ./roster { Pair, Roster }
-import ./round { Review, Round }
+import ./round { Review, Round, has_no_repeats }
 import ./row { Row }
 
 // By the numbers of the members. A dropout has no fixed numbers, so their prices have to be zero.

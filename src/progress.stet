@@ -123,6 +123,31 @@ pub spec fn Progress.has_room_for(self, round: Round, reviews: [Review]) -> Bool
       <= reviews.count(review => @dropouts.has(review.reviewer))
 }
 
+// What it would lose to count just these reviews, with the gravest loss first.
+pub spec fn Progress.loss(self, round: Round, reviews: [Review]) -> (Int, Int, Int) {
+  (@uncounted(reviews), @cancellations(reviews), round.repeats(reviews + @finished))
+}
+
+// A review between two dropouts is left out, since it counts toward nobody's numbers.
+pub spec fn Progress.uncounted(self, reviews: [Review]) -> Int {
+  distinct(@finished).count(review => not reviews.has(review) and not @is_between_dropouts(review))
+}
+
+pub spec fn Progress.cancellations(self, reviews: [Review]) -> Int {
+  distinct(@assigned).count(review => not reviews.has(review) and not @finished.has(review))
+}
+
+pub spec fn Progress.is_between_dropouts(self, review: Review) -> Bool {
+  @dropouts.has(review.reviewer) and @dropouts.has(review.author)
+}
+
+// Whether no way to complete the round loses less than these reviews do.
+pub spec fn Progress.is_best_served_by(self, round: Round, reviews: [Review]) -> Bool {
+  every other: List<Review> {
+    if @is_completed_by(round, other) { @loss(round, reviews) <= @loss(round, other) }
+  }
+}
+
 // Whether no reviews at all would complete the round.
 pub spec fn Progress.is_hopeless(self, round: Round) -> Bool {
   every reviews: List<Review> { not @is_completed_by(round, reviews) }

@@ -65,6 +65,11 @@ pub spec fn Round.is_even_for(self, name: Text, reviews: [Review]) -> Bool {
     and reviews.count(review => review.author == name) == @reviews_each
 }
 
+// How often these reviews were given in earlier rounds.
+pub spec fn Round.repeats(self, reviews: [Review]) -> Int {
+  @earlier.count(review => reviews.has(review))
+}
+
 pub spec fn Round.permits(self, review: Review) -> Bool {
   @members.has(review.reviewer)
     and @members.has(review.author)

@@ -1,0 +1,240 @@
+// Why prices rule out every better assignment. This is the duality of linear programs, for each of
+// a cost's three parts.
+
+part of prices
+
+pub proof fn justified_is_best(
+  round: Round,
+  progress: Progress,
+  prices: Prices,
+  reviews: [Review],
+) {
+  require has_no_repeats(round.members), progress.is_completed_by(round, reviews)
+  require prices.justify(round, progress, reviews)
+  claim progress.is_best_served_by(round, reviews)
+
+  prove every other: List<Review> {
+    if progress.is_completed_by(round, other) {
+      progress.loss(round, reviews) <= progress.loss(round, other)
+    }
+  } by {
+    Market { round, progress, prices }.loses_no_more(reviews, other)
+  }
+}
+
+type Aim = extra | canceled | repeats
+
+spec fn amount(cost: Cost, aim: Aim) -> Int {
+  match aim {
+    :extra => cost.extra
+    :canceled => cost.canceled
+    :repeats => cost.repeats
+  }
+}
+
+spec data Market { round: Round, progress: Progress, prices: Prices }
+
+spec fn Market.cost(self, aim: Aim, review: Review) -> Int {
+  if is_open(@round, @progress, review) {
+    amount(cost_of(@round, @progress, review), aim)
+  } else {
+    0
+  }
+}
+
+spec fn Market.price(self, prices: [Cost], aim: Aim, name: Text) -> Int {
+  if @round.members.find(name) is some(member) and member < prices.size {
+    amount(prices[member], aim)
+  } else {
+    0
+  }
+}
+
+spec fn Market.slack(self, aim: Aim, review: Review) -> Int {
+  @cost(aim, review)
+    + @price(@prices.as_author, aim, review.author)
+    - @price(@prices.as_reviewer, aim, review.reviewer)
+}
+
+spec fn Market.total_cost(self, aim: Aim, reviews: [Review]) -> Int {
+  reviews.sum(review => @cost(aim, review))
+}
+
+spec fn Market.total_slack(self, aim: Aim, reviews: [Review]) -> Int {
+  reviews.sum(review => @slack(aim, review))
+}
+
+spec fn Market.slacks(self, reviews: [Review]) -> (Int, Int, Int) {
+  (@total_slack(:extra, reviews), @total_slack(:canceled, reviews), @total_slack(:repeats, reviews))
+}
+
+spec fn Market.slack_of(self, review: Review) -> (Int, Int, Int) {
+  (@slack(:extra, review), @slack(:canceled, review), @slack(:repeats, review))
+}
+
+spec fn Market.compares(self, ours: [Review], other: [Review]) -> Bool {
+  has_no_repeats(@round.members)
+    and @progress.is_completed_by(@round, ours)
+    and @progress.is_completed_by(@round, other)
+    and @prices.justify(@round, @progress, ours)
+}
+
+proof fn Market.loses_no_more(self, ours: [Review], other: [Review]) {
+  require @compares(ours, other)
+  claim @progress.loss(@round, ours) <= @progress.loss(@round, other)
+
+  @cost_is_loss(ours)
+  @cost_is_loss(other)
+  @differences_have_signs(ours, other)
+  @slacks_add_up(without(ours, other))
+  @slacks_add_up(without(other, ours))
+  @cost_differs_by_slack(:extra, ours, other)
+  @cost_differs_by_slack(:canceled, ours, other)
+  @cost_differs_by_slack(:repeats, ours, other)
+}
+
+spec fn without(reviews: [Review], others: [Review]) -> [Review] {
+  reviews.filter(review => not others.has(review))
+}
+
+// Trading our reviews for the other's never lowers the slack.
+proof fn Market.differences_have_signs(self, ours: [Review], other: [Review]) {
+  require @compares(ours, other)
+  claim every review in without(ours, other) { @slack_of(review) <= (0, 0, 0) } by {
+    @has_sign(ours, review)
+  }
+
+  claim every review in without(other, ours) { @slack_of(review) >= (0, 0, 0) } by {
+    @has_sign(ours, review)
+  }
+}
+
+proof fn Market.has_sign(self, ours: [Review], review: Review) {
+  require @prices.justify(@round, @progress, ours), @round.permits(review)
+  claim if is_open(@round, @progress, review) {
+    if ours.has(review) { @slack_of(review) <= (0, 0, 0) } else { @slack_of(review) >= (0, 0, 0) }
+  }
+
+  claim if @progress.is_between_dropouts(review) { @slack_of(review) == (0, 0, 0) }
+
+  if @round.members.find(review.reviewer) is some(reviewer)
+      and @round.members.find(review.author) is some(author) {
+    pair = Pair { reviewer, author }
+    prove pair.is_in(@round) and pair.review(@round) == review
+  }
+}
+
+proof fn Market.slacks_add_up(self, reviews: [Review]) {
+  claim if (every review in reviews { @slack_of(review) <= (0, 0, 0) }) {
+    @slacks(reviews) <= (0, 0, 0)
+  }
+
+  claim if (every review in reviews { @slack_of(review) >= (0, 0, 0) }) {
+    @slacks(reviews) >= (0, 0, 0)
+  }
+
+  if reviews.size > 0 { @slacks_add_up(reviews[..reviews.size - 1]) }
+}
+
+// The prices cancel, and so do the reviews that both have.
+proof fn Market.cost_differs_by_slack(self, aim: Aim, ours: [Review], other: [Review]) {
+  require @compares(ours, other)
+  claim @total_cost(aim, other) - @total_cost(aim, ours)
+    == @total_slack(aim, without(other, ours)) - @total_slack(aim, without(ours, other))
+
+  @slack_adds_prices(aim, ours)
+  @slack_adds_prices(aim, other)
+  sum_shared(ours, other, review => @slack(aim, review))
+  filter_sum(ours, review => other.has(review), review => @slack(aim, review))
+  filter_sum(other, review => ours.has(review), review => @slack(aim, review))
+}
+
+spec fn Market.total_price(self, prices: [Cost], aim: Aim) -> Int {
+  @round.members.sum(name => @price(prices, aim, name) * @round.reviews_each)
+}
+
+proof fn Market.slack_adds_prices(self, aim: Aim, reviews: [Review]) {
+  require has_no_repeats(@round.members), @progress.is_completed_by(@round, reviews)
+  require @prices.are_for(@round, @progress)
+  claim @total_slack(aim, reviews)
+    == @total_cost(aim, reviews)
+      + @total_price(@prices.as_author, aim)
+      - @total_price(@prices.as_reviewer, aim)
+
+  sum_of_even(
+    reviews,
+    review => review.author,
+    @round.members,
+    name => @price(@prices.as_author, aim, name),
+    @round.reviews_each,
+  )
+  sum_of_even(
+    reviews,
+    review => review.reviewer,
+    @round.members,
+    name => @price(@prices.as_reviewer, aim, name),
+    @round.reviews_each,
+  )
+}
+
+// An assignment's loss is its cost, plus an amount that's the same for all.
+proof fn Market.cost_is_loss(self, reviews: [Review]) {
+  require @progress.is_respected_by(@round, reviews)
+  claim @progress.uncounted(reviews)
+    == @progress.uncounted(@progress.settled()) + @total_cost(:extra, reviews)
+  claim @progress.cancellations(reviews)
+    == @progress.cancellations([]) + @total_cost(:canceled, reviews)
+  claim @round.repeats(reviews + @progress.finished)
+    == @round.repeats(@progress.finished) + @total_cost(:repeats, reviews)
+
+  @extra_cost_is_loss(reviews)
+  @canceled_cost_is_loss(reviews)
+  @repeats_cost_is_loss(reviews)
+}
+
+proof fn Market.extra_cost_is_loss(self, reviews: [Review]) {
+  require @progress.is_respected_by(@round, reviews)
+  claim @progress.uncounted(reviews)
+    == @progress.uncounted(@progress.settled()) + @total_cost(:extra, reviews)
+
+  finished = distinct(@progress.finished)
+  sum_shared(finished, reviews, review => @cost(:extra, review))
+  filter_sum(finished, review => reviews.has(review), review => @cost(:extra, review))
+  filter_sum(reviews, review => finished.has(review), review => @cost(:extra, review))
+  prove @total_cost(:extra, reviews)
+    == finished.sum(review => if reviews.has(review) { @cost(:extra, review) } else { 0 })
+  prove every review in finished {
+    @progress.settled().has(review) == not @progress.involves_dropout(review)
+  }
+
+  count_changes_by(
+    finished,
+    review => not reviews.has(review) and not @progress.is_between_dropouts(review),
+    review => not @progress.settled().has(review) and not @progress.is_between_dropouts(review),
+    review => if reviews.has(review) { @cost(:extra, review) } else { 0 },
+  )
+}
+
+proof fn Market.canceled_cost_is_loss(self, reviews: [Review]) {
+  require @progress.is_respected_by(@round, reviews)
+  claim @progress.cancellations(reviews)
+    == @progress.cancellations([]) + @total_cost(:canceled, reviews)
+
+  assigned = distinct(@progress.assigned)
+  sum_shared(assigned, reviews, review => @cost(:canceled, review))
+  filter_sum(assigned, review => reviews.has(review), review => @cost(:canceled, review))
+  filter_sum(reviews, review => assigned.has(review), review => @cost(:canceled, review))
+}
+
+proof fn Market.repeats_cost_is_loss(self, reviews: [Review]) {
+  require @progress.is_respected_by(@round, reviews)
+  claim @round.repeats(reviews + @progress.finished)
+    == @round.repeats(@progress.finished) + @total_cost(:repeats, reviews)
+
+  sum_by_key(
+    @round.earlier,
+    review => review,
+    reviews,
+    review => Int(not @progress.finished.has(review)),
+  )
+}
