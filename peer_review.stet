@@ -31,6 +31,21 @@ pub fn assign(round: Round) -> List<Review> fails Shortage | InputError {
   claim if fails Shortage(found) { found.is_true_of(round, Progress {}) }
   claim (fails InputError(_)) == not round.is_well_formed()
 
+  claim if succeeds {
+    every other: List<Review> {
+      if round.is_met_by(other) { round.repeats(result) <= round.repeats(other) }
+    }
+  }
+
+  // Nobody is given a past pairing again if everyone could have had fresh ones.
+  claim if succeeds {
+    every other: List<Review> {
+      if round.is_met_by(other) and every review in other { not round.earlier.has(review) } {
+        every review in result { not round.earlier.has(review) }
+      }
+    }
+  }
+
   complete(round, Roster.of(round), Progress {})
 }
 
@@ -38,7 +53,7 @@ pub fn assign(round: Round) -> List<Review> fails Shortage | InputError {
 // reviews as it can, then cancels as few others as it can, and then repeats as little as it can.
 pub fn repair(round: Round, progress: Progress) -> Repair fails Shortage | InputError {
   claim if succeeds {
-    progress.is_completed_by(round, result.counted) and result.follows(progress)
+    result.mends(round, progress) and result.loses_least(round, progress)
   }
 
   claim if fails Shortage(found) {
@@ -78,6 +93,14 @@ pub fn repair(round: Round, progress: Progress) -> Repair fails Shortage | Input
     rules.has_no_repeats(result.all()) and every review in result.all() { round.permits(review) }
   }
 
+  // Nobody's work is called off or set aside while the assignment is still good.
+  claim if succeeds
+      and progress.is_completed_by(round, progress.assigned)
+      and every review in progress.finished { progress.assigned.has(review) } {
+    result.canceled.is_empty()
+      and every review in result.extra { progress.is_between_dropouts(review) }
+  }
+
   // Only a dropout can leave somebody's finished work uncounted.
   claim if succeeds {
     every review in result.extra { progress.involves_dropout(review) }
@@ -85,7 +108,9 @@ pub fn repair(round: Round, progress: Progress) -> Repair fails Shortage | Input
 
   roster = Roster.of(round)
   under_way.validate(round, roster, progress)
-  changes.compare(progress, complete(round, roster, progress))
+  repaired = changes.compare(progress, complete(round, roster, progress))
+  proof repaired.is_as_good_as_its_reviews(round, progress)
+  repaired
 }
 
 fn complete(round: Round, roster: Roster, progress: Progress) -> List<Review> fails Shortage {

@@ -1,7 +1,8 @@
 // Sets a repaired assignment beside what came before it, so that a caller knows whom to tell.
 
+import ./counting { distinct, same_size }
 import ./progress { Progress }
-import ./round { Review, has_no_repeats }
+import ./round { Review, Round, has_no_repeats }
 
 pub data Repair {
   // The new assignment, including finished reviews. Everyone who stays has their exact numbers.
@@ -60,4 +61,68 @@ spec fn Repair.has_differences_from(self, progress: Progress) -> Bool {
       and @added.has(review) == (is_counted and not was_assigned and not is_finished)
       and @canceled.has(review) == (was_assigned and not is_counted and not is_finished)
   }
+}
+
+// Whether it completes the round, and reports its changes truly.
+pub spec fn Repair.mends(self, round: Round, progress: Progress) -> Bool {
+  progress.is_completed_by(round, @counted) and @follows(progress)
+}
+
+// Its extras, cancellations and repeats, in the order in which they matter. A review between two
+// dropouts is left out, since it couldn't count toward anybody's numbers.
+pub spec fn Repair.loss(self, round: Round, progress: Progress) -> (Int, Int, Int) {
+  (
+    @extra.count(review => not progress.is_between_dropouts(review)),
+    @canceled.size,
+    round.repeats(@counted + @extra),
+  )
+}
+
+pub spec fn Repair.loses_least(self, round: Round, progress: Progress) -> Bool {
+  every other: Repair {
+    if other.mends(round, progress) { @loss(round, progress) <= other.loss(round, progress) }
+  }
+}
+
+pub proof fn Repair.is_as_good_as_its_reviews(self, round: Round, progress: Progress) {
+  require @follows(progress), progress.is_best_served_by(round, @counted)
+  claim @loses_least(round, progress)
+  claim if progress.is_completed_by(round, progress.assigned)
+      and every review in progress.finished { progress.assigned.has(review) } {
+    @canceled.is_empty() and every review in @extra { progress.is_between_dropouts(review) }
+  }
+
+  @loses_what_it_reports(round, progress)
+  prove if progress.is_completed_by(round, progress.assigned) {
+    progress.loss(round, @counted) <= progress.loss(round, progress.assigned)
+  }
+
+  prove progress.cancellations(progress.assigned) == 0
+  prove if (every review in progress.finished { progress.assigned.has(review) }) {
+    progress.uncounted(progress.assigned) == 0
+  }
+
+  prove every other: Repair {
+    if other.follows(progress) {
+      other.loss(round, progress) == progress.loss(round, other.counted)
+    }
+  } by {
+    other.loses_what_it_reports(round, progress)
+  }
+}
+
+proof fn Repair.loses_what_it_reports(self, round: Round, progress: Progress) {
+  require @follows(progress)
+  claim @loss(round, progress) == progress.loss(round, @counted)
+
+  same_size(
+    @extra.filter(review => not progress.is_between_dropouts(review)),
+    distinct(progress.finished)
+      .filter(review => not @counted.has(review) and not progress.is_between_dropouts(review)),
+  )
+  same_size(
+    @canceled,
+    distinct(progress.assigned)
+      .filter(review => not @counted.has(review) and not progress.finished.has(review)),
+  )
 }

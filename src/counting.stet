@@ -103,3 +103,12 @@ pub proof fn count_changes_by(
   require every review in reviews { Int(after(review)) == Int(before(review)) + change(review) }
   claim reviews.count(after) == reviews.count(before) + reviews.sum(change)
 }
+
+pub proof fn same_size<T: Exact + Equal>(one: [T], other: [T]) {
+  require has_no_repeats(one), has_no_repeats(other)
+  require (every item in one { other.has(item) }), every item in other { one.has(item) }
+  claim one.size == other.size
+
+  pigeonhole(one, item => item, other)
+  pigeonhole(other, item => item, one)
+}

@@ -2,7 +2,7 @@
 
 part shortage_proof
 
-import ./counting { count_within }
+import ./counting { count_within, same_size }
 import ./progress { Progress, has_room_for_finished }
 import ./roster { Roster }
 import ./round { Review, Round, has_no_repeats }

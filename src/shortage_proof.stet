@@ -76,8 +76,7 @@ proof fn same_group(inquiry: Inquiry, members: [Text]) {
     reviews.count(review => members.has(review.reviewer)) == inquiry.given(reviews)
   }
 
-  pigeonhole(members, name => name, inquiry.group)
-  pigeonhole(inquiry.group, name => name, members)
+  same_size(members, inquiry.group)
 }
 
 proof fn count_given_by_author(
