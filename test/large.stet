@@ -83,6 +83,26 @@ fn crossed_teams(size: Size) -> Round {
   round
 }
 
+// Everyone has reviewed the first member, who still needs three reviews. That raises the price of
+// every reviewer who could give one, so the check of the prices has whole teams to pass over.
+fn run_forced_repeats(title: Str, take round: Round) {
+  round.earlier = round.members.map(reviewer => Review { reviewer, author: round.members[0] })
+  timed("three unavoidable repeats, {title}", () => repeats(round, assign(round)) == 3)
+}
+
+// A fifth of the members drop out, as many from each department and office. Only the reviews
+// by or of them have to be canceled.
+fn run_crossed_repair() {
+  round = crossed_teams(course_size)
+  assigned = assign(round)
+  dropouts = round.members[..course_size / 10] + round.members.last_items(course_size / 10)
+  timed("a repair across departments and offices", () => {
+    gone = Set.of(dropouts)
+    lost = assigned.filter(review => gone.has(review.reviewer) or gone.has(review.author))
+    repair(round, Progress { assigned, dropouts }).canceled == lost
+  })
+}
+
 fn main() {
   run_course()
   half = course_size / 2
@@ -98,6 +118,9 @@ fn main() {
     "the same, with one member too many",
     () => is_short_of(crossed_teams(course_size + 1), course_size / 4 + 1),
   )
+  run_forced_repeats("in two equal teams", round_of(course_size, 3, half))
+  run_forced_repeats("in departments and offices", crossed_teams(course_size))
+  run_crossed_repair()
   run_crowded_history(500)
   run_line(1000)
 }

@@ -58,6 +58,7 @@ fn check(round: Round, edit progress: Progress) -> Bool {
 
   expect model.harm(round, progress, repaired.counted)
     == best.map(reviews => model.harm(round, progress, reviews))
+  expect repaired.counted == model.in_order(round, repaired.counted)
   progress.assigned = repaired.all()
 
   // With nothing new to mend, another repair changes nothing.
@@ -88,6 +89,18 @@ test "a repair copes with any assignment, however uneven or conflicted" (seed: I
   var progress = Progress {
     assigned: rng.sample(pairs, rng.below(2 * size * reviews_each)),
     dropouts: rng.sample(round.members, rng.below(3)),
+  }
+
+  _ = check(round, edit progress)
+}
+
+test "a repair copes with finished reviews that no assignment asked for" (seed: Int) {
+  var rng = random.new(seed)
+  (size, reviews_each) = (rng.between(4, 20), rng.between(1, 4))
+  round = samples.random_round(edit rng, size, reviews_each)
+  var progress = model.tidied(samples.untidy_progress(edit rng, round))
+  while not model.mistakes(round, progress).is_empty() {
+    progress = model.tidied(samples.untidy_progress(edit rng, round))
   }
 
   _ = check(round, edit progress)

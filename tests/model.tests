@@ -78,6 +78,13 @@ pub fn harm(round: Round, progress: Progress, reviews: [Review]) -> (Int, Int, I
   )
 }
 
+// By reviewer and then by author, as they're listed in the round.
+pub fn in_order(round: Round, reviews: [Review]) -> List<Review> {
+  pairs =
+    round.members.flat_map(reviewer => round.members.map(author => Review { reviewer, author }))
+  pairs.filter(review => reviews.has(review))
+}
+
 // Every assignment that keeps the rules.
 pub fn assignments(round: Round, progress: Progress) -> List<List<Review>> {
   chosen = fixed(progress)
