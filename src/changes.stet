@@ -92,6 +92,7 @@ pub proof fn Repair.is_as_good_as_its_reviews(self, round: Round, progress: Prog
     @canceled.is_empty() and every review in @extra { progress.is_between_dropouts(review) }
   }
 
+  // What's known of the counted reviews' loss carries over to the lists that the caller sees.
   @loses_what_it_reports(round, progress)
   prove if progress.is_completed_by(round, progress.assigned) {
     progress.loss(round, @counted) <= progress.loss(round, progress.assigned)

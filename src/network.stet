@@ -8,7 +8,7 @@
 // Some reviews have a cost, and the total is kept least as in the Hungarian method. Each node has a
 // price. A link's slack is what flipping it costs, plus the rise in price along it. No slack is
 // ever negative, and chains use only links that have none. When no such chain is left, prices go up
-// until another link has none.
+// until another link has none. The last prices are what prices.stet checks the answer by.
 //
 // Dropouts share one node, for both roles. So any of their finished reviews may be chosen, as long
 // as they give as many in all as they receive. Otherwise the others' numbers couldn't add up.

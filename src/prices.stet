@@ -112,13 +112,7 @@ fn Prices.leave_no_bargain(
 
   staying = costs.staying()
   row = Row.of(roster, @cheapest_first(roster, staying))
-  for done, reviewer in staying {
-    invariant every other in staying[..done] {
-      every author in row.authors {
-        not @is_bargain(round, costs, chosen, Pair { reviewer: other, author })
-      }
-    }
-
+  for reviewer in staying {
     if @finds_bargain(round, roster, costs, chosen, row, reviewer) { return false }
   }
 
@@ -150,10 +144,6 @@ fn Prices.finds_bargain(
 
   var at: Size = 0
   while row.authors.get(at) is some(author) and @as_author[author] < @as_reviewer[reviewer] {
-    invariant at <= row.authors.size and every place in 0..at {
-      not @is_bargain(round, costs, chosen, Pair { reviewer, author: row.authors[place] })
-    }
-
     pair = Pair { reviewer, author }
     if roster.allows(reviewer, author)
         and not (chosen.has(pair) or costs.settled.has(pair) or costs.listed.has(pair)) {

@@ -84,6 +84,8 @@ proof fn Market.loses_no_more(self, ours: [Review], other: [Review]) {
   claim @progress.loss(@round, ours) <= @progress.loss(@round, other)
 
   @cost_is_loss(ours)
+
+  // So it's enough to compare the two by their costs.
   @cost_is_loss(other)
   @differences_have_signs(ours, other)
   @slacks_add_up(without(ours, other))
@@ -143,6 +145,8 @@ proof fn Market.cost_differs_by_slack(self, aim: Aim, ours: [Review], other: [Re
     == @total_slack(aim, without(other, ours)) - @total_slack(aim, without(ours, other))
 
   @slack_adds_prices(aim, ours)
+
+  // The other has the same numbers, so the prices add just as much to it.
   @slack_adds_prices(aim, other)
   sum_shared(ours, other, review => @slack(aim, review))
   filter_sum(ours, review => other.has(review), review => @slack(aim, review))

@@ -183,6 +183,7 @@ pub proof fn has_room_for_finished(round: Round, progress: Progress) {
   claim progress.has_room_for(round, progress.settled())
 }
 
+// The finished reviews between those who stay, which every repair has to count.
 pub spec fn Progress.settled(self) -> [Review] {
   distinct(@finished).filter(review => not @involves_dropout(review))
 }

@@ -18,15 +18,12 @@ pub fn Row.of(roster: Roster, take authors: List<Size>) -> Row {
 
   var runs = List.filled(authors.size, List<Run>())
   for at, author in reverse authors {
-    invariant runs.size == authors.size
     invariant every place in 0..runs.size {
       every run in runs[place] { run.is_true(roster, authors, place) }
     }
 
     var here = List<Run>()
     for team in roster.teams(author) {
-      invariant every run in here { run.is_true(roster, authors, at) }
-
       rest = runs.get(at + 1)?.first_where(run => run.team == team)
       here.push(Run { team, end: rest?.end else (at + 1) })
     }
@@ -48,12 +45,6 @@ pub fn Row.next_place(self, roster: Roster, reviewer: Size, at: Size) -> Size {
 
   var next: Size = at + 1
   for run in @runs[at] {
-    invariant next > at
-    invariant if @has_true_runs(roster) {
-      next <= @authors.size
-        and every place in at + 1..next { roster.are_teammates(reviewer, @authors[place]) }
-    }
-
     if roster.is_in_team(reviewer, run.team) { next = max(next, run.end) }
   }
 

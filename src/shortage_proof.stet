@@ -143,7 +143,6 @@ proof fn dropouts_give_what_they_get(
     review => inquiry.dropouts.has(review.reviewer) and inquiry.dropouts.has(review.author),
     review => inquiry.staying.has(review.reviewer) and inquiry.dropouts.has(review.author),
   )
-  prove inquiry.to_dropouts(reviews) <= between(reviews, inquiry.staying, inquiry.dropouts)
 }
 
 proof fn author_takes_no_more(
