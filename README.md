@@ -74,24 +74,45 @@ repeats as little as it can.
 
 ## What's proved, checked and tested
 The search isn't proved. Its answer is **checked on every call**, and a wrong one would panic
-instead of being returned. Those checks are proved, so whenever a call gives an answer:
+instead of being returned. To show that an answer is the best, the search also gives each member
+prices, which src/prices.stet checks. Those checks are proved, for rounds of any size.
+
+So whenever a call returns reviews:
 - Everyone who stays gives and receives exactly the requested number, not counting extras.
-- No counted review is of oneself, a teammate or a forbidden partner, or is there twice.
+- No review, counted or extra, is of oneself, a teammate or a forbidden partner, or is there twice.
 - Every finished review between members who stay is counted, and every other finished review is
   counted or extra. None is canceled.
 - No unfinished review by or of a dropout remains.
-- After a `Shortage`, no assignment keeps those rules.
+- No assignment has fewer repeats than the one from `assign`. If a wholly fresh one exists, nobody
+  gets a past pairing.
+- No other repair has fewer extras, or as many extras and fewer cancellations, or as many of both
+  and fewer repeats. A review between two dropouts is left out of that count of extras.
 
-It's also **proved** that `extra`, `added` and `canceled` have just the reviews that differ from
-the progress, and that `assign` fails with an `InputError` exactly when a member is listed twice or
-a team or a forbidden pair names a stranger.
+And whenever it fails with a `Shortage`:
+- No assignment keeps the first four of those rules.
+- It names members who stay, each once. `needed` is what they have to give, and `available` is less.
+- They can't give more than `available`, even if the others give only what they've finished. That
+  holds for any counted reviews that keep the second, third and fourth rules, have nobody who stays
+  receiving too many, and include no more reviews of dropouts than by them.
 
-The rest is **only tested**:
-- That the search always ends with an answer that passes its check.
-- That extras, cancellations and repeats are the fewest possible. Rounds of up to 7 members are
-  compared with a search of every assignment, and rounds of up to 30 with a least-cost flow.
-- The names and numbers in a `Shortage`, the order of the reviews, and when `repair` refuses its
-  input, as it does a finished review that has a conflict.
+These are **proved**, and don't rest on a check:
+- `extra`, `added` and `canceled` have just the reviews that differ from the progress, each once.
+- `assign` fails with an `InputError` exactly when a member is listed twice, or a team or a
+  forbidden pair names a stranger.
+- `repair` does so exactly when `assign` would, or the progress names a stranger, or a finished
+  review has a conflict, or the finished reviews between those who stay already have somebody
+  giving or receiving too many.
+
+The proofs stop at calls that end without a panic. The rest is **only tested**:
+- That the search always ends, with an answer that passes its checks. Rounds of up to 7 members are
+  compared with a search of every assignment, rounds of up to 30 with a least-cost flow, and some
+  rounds of 100,000 with a best answer that's known beforehand.
+- That the members in a `Shortage` could really give as many as `available`, which is compared with
+  a maximum flow. Which group is named, when several are short, is tested only by example.
+- Which mistake an `InputError` reports, and the wording of both failures.
+- The order of the reviews and of a shortage's members, and what the seed does.
+- That a finished review between two dropouts is extra, and not counted.
 
 test/large.stet runs rounds of 100,000 members with three reviews each. An assignment or a repair
-takes about 1 to 3 seconds, and the whole run stays within about 500 MB.
+takes at most about 1 to 3 seconds, depending on the machine, and the whole run peaks at about
+500 MB.
