@@ -18,6 +18,13 @@ test "the seed decides the draw" {
   expect assign(round) != assign(Round { ..round, seed: 1 })
 }
 
+test "the seed still decides the draw once everyone has met" {
+  var round = Round { members: names("abcde"), reviews_each: 1 }
+  for _ in 0..4 { round.earlier += assign(round) }
+  draws = Set.of(List.filled_by(20, seed => assign(Round { ..round, seed })))
+  expect draws.size > 10
+}
+
 test "conflicts are rerouted to the only assignment that there is" {
   round = Round {
     members: names("abcdef"),
