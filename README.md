@@ -44,7 +44,8 @@ Returns a list of `Review { reviewer, author }`, in the order of the members.
 
 It seats the members around a circle, and has each review the next few, leaving out conflicts and
 repeats. It then fills the gaps along alternating chains: Ada takes over Ben's review of Eva, so Ben
-is free to review Cho, who was one short.
+is free to review Cho, who was one short. If repeats can't be avoided, it draws once more among the
+assignments that have the fewest.
 
 ## repair(round, progress)
 Pass the same round, with the dropouts still among its members. `Progress` has the latest
@@ -110,7 +111,8 @@ The proofs stop at calls that end without a panic. The rest is **only tested**:
 - That the members in a `Shortage` could really give as many as `available`, which is compared with
   a maximum flow. Which group is named, when several are short, is tested only by example.
 - Which mistake an `InputError` reports, and the wording of both failures.
-- The order of the reviews and of a shortage's members, and what the seed does.
+- The order of the reviews and of a shortage's members.
+- That the seed can change any review from `assign`, unless every best assignment has it.
 - That a finished review between two dropouts is extra, and not counted.
 
 test/large.stet runs rounds of 100,000 members with three reviews each. An assignment or a repair

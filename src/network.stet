@@ -13,6 +13,7 @@
 // Dropouts share one node, for both roles. So any of their finished reviews may be chosen, as long
 // as they give as many in all as they receive. Otherwise the others' numbers couldn't add up.
 
+import random { Rng }
 import ./cost { Cost, free }
 import ./pool { Pool }
 import ./prices { Prices }
@@ -120,6 +121,20 @@ pub fn Network.balance(edit self) -> Outcome {
   }
 
   :balanced(@settled + @links.filter(link => link.is_chosen).map(link => link.pair))
+}
+
+pub fn Network.has_repeats(self) -> Bool {
+  @links.any(link => link.is_chosen and link.cost.repeats > 0)
+}
+
+// Drops each review of a balanced network that has no slack, and shuffles the order in which chains
+// try the links. The prices still hold, so balancing it again draws among the cheapest assignments.
+pub fn Network.reopen_ties(edit self, edit rng: Rng) {
+  for link in 0..@links.size {
+    if @links[link].is_chosen and @slack(link) == free { @flip(link) }
+  }
+
+  for edit links in @links_at { rng.shuffle(edit links) }
 }
 
 // Each member's prices, measured from that of the dropouts.

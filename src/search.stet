@@ -30,7 +30,15 @@ pub fn propose(round: Round, roster: Roster, costs: CostTable) -> Proposal {
   for pair in costs.settled { network.settle(pair) }
   for pair, cost in costs.listed { network.offer(pair, cost) }
   for shift in 1..min(round.reviews_each + 1, circle.size) { network.choose_shift(shift) }
-  match network.balance() {
+  var outcome = network.balance()
+
+  // Shifts leave out repeats, so the seed has had no say in which ones were chosen.
+  if outcome is :balanced(_) and network.has_repeats() {
+    network.reopen_ties(edit rng)
+    outcome = network.balance()
+  }
+
+  match outcome {
     :balanced(pairs) => :reviews(named(round, pairs), network.member_prices())
     :stuck(reviewers) => :stuck(reviewers.map(member => round.members[member]))
   }
