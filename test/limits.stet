@@ -41,9 +41,30 @@ fn run_latecomer(take round: Round, assigned: [Review]) {
   }
 }
 
+// Assigns the round, and repairs it once where that can be done and once where it can't.
+fn run_course(edit rng: Rng, title: Str, round: Round) {
+  assigned = run(title, round, Progress {}) else panic("everyone has partners to spare")
+  finished = rng.sample(assigned, assigned.size / 2)
+  dropouts = rng.sample(round.members, 100)
+  if run("  dropouts", round, Progress { assigned, finished, dropouts }) is none {
+    panic("everyone still has partners to spare")
+  }
+
+  run_latecomer(round, assigned)
+}
+
+// Divides the members in several unrelated ways, as offices, departments and cohorts do.
+fn run_divided(edit rng: Rng, team_counts: [Size]) {
+  var round = course()
+  for count in team_counts { divide(edit rng, edit round, count) }
+  run_course(edit rng, "divided into {team_counts} teams", round)
+}
+
 fn main() {
-  var rng = random.new(1), round = course()
-  for _ in 0..3 { divide(edit rng, edit round, 30) }
-  assigned = run("30 offices, 30 departments and 30 cohorts", round, Progress {})
-  run_latecomer(round, assigned else panic("everyone has partners to spare"))
+  var rng = random.new(1)
+  for _ in 0..8 {
+    run_divided(edit rng, List.filled_by(rng.between(1, 5), _ => Size(3.pow(rng.between(1, 6)))))
+  }
+
+  run_divided(edit rng, [30, 30, 30])
 }
