@@ -11,7 +11,7 @@ import ./round { Review, Round }
 pub type Proposal =
   // The prices show that no other reviews cost less.
   | reviews(List<Review>, Prices)
-  // These members can't all give their reviews. They're in the circle's random order.
+  // These members can't all give their reviews.
   | stuck(List<Text>)
 
 // The table's progress has to have passed `progress.validate`.

@@ -6,6 +6,7 @@ import ./counting { count_within, same_size }
 import ./progress { Progress, has_room_for_finished }
 import ./roster { Roster }
 import ./round { Review, Round, has_no_repeats }
+import ./row { Row }
 
 // Members who have too few eligible partners between them.
 pub data Shortage {
@@ -55,7 +56,7 @@ type Tally {
 }
 
 // Counts afresh what the suspects need and what's open to them, and returns none unless they're
-// really short. It's fastest if they're in a random order.
+// really short.
 pub fn confirm(round: Round, roster: Roster, progress: Progress, suspects: [Text]) -> Shortage? {
   proved require roster.describes(round) and progress.fits(round)
   claim if result is some(shortage) { shortage.is_true_of(round, progress) }
@@ -187,55 +188,39 @@ fn count_partners(round: Round, roster: Roster, reviewers: [Text], authors: [Tex
     result[at] == min(round.reviews_each, partners(round, reviewers, author))
   }
 
-  // The usual shortage is a team that's too large. Trying each of its members on every other would
-  // take quadratic time, so authors in the same large teams share a list of those outside them.
-  var outsiders = Map<List<Size>, List<Text>>(), counts = List<Int>()
-  for at, author in authors {
-    invariant counts.size == at
-
-    invariant every teams, names in outsiders { names == not_in(round, teams, reviewers) }
-
-    large = teams_of(roster, author).filter(team => 2 * round.teams[team].size > reviewers.size)
-    if not outsiders.has(large) { outsiders[large] = outside(round, roster, large, reviewers) }
-    proof teammates_are_no_partners(round, large, reviewers, author)
-    counts.push(count_up_to(round, roster, outsiders[large], author))
+  // The usual shortage is a team that's too large, and trying each of its members on every other
+  // would take quadratic time. Conflicts go both ways, so an author can walk a row of reviewers.
+  numbers = reviewers.map(name => number_of(roster, name))
+  row = Row.of(roster, roster.grouped_by_team(numbers))
+  prove every author: Size {
+    if author < roster.size() {
+      numbered_partners(round, row.authors, author)
+        == partners(round, reviewers, round.members[author])
+    }
+  } by {
+    same_partners(round, reviewers, numbers, row.authors, author)
   }
 
-  counts
+  authors.map(author => count_up_to(round, roster, row, number_of(roster, author)))
 }
 
-fn teams_of(roster: Roster, name: Str) -> [Size] {
-  roster.teams(roster.find(name) else panic("only members are measured"))
+fn number_of(roster: Roster, name: Str) -> Size {
+  roster.find(name) else panic("only members are measured")
 }
 
-fn outside(round: Round, roster: Roster, teams: [Size], names: [Text]) -> List<Text> {
-  proved require roster.describes(round)
-  proved require every name in names { round.members.has(name) }
-  claim result == not_in(round, teams, names)
+fn count_up_to(round: Round, roster: Roster, row: Row, author: Size) -> Int {
+  proved require roster.describes(round) and row.has_true_runs(roster)
+  proved require author < roster.size()
+  proved require every reviewer in row.authors { reviewer < roster.size() }
+  claim result == min(round.reviews_each, numbered_partners(round, row.authors, author))
 
-  var found = List<Text>()
-  for at, name in names {
-    invariant found == not_in(round, teams, names[..at])
+  var count = 0, at: Size = 0
+  while count < round.reviews_each and row.authors.get(at) is some(reviewer) {
+    invariant at <= row.authors.size
+    invariant count == numbered_partners(round, row.authors[..at], author) <= round.reviews_each
 
-    is_teammate = teams_of(roster, name).any(team => teams.has(team))
-    prove is_teammate == not is_outside(round, teams, name)
-    if not is_teammate { found.push(name) }
-  }
-
-  found
-}
-
-fn count_up_to(round: Round, roster: Roster, reviewers: [Text], author: Text) -> Int {
-  proved require roster.describes(round)
-  proved require round.members.has(author) and every name in reviewers { round.members.has(name) }
-  claim result == min(round.reviews_each, partners(round, reviewers, author))
-
-  var count = 0
-  for at, reviewer in reviewers {
-    invariant count == partners(round, reviewers[..at], author) <= round.reviews_each
-
-    if count == round.reviews_each { break }
-    if roster.permits(reviewer, author) { count += 1 }
+    if roster.allows(reviewer, author) { count += 1 }
+    at = row.next_place(roster, author, at)
   }
 
   count

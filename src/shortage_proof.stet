@@ -229,18 +229,19 @@ proof fn count_by_author(reviews: [Review], reviewers: [Text], authors: [Text]) 
   }
 }
 
-spec fn is_outside(round: Round, teams: [Size], name: Text) -> Bool {
-  every team in teams {
-    not (team < round.teams.size and round.teams[team].has(name))
+spec fn numbered_partners(round: Round, reviewers: [Size], author: Size) -> Int {
+  reviewers.count(reviewer => round.allows(round.members[reviewer], round.members[author]))
+}
+
+// It makes no difference whether reviewers are counted by name, or by number and in another order.
+proof fn same_partners(round: Round, names: [Text], numbers: [Size], row: [Size], author: Size) {
+  require author < round.members.size, is_permutation(row, numbers), numbers.size == names.size
+  require every at, number in numbers {
+    number < round.members.size and round.members[number] == names[at]
   }
-}
 
-spec fn not_in(round: Round, teams: [Size], names: [Text]) -> [Text] {
-  names.filter(name => is_outside(round, teams, name))
-}
+  claim numbered_partners(round, row, author) == partners(round, names, round.members[author])
 
-proof fn teammates_are_no_partners(round: Round, teams: [Size], reviewers: [Text], author: Text) {
-  require every team in teams { team < round.teams.size and round.teams[team].has(author) }
-  claim partners(round, not_in(round, teams, reviewers), author)
-    == partners(round, reviewers, author)
+  prove numbered_partners(round, row, author) == numbered_partners(round, numbers, author)
+  prove names == numbers.map(number => round.members[number])
 }
