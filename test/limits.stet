@@ -1,16 +1,21 @@
-// Checks that no shape of teams makes a large round take far more memory than a plain one does.
+// Checks that no shape of teams makes a large round take far more time or memory than a plain one.
 
 import peer_review { Progress, Review, Round, Shortage, assign, repair }
 import random { Rng }
-import tasks
+import tasks { Limits }
 
 const course_size = 30_000
 
-// A plain round takes less than a third of this.
-const limits = tasks.Limits { memory: 10_000 * course_size }
+// A plain round takes less than a third of this memory. The time is measured against one, so that
+// it suits the machine.
+fn measure_limits() -> Limits {
+  start = Clock.monotonic()
+  _ = assign(course())
+  Limits { cpu: :total((Clock.monotonic() - start) * 30), memory: 10_000 * course_size }
+}
 
 // The reviews that are counted, or none if there's a shortage.
-fn run(title: Str, round: Round, progress: Progress) -> List<Review>? {
+fn run(limits: Limits, title: Str, round: Round, progress: Progress) -> List<Review>? {
   Console.print(title)
   tasks.isolated(limits: limits, () => counted(round, progress))
 }
@@ -31,40 +36,57 @@ fn divide(edit rng: Rng, edit round: Round, count: Size) {
 }
 
 // A latecomer joins the first team, whose members are the only ones with reviews left to give.
-fn run_latecomer(take round: Round, assigned: [Review]) {
+fn run_latecomer(limits: Limits, take round: Round, assigned: [Review]) {
   late = Set.of(round.teams[0])
   finished = assigned.filter(review => not late.has(review.reviewer))
   round.members.push("latecomer")
   round.teams[0].push("latecomer")
-  if run("  a latecomer", round, Progress { assigned, finished }) is not none {
+  if run(limits, "  a latecomer", round, Progress { assigned, finished }) is not none {
     panic("nobody was left to review the latecomer")
   }
 }
 
 // Assigns the round, and repairs it once where that can be done and once where it can't.
-fn run_course(edit rng: Rng, title: Str, round: Round) {
-  assigned = run(title, round, Progress {}) else panic("everyone has partners to spare")
+fn run_course(limits: Limits, edit rng: Rng, title: Str, round: Round) {
+  assigned = run(limits, title, round, Progress {}) else panic("everyone has partners to spare")
   finished = rng.sample(assigned, assigned.size / 2)
   dropouts = rng.sample(round.members, 100)
-  if run("  dropouts", round, Progress { assigned, finished, dropouts }) is none {
+  if run(limits, "  dropouts", round, Progress { assigned, finished, dropouts }) is none {
     panic("everyone still has partners to spare")
   }
 
-  run_latecomer(round, assigned)
+  run_latecomer(limits, round, assigned)
 }
 
 // Divides the members in several unrelated ways, as offices, departments and cohorts do.
-fn run_divided(edit rng: Rng, team_counts: [Size]) {
+fn run_divided(limits: Limits, edit rng: Rng, team_counts: [Size]) {
   var round = course()
   for count in team_counts { divide(edit rng, edit round, count) }
-  run_course(edit rng, "divided into {team_counts} teams", round)
+  run_course(limits, edit rng, "divided into {team_counts} teams", round)
+}
+
+// The teachers are listed in every team, which leaves them nobody to review.
+fn run_teachers(limits: Limits) {
+  teachers = List.filled_by(10, number => "teacher {number}")
+  var round = course()
+  round.teams = round.members.chunks(2).map(team => team + teachers)
+  round.members += teachers
+  if run(limits, "teachers in every team", round, Progress {}) is not none {
+    panic("the teachers had nobody to review")
+  }
 }
 
 fn main() {
+  limits = measure_limits()
   var rng = random.new(1)
   for _ in 0..8 {
-    run_divided(edit rng, List.filled_by(rng.between(1, 5), _ => Size(3.pow(rng.between(1, 6)))))
+    run_divided(
+      limits,
+      edit rng,
+      List.filled_by(rng.between(1, 5), _ => Size(3.pow(rng.between(1, 6)))),
+    )
   }
 
-  run_divided(edit rng, [30, 30, 30])
+  run_divided(limits, edit rng, [30, 30, 30])
+  run_teachers(limits)
 }
