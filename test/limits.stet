@@ -65,6 +65,23 @@ fn run_divided(limits: Limits, edit rng: Rng, team_counts: [Size]) {
   run_course(limits, edit rng, "divided into {team_counts} teams", round)
 }
 
+// Adds mentors to a course of small teams. Each is in anything from a few to most of the teams.
+fn run_mentored(limits: Limits, edit rng: Rng) {
+  var round = course()
+  (team_size, mentors) = (rng.between(2, 5), rng.between(2, 60))
+  round.teams = round.members.chunks(team_size).map(team => copy team)
+  for number in 0..mentors {
+    (name, share) = ("mentor {number}", 0.9 * rng.float())
+    for edit team in round.teams {
+      if rng.chance(share) { team.push(name) }
+    }
+
+    round.members.push(name)
+  }
+
+  run_course(limits, edit rng, "{mentors} mentors for teams of {team_size}", round)
+}
+
 // The teachers are listed in every team, which leaves them nobody to review.
 fn run_teachers(limits: Limits) {
   teachers = List.filled_by(10, number => "teacher {number}")
@@ -88,5 +105,6 @@ fn main() {
   }
 
   run_divided(limits, edit rng, [30, 30, 30])
+  for _ in 0..4 { run_mentored(limits, edit rng) }
   run_teachers(limits)
 }
