@@ -20,6 +20,7 @@ pub type Roster {
   team_sizes: List<Size>,
   forbidden: Set<(Size, Size)>,
 }
+  claim every teams in @teams_of { teams.is_sorted() }
 
 pub fn Roster.of(round: Round) -> Roster fails InputError {
   claim succeeds == round.is_well_formed()
@@ -43,13 +44,24 @@ pub fn Roster.pair(self, review: Review) -> Pair? {
   Pair { reviewer: try @find(review.reviewer), author: try @find(review.author) }
 }
 
-pub fn Roster.is_in_team(self, member: Size, team: Size) -> Bool { @teams_of[member].has(team) }
+pub fn Roster.is_in_team(self, member: Size, team: Size) -> Bool {
+  claim result == @teams_of[member].has(team)
+
+  teams = @teams_of[member]
+  teams.get(teams.partition_point(other => other < team)) == team
+}
 
 pub spec fn Roster.are_teammates(self, one: Size, other: Size) -> Bool {
   one < @size() and other < @size() and any team in @teams_of[one] { @teams_of[other].has(team) }
 }
 
 pub fn Roster.teams(self, member: Size) -> [Size] { @teams_of[member] }
+
+// The teams of whichever member is in fewer, which include all that they share. A mentor may be in
+// thousands, and going through those for each member would take quadratic time.
+pub fn Roster.fewer_teams(self, one: Size, other: Size) -> [Size] {
+  if @teams(one).size <= @teams(other).size { @teams(one) } else { @teams(other) }
+}
 
 // Puts teammates next to each other. Where teams overlap, the largest stay together.
 pub fn Roster.grouped_by_team(self, members: [Size]) -> List<Size> {
@@ -67,7 +79,8 @@ pub fn Roster.allows(self, reviewer: Size, author: Size) -> Bool {
   }
 
   reviewer != author
-    and not @teams_of[reviewer].any(team => @is_in_team(author, team))
+    and not @fewer_teams(reviewer, author)
+      .any(team => @is_in_team(reviewer, team) and @is_in_team(author, team))
     and not @forbidden.has((reviewer, author))
     and not @forbidden.has((author, reviewer))
 }
@@ -97,6 +110,9 @@ fn index_teams(round: Round, numbers: Map<Text, Size>) -> List<List<Size>> fails
   proved require is_numbering(numbers, round.members)
   claim succeeds == round.has_known_teams()
   claim if succeeds { is_team_index(result, round.members, round.teams) }
+  claim if succeeds {
+    every teams in result { teams.is_sorted() }
+  }
 
   var teams_of = List.filled(round.members.size, List<Size>())
   for team, names in round.teams {

@@ -8,7 +8,7 @@ type Run { team: Size, end: Size }
 
 pub type Row {
   pub readonly authors: List<Size>,
-  // For each place, the run that starts there for each of its author's teams.
+  // For each place, the run that starts there for each of its author's teams, in their order.
   runs: List<List<Run>>,
 }
 
@@ -24,7 +24,7 @@ pub fn Row.of(roster: Roster, take authors: List<Size>) -> Row {
 
     var here = List<Run>()
     for team in roster.teams(author) {
-      rest = runs.get(at + 1)?.first_where(run => run.team == team)
+      rest = if runs.get(at + 1) is some(next) { find_run(next, team) } else { none }
       here.push(Run { team, end: rest?.end else (at + 1) })
     }
 
@@ -44,11 +44,18 @@ pub fn Row.next_place(self, roster: Roster, reviewer: Size, at: Size) -> Size {
   }
 
   var next: Size = at + 1
-  for run in @runs[at] {
-    if roster.is_in_team(reviewer, run.team) { next = max(next, run.end) }
+  for team in roster.fewer_teams(reviewer, @authors[at]) {
+    if find_run(@runs[at], team) is some(run) and roster.is_in_team(reviewer, team) {
+      next = max(next, run.end)
+    }
   }
 
   next
+}
+
+fn find_run(runs: [Run], team: Size) -> Run? {
+  run = try runs.get(runs.partition_point(each => each.team < team))
+  if run.team == team { run } else { none }
 }
 
 pub spec fn Row.has_true_runs(self, roster: Roster) -> Bool {
