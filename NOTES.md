@@ -7,6 +7,14 @@
   have left to give. We keep every such review and count as many as can be counted. The others are
   returned as `extra`, outside the exact numbers. So a member whose finished review became extra is
   asked for another. The alternatives are to refuse the repair or to leave an author short.
+- **Should a late repair do what it can, when exact numbers are out of reach?** If everyone has
+  finished but one no-show, only those who reviewed the no-show can take over, and they may be
+  teammates of the authors who are waiting. We fail with a `Shortage`, and assign nothing. In a class
+  of 30 in teams of five, with three reviews each, that happened for 286 of 1,000 seeds. The
+  alternatives are to leave an author short, or to ask someone who has finished for one more.
+- **Should one stray finished review stop every repair of the round?** A member may finish both a
+  canceled review and its replacement, or finish one before a conflict comes to light. We fail with
+  an `InputError` until the caller leaves that review out. The alternative is to keep it as an extra.
 
 ## Rules that must always hold
 1. I give exactly the requested number of reviews, and I receive exactly that many, apart from extras.
@@ -18,6 +26,8 @@
 6. A new round gives nobody a past pairing again if a wholly fresh assignment exists.
 7. A repair counts all the finished work that it can, and cancels no more of the reviews that are
    under way than that takes.
+8. Without the seed, nobody can be sure of a review in a new round, unless every best assignment
+   has it.
 
 ## Other rules
 - A past pairing has a direction. If I reviewed you, your reviewing me is still fresh.

@@ -117,4 +117,9 @@ The proofs stop at calls that end without a panic. The rest is **only tested**:
 
 test/large.stet runs rounds of 100,000 members with three reviews each. An assignment or a repair
 takes at most about 1 to 3 seconds, depending on the machine, and the whole run peaks at about
-500 MB.
+500 MB. test/limits.stet limits the time and memory of rounds with overlapping teams, and with
+mentors who are in thousands of them.
+
+A large round is much slower if many large teams overlap so that hardly any pair is allowed. With
+100,000 members divided into thirds in 15 unrelated ways, a call takes about half a minute, and with
+20 ways more than a minute.
