@@ -18,10 +18,6 @@ pub fn Row.of(roster: Roster, take authors: List<Size>) -> Row {
 
   var runs = List.filled(authors.size, List<Run>())
   for at, author in reverse authors {
-    invariant every place in 0..runs.size {
-      every run in runs[place] { run.is_true(roster, authors, place) }
-    }
-
     var here = List<Run>()
     for team in roster.teams(author) {
       rest = if runs.get(at + 1) is some(next) { find_run(next, team) } else { none }

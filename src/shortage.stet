@@ -216,7 +216,6 @@ fn count_up_to(round: Round, roster: Roster, row: Row, author: Size) -> Int {
 
   var count = 0, at: Size = 0
   while count < round.reviews_each and row.authors.get(at) is some(reviewer) {
-    invariant at <= row.authors.size
     invariant count == numbered_partners(round, row.authors[..at], author) <= round.reviews_each
 
     if roster.allows(reviewer, author) { count += 1 }

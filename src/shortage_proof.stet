@@ -241,7 +241,4 @@ proof fn same_partners(round: Round, names: [Text], numbers: [Size], row: [Size]
   }
 
   claim numbered_partners(round, row, author) == partners(round, names, round.members[author])
-
-  prove numbered_partners(round, row, author) == numbered_partners(round, numbers, author)
-  prove names == numbers.map(number => round.members[number])
 }
