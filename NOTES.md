@@ -26,8 +26,8 @@
 6. A new round gives nobody a past pairing again if a wholly fresh assignment exists.
 7. A repair counts all the finished work that it can, and cancels no more of the reviews that are
    under way than that takes.
-8. Without the seed, nobody can be sure of a review in a new round, unless every best assignment
-   has it.
+8. While the seed is secret, nobody can foretell a review in a new round, unless every best
+   assignment has it.
 
 ## Other rules
 - A past pairing has a direction. If I reviewed you, your reviewing me is still fresh.
