@@ -193,3 +193,10 @@ test "a finished review with a conflict is refused even if it would only be an e
 test "finished reviews by or of dropouts are never too many" {
   expect repair(four, after("", "ab ad db dc", "d")).extra == reviews("ad db dc")
 }
+
+const five = Round { members: names("abcde"), reviews_each: 1, teams: [names("ad")] }
+
+test "a canceled review that was finished beside its replacement stands as an extra" {
+  expect repair(Round { ..five, seed: each(0..20) }, after("ab ba cd dc", "ba bc", "e"))
+    == Repair { counted: reviews("ab ba cd dc"), extra: reviews("bc"), added: [], canceled: [] }
+}
