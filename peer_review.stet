@@ -60,6 +60,7 @@ pub fn repair(round: Round, progress: Progress) -> Repair fails Shortage | Input
     progress.is_hopeless(round) and found.is_true_of(round, progress)
   }
 
+  // Only a wrong name or a conflict is a mistake, however many reviews are finished.
   claim (fails InputError(_)) == not (round.is_well_formed() and progress.fits(round))
 
   // A round that can still be completed isn't refused, unless a name or a finished review is wrong.
@@ -70,14 +71,12 @@ pub fn repair(round: Round, progress: Progress) -> Repair fails Shortage | Input
         and progress.is_completed_by(round, reviews) {
       succeeds
     }
-  } by {
-    under_way.fits_if_completed(round, progress, reviews)
   }
 
-  // Nobody's finished work is lost or called off.
+  // Nobody's finished work is lost, called off or asked for again.
   claim if succeeds {
     every review in progress.finished {
-      result.all().has(review) and not result.canceled.has(review)
+      result.all().has(review) and not result.canceled.has(review) and not result.added.has(review)
     }
   }
 
@@ -101,9 +100,11 @@ pub fn repair(round: Round, progress: Progress) -> Repair fails Shortage | Input
       and every review in result.extra { progress.is_between_dropouts(review) }
   }
 
-  // Only a dropout can leave somebody's finished work uncounted.
+  // Only a dropout, or a review too many, can leave somebody's finished work uncounted.
   claim if succeeds {
-    every review in result.extra { progress.involves_dropout(review) }
+    every review in result.extra {
+      progress.involves_dropout(review) or progress.is_spare(round, review)
+    }
   }
 
   roster = Roster.of(round)

@@ -185,7 +185,7 @@ proof fn Market.slack_adds_prices(self, aim: Aim, reviews: [Review]) {
 proof fn Market.cost_is_loss(self, reviews: [Review]) {
   require @progress.is_respected_by(@round, reviews)
   claim @progress.uncounted(reviews)
-    == @progress.uncounted(@progress.settled()) + @total_cost(:extra, reviews)
+    == @progress.uncounted(@progress.settled(@round)) + @total_cost(:extra, reviews)
   claim @progress.cancellations(reviews)
     == @progress.cancellations([]) + @total_cost(:canceled, reviews)
   claim @round.repeats(reviews + @progress.finished)
@@ -199,7 +199,7 @@ proof fn Market.cost_is_loss(self, reviews: [Review]) {
 proof fn Market.extra_cost_is_loss(self, reviews: [Review]) {
   require @progress.is_respected_by(@round, reviews)
   claim @progress.uncounted(reviews)
-    == @progress.uncounted(@progress.settled()) + @total_cost(:extra, reviews)
+    == @progress.uncounted(@progress.settled(@round)) + @total_cost(:extra, reviews)
 
   finished = distinct(@progress.finished)
   sum_shared(finished, reviews, review => @cost(:extra, review))
@@ -208,13 +208,14 @@ proof fn Market.extra_cost_is_loss(self, reviews: [Review]) {
   prove @total_cost(:extra, reviews)
     == finished.sum(review => if reviews.has(review) { @cost(:extra, review) } else { 0 })
   prove every review in finished {
-    @progress.settled().has(review) == not @progress.involves_dropout(review)
+    @progress.settled(@round).has(review) == @progress.is_settled(@round, review)
   }
 
   count_changes_by(
     finished,
     review => not reviews.has(review) and not @progress.is_between_dropouts(review),
-    review => not @progress.settled().has(review) and not @progress.is_between_dropouts(review),
+    review => not @progress.settled(@round).has(review)
+      and not @progress.is_between_dropouts(review),
     review => if reviews.has(review) { @cost(:extra, review) } else { 0 },
   )
 }

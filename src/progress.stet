@@ -65,21 +65,30 @@ fn count_finished(edit counts: Map<Text, Int>, name: Text, most: Size) fails Inp
   if counts[name] > most { fail :too_many_finished(name) }
 }
 
-// Whether the progress names only members, and its finished reviews haven't broken a rule already.
+// Whether the progress names only members, and none of its finished reviews has a conflict.
 pub spec fn Progress.fits(self, round: Round) -> Bool {
-  finished = distinct(@finished)
-  @names_only(round.members)
-    and (every review in @finished { round.permits(review) })
-    and every name in round.members {
-      @given(finished, name) <= round.reviews_each
-        and @received(finished, name) <= round.reviews_each
-    }
+  @names_only(round.members) and every review in @finished { round.permits(review) }
 }
 
 pub spec fn Progress.names_only(self, members: [Text]) -> Bool {
   (every name in @dropouts { members.has(name) }) and every review in @assigned + @finished {
     members.has(review.reviewer) and members.has(review.author)
   }
+}
+
+// Whether it's a finished review between members who stay. Among all those, its reviewer has given
+// too many or its author has received too many, so a repair may either count it or not.
+pub spec fn Progress.is_spare(self, round: Round, review: Review) -> Bool {
+  finished = distinct(@finished)
+  @finished.has(review)
+    and not @involves_dropout(review)
+    and (@given(finished, review.reviewer) > round.reviews_each
+      or @received(finished, review.author) > round.reviews_each)
+}
+
+// Whether it's any other finished review between members who stay. Every repair has to count those.
+pub spec fn Progress.is_settled(self, round: Round, review: Review) -> Bool {
+  @finished.has(review) and not @involves_dropout(review) and not @is_spare(round, review)
 }
 
 // How many of these reviews a member gives, leaving out those by or of dropouts.
@@ -95,15 +104,17 @@ pub spec fn Progress.involves_dropout(self, review: Review) -> Bool {
   @dropouts.has(review.reviewer) or @dropouts.has(review.author)
 }
 
-// Whether these reviews break no rule about who reviews whom, and keep the finished work between
-// those who stay. A review by or of a dropout may be among them only if it's finished.
+// Whether these reviews break no rule about who reviews whom, and have all that are settled.
+// A review by or of a dropout may be among them only if it's finished.
 pub spec fn Progress.is_respected_by(self, round: Round, reviews: [Review]) -> Bool {
   has_no_repeats(reviews)
     and (every review in reviews { round.permits(review) })
     and (every review in reviews {
       if @involves_dropout(review) { @finished.has(review) }
     })
-    and every review in @finished { @involves_dropout(review) or reviews.has(review) }
+    and every review in @finished {
+      if @is_settled(round, review) { reviews.has(review) }
+    }
 }
 
 // Whether they also give everyone who stays their exact numbers.
@@ -153,39 +164,14 @@ pub spec fn Progress.is_hopeless(self, round: Round) -> Bool {
   every reviews: List<Review> { not @is_completed_by(round, reviews) }
 }
 
-// Nobody has finished too many reviews if an assignment has room for them all.
-pub proof fn fits_if_completed(round: Round, progress: Progress, reviews: [Review]) {
-  require progress.names_only(round.members), progress.is_completed_by(round, reviews)
-  require every review in progress.finished { round.permits(review) }
-  claim progress.fits(round)
-
-  finished = distinct(progress.finished)
-  prove every name in round.members {
-    progress.given(finished, name) <= round.reviews_each
-      and progress.received(finished, name) <= round.reviews_each
-  } by {
-    count_within(
-      finished,
-      reviews,
-      review => review.reviewer == name and not progress.involves_dropout(review),
-    )
-    count_within(
-      finished,
-      reviews,
-      review => review.author == name and not progress.involves_dropout(review),
-    )
-  }
-}
-
-// The finished reviews between those who stay are always a try, so a limit on tries says something.
+// The settled reviews are always a try, so a limit on tries says something.
 pub proof fn has_room_for_finished(round: Round, progress: Progress) {
   require progress.fits(round)
-  claim progress.has_room_for(round, progress.settled())
+  claim progress.has_room_for(round, progress.settled(round))
 }
 
-// The finished reviews between those who stay, which every repair has to count.
-pub spec fn Progress.settled(self) -> [Review] {
-  distinct(@finished).filter(review => not @involves_dropout(review))
+pub spec fn Progress.settled(self, round: Round) -> [Review] {
+  distinct(@finished).filter(review => @is_settled(round, review))
 }
 
 proof fn finished_in_any_order(progress: Progress, finished: [Review]) {

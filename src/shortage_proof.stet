@@ -64,7 +64,7 @@ proof fn capacity_is_not_negative(round: Round, progress: Progress, inquiry: Inq
   claim inquiry.capacity(round) >= 0
 
   has_room_for_finished(round, progress)
-  gives_no_more_than_capacity(round, progress, inquiry, progress.settled())
+  gives_no_more_than_capacity(round, progress, inquiry, progress.settled(round))
 }
 
 // The order in which the group is listed makes no difference.

@@ -11,7 +11,7 @@ import ./shortages
 // The best assignment, or none if there's none. Each review that's still to give is a unit of flow.
 fn best_assignment(round: Round, progress: Progress) -> List<Review>? {
   members = model.staying(round, progress)
-  fixed = model.fixed(progress)
+  fixed = model.fixed(round, progress)
   options = model.options(round, progress).filter(review => not fixed.has(review))
   (source, sink, dropouts) = (2 * members.size, 2 * members.size + 1, 2 * members.size + 2)
   var edges = options.map(review => {
@@ -77,6 +77,20 @@ test "rounds of up to 30 members, through one wave of dropouts after another" (s
     next = samples.random_progress(edit rng, round, progress.assigned)
     for review in next.finished { _ = progress.finished.push_unique(review) }
     progress.dropouts += next.dropouts
+  }
+}
+
+test "notices cross with work, and the number of reviews changes" (seed: Int) {
+  var rng = random.new(seed), progress = Progress {}, ever_assigned = Set<Review>()
+  (size, reviews_each) = (rng.between(6, 30), rng.between(1, 5))
+  var round = samples.random_round(edit rng, size, reviews_each)
+  for _ in 0..4 {
+    if not check(round, edit progress) { return }
+    ever_assigned.extend(progress.assigned)
+    next = samples.random_progress(edit rng, round, ever_assigned.keys())
+    for review in next.finished { _ = progress.finished.push_unique(review) }
+    progress.dropouts += next.dropouts
+    if rng.chance(0.3) { round.reviews_each = rng.between(1, 5) }
   }
 }
 

@@ -28,9 +28,20 @@ pub fn options(round: Round, progress: Progress) -> List<Review> {
   between_members + progress.finished.filter(review => dropouts_in(progress, review) == 1)
 }
 
-// The finished reviews that have to be counted.
-pub fn fixed(progress: Progress) -> List<Review> {
-  progress.finished.filter(review => dropouts_in(progress, review) == 0)
+// The finished reviews that have to be counted, which are those between members who stay that
+// aren't spare.
+pub fn fixed(round: Round, progress: Progress) -> List<Review> {
+  optional = spare(round, progress)
+  progress.finished.filter(
+    review => dropouts_in(progress, review) == 0 and not optional.has(review)
+  )
+}
+
+pub fn spare(round: Round, progress: Progress) -> List<Review> {
+  done = progress.finished.filter(review => dropouts_in(progress, review) == 0)
+  done.filter(review => {
+    max(given(done, review.reviewer), received(done, review.author)) > round.reviews_each
+  })
 }
 
 pub fn given(reviews: [Review], name: Text) -> Int { reviews.count(each => each.reviewer == name) }
@@ -60,11 +71,6 @@ pub fn mistakes(round: Round, progress: Progress) -> List<InputError> {
     }
   }
 
-  for name in round.members {
-    most = max(given(fixed(progress), name), received(fixed(progress), name))
-    if most > round.reviews_each { found.push(:too_many_finished(name)) }
-  }
-
   found
 }
 
@@ -87,7 +93,7 @@ pub fn in_order(round: Round, reviews: [Review]) -> List<Review> {
 
 // Every assignment that keeps the rules.
 pub fn assignments(round: Round, progress: Progress) -> List<List<Review>> {
-  chosen = fixed(progress)
+  chosen = fixed(round, progress)
   open = options(round, progress).filter(review => not chosen.has(review))
   completions(chosen, open, staying(round, progress), round.reviews_each)
 }

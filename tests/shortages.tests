@@ -16,7 +16,7 @@ pub fn check(round: Round, progress: Progress, shortage: Shortage) {
 // The most reviews that a group could give if any of them would do any number, as a maximum flow.
 // A review of a dropout flows on through one by a dropout.
 fn most_given(round: Round, progress: Progress, group: [Text]) -> Int {
-  (staying, fixed) = (model.staying(round, progress), model.fixed(progress))
+  (staying, fixed) = (model.staying(round, progress), model.fixed(round, progress))
   (source, sink, dropouts) = (staying.size, staying.size + 1, staying.size + 2)
   var edges = List<(Int, Int)>(), capacities = List<u32>()
   for review in model.options(round, progress) {

@@ -84,6 +84,20 @@ test "random repairs of up to seven members" {
   expect repaired > 100 and refused > 100
 }
 
+test "every set of reviews that four members could have finished" {
+  round = Round { members: ["a", "b", "c", "d"], reviews_each: each(0..=2) }
+  (assigned, dropouts) = (assign(round), copy round.members[..each(0..=1)])
+  pairs = model.options(round, Progress {})
+  for bits in 0..1 << pairs.size {
+    var finished = List<Review>()
+    for at, review in pairs {
+      if (bits >> at) % 2 == 1 { finished.push(review) }
+    }
+
+    _ = check(round, Progress { assigned, finished, dropouts })
+  }
+}
+
 test "untidy progress is repaired, or refused for a mistake that it really has" {
   var rng = random.new(3), repaired = 0, short = 0, mistaken = 0
   for _ in 0..1500 {
