@@ -41,3 +41,6 @@ None.
 - A finished review between two dropouts is extra.
 - Each repair works out afresh which reviews are spare and which are extra. So an extra may be
   counted by a later repair, which may then cancel the review that replaced it.
+- A repair may return any answer that ties on extras, cancellations and repeats, even one that adds
+  more reviews. So with both dropouts and spare reviews, repairing again may add a review though
+  nothing has changed.

@@ -54,7 +54,7 @@ Pass the same round, with the dropouts still among its members. `Progress` has t
 | Field of `Repair` | Meaning |
 |-|-|
 | `counted` | The new assignment, finished reviews included. Everyone who stays has their exact numbers. |
-| `extra` | Finished reviews by or of dropouts that stand, but couldn't be counted. |
+| `extra` | Finished reviews that stand, but couldn't be counted. Each is by or of a dropout, or spare. |
 | `added`, `canceled` | What to tell the members. |
 
 Store `all()`, which is `counted` and `extra` together, and pass it as `assigned` next time.
@@ -63,6 +63,11 @@ Extras arise because the numbers have to add up. In the example, Ada has reviewe
 nobody. If that counted, one of the others would be a review short. So it stands as an extra, and
 Ada is asked for another. Had Fay finished a review too, both would count.
 
+Someone may also finish too many, say both a canceled review and its replacement. Take the finished
+reviews between members who stay, each once. One of these is *spare* if, among them, its reviewer has
+given more than the requested number, or its author has received more. A spare review may be counted
+or stand as an extra, and the rest of these are always counted.
+
 A repair counts as many finished reviews as it can, then cancels as few others as it can, and then
 repeats as little as it can.
 
@@ -70,8 +75,8 @@ repeats as little as it can.
 - `Shortage { members, needed, available }` means that no assignment exists. These members have to
   give `needed` reviews between them, and their eligible partners can take at most `available`. It
   prints as "Ada, Ben, Cho, Dev must give 8 reviews, but can give at most 4".
-- `InputError` means that a member is listed twice, that a name isn't a member's, or that the
-  finished reviews already break the round's rules.
+- `InputError` means that a member is listed twice, that a name isn't a member's, or that a
+  finished review is of oneself, a teammate or a forbidden partner.
 
 ## What's proved, checked and tested
 The search isn't proved. Its answer is **checked on every call**, and a wrong one would panic
@@ -81,8 +86,8 @@ prices, which src/prices.stet checks. Those checks are proved, for rounds of any
 So whenever a call returns reviews:
 - Everyone who stays gives and receives exactly the requested number, not counting extras.
 - No review, counted or extra, is of oneself, a teammate or a forbidden partner, or is there twice.
-- Every finished review between members who stay is counted, and every other finished review is
-  counted or extra. None is canceled.
+- Every finished review between members who stay is counted unless it's spare, and every other
+  finished review is counted or extra. None is canceled or asked for again.
 - No unfinished review by or of a dropout remains.
 - No assignment has fewer repeats than the one from `assign`. If a wholly fresh one exists, nobody
   gets a past pairing.
@@ -92,17 +97,17 @@ So whenever a call returns reviews:
 And whenever it fails with a `Shortage`:
 - No assignment keeps the first four of those rules.
 - It names members who stay, each once. `needed` is what they have to give, and `available` is less.
-- They can't give more than `available`, even if the others give only what they've finished. That
-  holds for any counted reviews that keep the second, third and fourth rules, have nobody who stays
-  receiving too many, and include no more reviews of dropouts than by them.
+- They can't give more than `available`, even if the others give only the finished reviews that
+  have to be counted. That holds for any counted reviews that keep the second, third and fourth
+  rules, have nobody who stays receiving too many, and include no more reviews of dropouts than by
+  them.
 
 These are **proved**, and don't rest on a check:
 - `extra`, `added` and `canceled` have just the reviews that differ from the progress, each once.
 - `assign` fails with an `InputError` exactly when a member is listed twice, or a team or a
   forbidden pair names a stranger.
 - `repair` does so exactly when `assign` would, or the progress names a stranger, or a finished
-  review has a conflict, or the finished reviews between those who stay already have somebody
-  giving or receiving too many.
+  review has a conflict. So finishing too many is never refused as a mistake.
 
 The proofs stop at calls that end without a panic. The rest is **only tested**:
 - That the search always ends, with an answer that passes its checks. Rounds of up to 7 members are

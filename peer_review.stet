@@ -124,10 +124,11 @@ fn complete(round: Round, roster: Roster, progress: Progress) -> List<Review> fa
     progress.is_hopeless(round) and found.is_true_of(round, progress)
   }
 
-  costs = CostTable.of(round, roster, progress)
+  spare = progress.spare_reviews(round)
+  costs = CostTable.of(round, roster, progress, spare)
   match take search.propose(round, roster, costs) {
     :reviews(reviews, prices) => {
-      if not check.completes(round, roster, progress, reviews) {
+      if not check.completes(round, roster, progress, spare, reviews) {
         panic("the search found an assignment that breaks a rule")
       }
 
@@ -139,7 +140,7 @@ fn complete(round: Round, roster: Roster, progress: Progress) -> List<Review> fa
       reviews
     }
     :stuck(suspects) => {
-      confirmed = shortage.confirm(round, roster, progress, suspects)
+      confirmed = shortage.confirm(round, roster, progress, spare, suspects)
         else panic("the search gave up on members who aren't short of partners")
       fail confirmed
     }

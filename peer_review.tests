@@ -91,8 +91,6 @@ test "failures explain themselves" {
   expect "{InputError.duplicate_member("x")}" == "x is listed as a member twice"
   expect "{InputError.finished_conflict(reviews("ab")[0])}"
     == "a has reviewed b, which isn't allowed"
-  expect "{InputError.too_many_finished("x")}"
-    == "x has given or received too many finished reviews"
 }
 
 const four = Round { members: names("abcd"), reviews_each: 1 }
@@ -177,7 +175,6 @@ test "progress that doesn't fit the round is refused" {
   expect repair(four, after("ab", "", "x")) fails :unknown_member("x")
   expect repair(four, after(each("ax", "xa"), "", "")) fails :unknown_member("x")
   expect repair(four, after("", each("ax", "xa"), "")) fails :unknown_member("x")
-  expect repair(four, after("", each("ab ac", "ba ca"), "")) fails :too_many_finished("a")
   expect repair(
     Round { ..four, teams: [names("ab")] },
     after("", "ab", ""),
@@ -199,4 +196,66 @@ const five = Round { members: names("abcde"), reviews_each: 1, teams: [names("ad
 test "a canceled review that was finished beside its replacement stands as an extra" {
   expect repair(Round { ..five, seed: each(0..20) }, after("ab ba cd dc", "ba bc", "e"))
     == Repair { counted: reviews("ab ba cd dc"), extra: reviews("bc"), added: [], canceled: [] }
+}
+
+test "a spare review is extra if counting it would cancel another" {
+  expect repair(Round { ..five, seed: each(0..20) }, after("ab ba cd dc", "bc dc", "e"))
+    == Repair { counted: reviews("ab ba cd dc"), extra: reviews("bc"), added: [], canceled: [] }
+}
+
+test "a spare review that was extra is counted after another dropout" {
+  expect repair(Round { ..five, seed: each(0..20) }, after("ab ba cd dc", "ba bc", "ed"))
+    == Repair {
+      counted: reviews("ab bc ca"),
+      extra: reviews("ba"),
+      added: reviews("ca"),
+      canceled: reviews("cd dc"),
+    }
+}
+
+test "a review of a dropout doesn't make another one spare" {
+  expect repair(Round { ..five, seed: each(0..20) }, after("ab ba cd dc", "ba bc", "ea"))
+    == Repair {
+      counted: reviews("bc cd db"),
+      extra: reviews("ba"),
+      added: reviews("db"),
+      canceled: reviews("ab dc"),
+    }
+}
+
+test "a finished review with a conflict is refused even if it's spare" {
+  round = Round { ..five, forbidden: [("b", "c")], seed: each(0..20) }
+  expect repair(round, after("ab ba cd dc", "ba bc", "e")) fails :finished_conflict(Review {
+    reviewer: "b",
+    author: "c",
+  })
+}
+
+test "as many spare reviews are counted as can be, even if that cancels another" {
+  expect repair(Round { ..four, seed: each(0..20) }, after("ac ca bd db", "ab ac dc", ""))
+    == Repair {
+      counted: reviews("ab bd ca dc"),
+      extra: reviews("ac"),
+      added: [],
+      canceled: reviews("db"),
+    }
+}
+
+test "the number of reviews may be lowered after they're all finished" {
+  round = Round { members: names("abc"), reviews_each: 1, seed: each(0..20) }
+  repaired = repair(round, after("ab ac ba bc ca cb", "ab ac ba bc ca cb", ""))
+  circles = (reviews("ab bc ca"), reviews("ac ba cb"))
+  expect circles == (repaired.counted, repaired.extra)
+    or circles == (repaired.extra, repaired.counted)
+  expect repaired.added.is_empty() and repaired.canceled.is_empty()
+}
+
+test "reviews that aren't spare are counted, even if that leaves a shortage" {
+  forbidden: List<(Text, Text)> = [("f", "c"), ("f", "d"), ("f", "e")]
+  round = Round { members: names("abcdef"), reviews_each: 1, forbidden, seed: each(0..20) }
+  expect repair(round, after("", "ab ba cd ce", "")) fails Shortage {
+    members: ["f"],
+    needed: 1,
+    available: 0,
+  }
 }

@@ -7,7 +7,8 @@ import ./round { Review, Round, has_no_repeats }
 pub data Repair {
   // The new assignment, including finished reviews. Everyone who stays has their exact numbers.
   counted: List<Review>,
-  // Finished reviews by or of dropouts that stand, but for which the numbers have no room.
+  // Finished reviews that stand, but for which the numbers have no room. Each is by or of a
+  // dropout, or its reviewer has finished too many, or its author has received too many.
   extra: List<Review>,
   // The counted reviews that are new.
   added: List<Review>,

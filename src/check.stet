@@ -1,11 +1,17 @@
 // Checks an assignment against the rules, so that the search that found it needn't be trusted.
 
-import ./progress { Progress }
+import ./progress { Progress, involves }
 import ./roster { Roster }
 import ./round { Review, Round, has_no_repeats }
 
-pub fn completes(round: Round, roster: Roster, progress: Progress, reviews: [Review]) -> Bool {
-  proved require roster.describes(round)
+pub fn completes(
+  round: Round,
+  roster: Roster,
+  progress: Progress,
+  spare: Set<Review>,
+  reviews: [Review],
+) -> Bool {
+  proved require roster.describes(round) and progress.has_as_spare(round, spare)
   claim result == progress.is_completed_by(round, reviews)
 
   dropouts = Set.of(progress.dropouts)
@@ -14,12 +20,10 @@ pub fn completes(round: Round, roster: Roster, progress: Progress, reviews: [Rev
   are_distinct(reviews)
     and reviews.all(review => roster.permits(review.reviewer, review.author))
     and reviews.all(review => finished.has(review) or not involves(review, dropouts))
-    and progress.finished.all(review => kept.has(review) or involves(review, dropouts))
+    and progress.finished.all(
+      review => kept.has(review) or involves(review, dropouts) or spare.has(review)
+    )
     and are_even(round, dropouts, reviews)
-}
-
-fn involves(review: Review, names: Set<Text>) -> Bool {
-  names.has(review.reviewer) or names.has(review.author)
 }
 
 fn are_distinct(reviews: [Review]) -> Bool {

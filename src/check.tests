@@ -1,7 +1,7 @@
 import ./shorthand { names, reviews }
 
 fn passes(round: Round, pairs: Str, progress: Progress = Progress {}) -> Bool {
-  completes(round, Roster.of(round), progress, reviews(pairs))
+  completes(round, Roster.of(round), progress, progress.spare_reviews(round), reviews(pairs))
 }
 
 const four = Round { members: names("abcd"), reviews_each: 1 }
@@ -31,4 +31,10 @@ test "a dropout's reviews count only if they're finished" {
 
 test "losing a finished review is caught" {
   expect not passes(four, "ab bc ca", Progress { dropouts: ["d"], finished: reviews("ba") })
+}
+
+test "a spare review may be left out, but no other" {
+  progress = Progress { finished: reviews("ab ac cd") }
+  expect passes(four, each("ab bc cd da", "ac cd db ba"), progress)
+  expect not passes(four, "ab bd dc ca", progress)
 }

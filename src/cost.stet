@@ -1,7 +1,7 @@
 // What choosing a review costs. Costs are compared field by field, so no amount of a later field
 // outweighs one of an earlier field.
 pub data Cost {
-  // -1 for a finished review by or of a dropout, which is extra work unless it's chosen.
+  // -1 for a finished review that's spare, or by or of a dropout. It's extra unless it's chosen.
   extra: Int = 0,
   // -1 for a review that's under way, which is canceled unless it's chosen.
   canceled: Int = 0,

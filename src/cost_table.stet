@@ -9,7 +9,7 @@ import ./round { Review, Round }
 pub type CostTable {
   // For each member, whether they stay.
   pub readonly stays: List<Bool>,
-  // The finished reviews between those who stay, which every assignment has.
+  // The finished reviews between those who stay that aren't spare. Every assignment has them.
   pub readonly settled: Set<Pair>,
   // An open review that isn't listed is free.
   pub readonly listed: Map<Pair, Cost>,
@@ -19,7 +19,7 @@ pub type CostTable {
 pub spec fn is_open(round: Round, progress: Progress, review: Review) -> Bool {
   round.permits(review)
     and if progress.finished.has(review) {
-      progress.dropouts.has(review.reviewer) != progress.dropouts.has(review.author)
+      not progress.is_settled(round, review) and not progress.is_between_dropouts(review)
     } else {
       not progress.involves_dropout(review)
     }
@@ -38,8 +38,7 @@ pub spec fn CostTable.describes(self, round: Round, progress: Progress) -> Bool 
   marks_staying(@stays, round, progress) and every pair: Pair {
     if pair.is_in(round) {
       review = pair.review(round)
-      @settled.has(pair)
-          == (progress.finished.has(review) and not progress.involves_dropout(review))
+      @settled.has(pair) == progress.is_settled(round, review)
         and if is_open(round, progress, review) {
           (@listed.get(pair) else free) == cost_of(round, progress, review)
         }
@@ -47,8 +46,13 @@ pub spec fn CostTable.describes(self, round: Round, progress: Progress) -> Bool 
   }
 }
 
-pub fn CostTable.of(round: Round, roster: Roster, progress: Progress) -> CostTable {
-  proved require roster.describes(round)
+pub fn CostTable.of(
+  round: Round,
+  roster: Roster,
+  progress: Progress,
+  spare: Set<Review>,
+) -> CostTable {
+  proved require roster.describes(round) and progress.has_as_spare(round, spare)
   claim result.describes(round, progress)
 
   dropouts = Set.of(progress.dropouts)
@@ -58,14 +62,14 @@ pub fn CostTable.of(round: Round, roster: Roster, progress: Progress) -> CostTab
     invariant every pair: Pair {
       if pair.is_in(round) {
         is_done = progress.finished[..at].has(pair.review(round))
-        settled.has(pair) == (is_done and stays[pair.reviewer] and stays[pair.author])
+        settled.has(pair) == (is_done and progress.is_settled(round, pair.review(round)))
       }
     }
 
     invariant every pair: Pair {
       if pair.is_in(round) {
         if progress.finished[..at].has(pair.review(round)) {
-          if stays[pair.reviewer] != stays[pair.author] { costs.get(pair) == Cost { extra: -1 } }
+          if is_open(round, progress, pair.review(round)) { costs.get(pair) == Cost { extra: -1 } }
         } else if is_allowed_in(round, stays, pair) {
           is_unfinished_cost(
             costs.get(pair) else free,
@@ -78,13 +82,11 @@ pub fn CostTable.of(round: Round, roster: Roster, progress: Progress) -> CostTab
     }
 
     pair = roster.pair(review) else continue
-    match (stays[pair.reviewer], stays[pair.author]) {
-      (true, true) => {
-        _ = costs.swap_remove(pair)
-        settled.add(pair)
-      }
-      (true, false) | (false, true) => costs[pair] = Cost { extra: -1 }
-      (false, false) => {}
+    if stays[pair.reviewer] and stays[pair.author] and not spare.has(review) {
+      _ = costs.swap_remove(pair)
+      settled.add(pair)
+    } else if stays[pair.reviewer] or stays[pair.author] {
+      costs[pair] = Cost { extra: -1 }
     }
   }
 

@@ -14,7 +14,7 @@ test "the table has the repeats, the work under way and the finished work of dro
     dropouts: names("de"),
   }
 
-  costs = CostTable.of(round, Roster.of(round), progress)
+  costs = CostTable.of(round, Roster.of(round), progress, progress.spare_reviews(round))
   expect costs.stays == [true, true, true, false, false]
   expect costs.settled.keys() == [Pair { reviewer: 1, author: 2 }]
   expect costs.listed == Map.of_pairs([

@@ -2,7 +2,8 @@
 //
 // Each member has a node as a reviewer and a node as an author. A chain starts at a reviewer who
 // has a review left to give, and alternates between choosing a review and dropping one, until it
-// ends at an author who lacks one. Everyone in between keeps their numbers. This is a flow problem,
+// ends at an author who lacks one. It may also start at an author who has too many, or end at a
+// reviewer who has given too many. Everyone in between keeps their numbers. This is a flow problem,
 // and each sweep follows many shortest chains at once, as in Dinic's algorithm.
 //
 // Some reviews have a cost, and the total is kept least as in the Hungarian method. Each node has a

@@ -2,7 +2,8 @@ import ./shorthand { names, reviews }
 
 fn passes(prices: Prices, round: Round, pairs: Str, progress: Progress = Progress {}) -> Bool {
   roster = Roster.of(round)
-  prices.confirm(round, roster, progress, CostTable.of(round, roster, progress), reviews(pairs))
+  costs = CostTable.of(round, roster, progress, progress.spare_reviews(round))
+  prices.confirm(round, roster, progress, costs, reviews(pairs))
 }
 
 fn in_repeats(as_reviewer: [Int], as_author: [Int]) -> Prices {

@@ -1,6 +1,6 @@
 // How far a round has got, and what a repair of it has to keep.
 
-import ./counting { count_in_any_order, count_within, distinct }
+import ./counting { count_in_any_order, distinct }
 import ./roster { Roster }
 import ./round { InputError, Review, Round, has_no_repeats }
 
@@ -19,29 +19,8 @@ pub fn validate(round: Round, roster: Roster, progress: Progress) fails InputErr
   claim succeeds == progress.fits(round)
 
   require_members(round, roster, progress)
-  dropouts = Set.of(progress.dropouts)
-  finished = Set.of(progress.finished).keys()
-  proof finished_in_any_order(progress, finished)
-  var given = Map<Text, Int>(), received = Map<Text, Int>()
-  for at, review in finished {
-    invariant every earlier in finished[..at] { round.permits(earlier) }
-    invariant every name: Text {
-      (given.get(name) else 0) == progress.given(finished[..at], name) <= round.reviews_each
-    }
-
-    invariant every name: Text {
-      (received.get(name) else 0) == progress.received(finished[..at], name) <= round.reviews_each
-    }
-
+  for review in progress.finished {
     if not roster.permits(review.reviewer, review.author) { fail :finished_conflict(review) }
-    if not dropouts.has(review.reviewer) and not dropouts.has(review.author) {
-      prove progress.given(finished[..at + 1], review.reviewer)
-        <= progress.given(finished, review.reviewer)
-      prove progress.received(finished[..at + 1], review.author)
-        <= progress.received(finished, review.author)
-      count_finished(edit given, review.reviewer, round.reviews_each)
-      count_finished(edit received, review.author, round.reviews_each)
-    }
   }
 }
 
@@ -60,9 +39,38 @@ fn require_member(roster: Roster, name: Str) fails InputError {
   if roster.find(name) is none { fail :unknown_member(name) }
 }
 
-fn count_finished(edit counts: Map<Text, Int>, name: Text, most: Size) fails InputError {
-  counts.increment(name)
-  if counts[name] > most { fail :too_many_finished(name) }
+// The finished reviews between those who stay that a repair may leave uncounted.
+pub fn Progress.spare_reviews(self, round: Round) -> Set<Review> {
+  claim @has_as_spare(round, result)
+
+  dropouts = Set.of(@dropouts)
+  finished = Set.of(@finished).keys()
+  proof finished_in_any_order(self, finished)
+  var given = Map<Text, Int>(), received = Map<Text, Int>()
+  for at, review in finished {
+    invariant every name: Text {
+      (given.get(name) else 0) == @given(finished[..at], name)
+        and (received.get(name) else 0) == @received(finished[..at], name)
+    }
+
+    if not involves(review, dropouts) {
+      given.increment(review.reviewer)
+      received.increment(review.author)
+    }
+  }
+
+  Set.of(finished.filter(review => {
+    most = max(given.get(review.reviewer) else 0, received.get(review.author) else 0)
+    most > round.reviews_each and not involves(review, dropouts)
+  }))
+}
+
+pub fn involves(review: Review, names: Set<Text>) -> Bool {
+  names.has(review.reviewer) or names.has(review.author)
+}
+
+pub spec fn Progress.has_as_spare(self, round: Round, spare: Set<Review>) -> Bool {
+  every review: Review { spare.has(review) == @is_spare(round, review) }
 }
 
 // Whether the progress names only members, and none of its finished reviews has a conflict.

@@ -24,8 +24,6 @@ pub type InputError =
   | unknown_member(Text)
   // A finished review breaks the round's rules, so it can be neither kept nor taken away.
   | finished_conflict(Review)
-  // Among those who stay, this member has already given or received more than the round asks for.
-  | too_many_finished(Text)
 
 InputError is Shown {
   fn text(self) -> Text {
@@ -34,7 +32,6 @@ InputError is Shown {
       :unknown_member(name) => "{name} isn't a member"
       :finished_conflict(review) =>
         "{review.reviewer} has reviewed {review.author}, which isn't allowed"
-      :too_many_finished(name) => "{name} has given or received too many finished reviews"
     }
   }
 }

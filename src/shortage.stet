@@ -42,6 +42,7 @@ type Inquiry {
   group: List<Text>,
   staying: List<Text>,
   dropouts: List<Text>,
+  // Spare reviews are left out. They needn't be counted, so they take up no room.
   finished: List<Review>,
 }
 
@@ -57,8 +58,15 @@ type Tally {
 
 // Counts afresh what the suspects need and what's open to them, and returns none unless they're
 // really short.
-pub fn confirm(round: Round, roster: Roster, progress: Progress, suspects: [Text]) -> Shortage? {
+pub fn confirm(
+  round: Round,
+  roster: Roster,
+  progress: Progress,
+  spare: Set<Review>,
+  suspects: [Text],
+) -> Shortage? {
   proved require roster.describes(round) and progress.fits(round)
+  proved require progress.has_as_spare(round, spare)
   claim if result is some(shortage) { shortage.is_true_of(round, progress) }
   claim if result is not none { progress.is_hopeless(round) }
 
@@ -69,7 +77,7 @@ pub fn confirm(round: Round, roster: Roster, progress: Progress, suspects: [Text
     group: group.keys(),
     staying: round.members.filter(name => not dropouts.has(name)),
     dropouts: progress.dropouts,
-    finished: Set.of(progress.finished).keys(),
+    finished: without_spare(progress.finished, spare),
   }
 
   needed = group.size * round.reviews_each
@@ -93,6 +101,15 @@ pub fn confirm(round: Round, roster: Roster, progress: Progress, suspects: [Text
   members = round.members.filter(name => group.has(name))
   proof same_group(inquiry, members)
   Shortage { members, needed, available }
+}
+
+fn without_spare(finished: [Review], spare: Set<Review>) -> List<Review> {
+  claim has_no_repeats(result)
+  claim every review: Review {
+    result.has(review) == (finished.has(review) and not spare.has(review))
+  }
+
+  Set.of(finished).keys().filter(review => not spare.has(review))
 }
 
 // A review of a dropout can count only if one by a dropout does too, and that takes up room at its

@@ -1,7 +1,7 @@
 import ./shorthand { names, reviews }
 
 fn judge(round: Round, suspects: Str, progress: Progress = Progress {}) -> Shortage? {
-  confirm(round, Roster.of(round), progress, names(suspects))
+  confirm(round, Roster.of(round), progress, progress.spare_reviews(round), names(suspects))
 }
 
 const five = Round { members: names("abcde"), reviews_each: 1, teams: [names("abc")] }
@@ -16,6 +16,10 @@ test "only members who are really short are confirmed" {
 test "a review that someone else has finished uses up its author's room" {
   expect judge(five, "ab", Progress { finished: reviews("de") })
     == Shortage { members: names("ab"), needed: 2, available: 1 }
+}
+
+test "a spare review leaves its author's room open" {
+  expect judge(five, "ab", Progress { finished: reviews("de da") }) is none
 }
 
 test "a finished review of a dropout helps only if one by a dropout makes up for it" {

@@ -12,8 +12,12 @@ spec fn Inquiry.is_about(self, round: Round, progress: Progress) -> Bool {
     and (every name in @group { @staying.has(name) })
     and (every name in @staying { round.members.has(name) and not @dropouts.has(name) })
     and (every name in round.members { @staying.has(name) or @dropouts.has(name) })
-    and (every review in @finished { progress.finished.has(review) })
-    and every review in progress.finished { @finished.has(review) }
+    and (every review in @finished {
+      progress.finished.has(review) and not progress.is_spare(round, review)
+    })
+    and every review in progress.finished {
+      @finished.has(review) or progress.is_spare(round, review)
+    }
 }
 
 spec fn Tally.counts(self, inquiry: Inquiry, reviews: [Review]) -> Bool {

@@ -40,11 +40,15 @@ fn best_assignment(round: Round, progress: Progress) -> List<Review>? {
   chosen
 }
 
-// Each weight is more than all the lesser costs of a sample can add up to.
+// Each weight is more than all the lesser costs of a sample can add up to. A unit of flow pays for
+// each of the two finished reviews that it could count and doesn't, and for keeping none that's
+// under way. It passes through one review, or through two by way of the dropouts.
 fn cost(round: Round, progress: Progress, review: Review) -> Int {
-  if progress.finished.has(review) { return 0 }
+  (extra, canceled) = (100_000_000, 10_000)
+  if model.dropouts_in(progress, review) == 1 { return canceled / 2 }
+  if progress.finished.has(review) { return extra + canceled }
   repeats = round.earlier.count(other => other == review)
-  100_000_000 + 10_000 * Int(not progress.assigned.has(review)) + repeats
+  2 * extra + canceled * Int(not progress.assigned.has(review)) + repeats
 }
 
 // Returns whether there's an assignment, and if so moves the progress on to it.
@@ -61,9 +65,13 @@ fn check(round: Round, edit progress: Progress) -> Bool {
   expect repaired.counted == model.in_order(round, repaired.counted)
   progress.assigned = repaired.all()
 
-  // With nothing new to mend, another repair changes nothing.
+  // With nothing new to mend, another repair changes nothing, apart from one kind of tie. Counting
+  // two spare reviews can be just as good as counting one by a dropout, one of a dropout and a new
+  // one.
   again = repair(round, progress)
-  expect again.added.is_empty() and again.canceled.is_empty()
+  can_tie = not model.spare(round, progress).is_empty() and not progress.dropouts.is_empty()
+  expect (again.added.is_empty() or can_tie) and again.canceled.is_empty()
+  expect model.harm(round, progress, again.counted) == model.harm(round, progress, repaired.counted)
   true
 }
 
