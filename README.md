@@ -122,7 +122,8 @@ The proofs stop at calls that end without a panic. The rest is **only tested**:
 
 test/large.stet runs rounds of 100,000 members with three reviews each. An assignment or a repair
 takes at most about 1 to 3 seconds, depending on the machine, and the whole run peaks at about
-500 MB. test/limits.stet limits the time and memory of rounds with overlapping teams, and with
+500 MB. A repair with tens of thousands of spare reviews, and much still unfinished, can take about
+10 seconds. test/limits.stet limits the time and memory of rounds with overlapping teams, and with
 mentors who are in thousands of them.
 
 A large round is much slower if many large teams overlap so that hardly any pair is allowed. With

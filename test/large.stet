@@ -103,8 +103,27 @@ fn run_crossed_repair() {
   })
 }
 
+// An even assignment contains one with fewer reviews each, so lowering the number once everyone has
+// finished needs nothing new. Nor does handing in more reviews beside all that were assigned.
+fn run_spare_reviews() {
+  round = round_of(course_size, 3, 5)
+  assigned = assign(round)
+  timed("the number lowered after everyone has finished", () => {
+    repaired = repair(Round { ..round, reviews_each: 2 }, Progress { assigned, finished: assigned })
+    repaired.extra.size == course_size and repaired.added.is_empty()
+  })
+
+  strays =
+    assign(Round { ..round, reviews_each: 1, earlier: assigned, seed: 1 })[..course_size / 10]
+  timed("a tenth of the members finished one review too many", () => {
+    repaired = repair(round, Progress { assigned, finished: assigned + strays })
+    repaired.extra.size == strays.size and repaired.added.is_empty()
+  })
+}
+
 fn main() {
   run_course()
+  run_spare_reviews()
   half = course_size / 2
   timed("two equal teams", () => assign(round_of(course_size, 3, half)).size == 3 * course_size)
   timed("a team of just over half", () => is_short_of(round_of(course_size, 3, half + 1), half + 1))
