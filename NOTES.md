@@ -22,7 +22,6 @@ None.
 ## Other rules
 - A past pairing has a direction. If I reviewed you, your reviewing me is still fresh.
 - Two members may review each other in the same round.
-- The seed chooses among the best assignments, but they aren't all equally likely.
 - Earlier reviews that name a non-member are ignored. Anywhere else, such a name is refused.
 - With no members, or no reviews each, the assignment is empty.
 - If the number of reviews is at least the number of members, the shortage names just the first

@@ -40,7 +40,7 @@ Returns a list of `Review { reviewer, author }`, in the order of the members.
 | `teams` | Lists of members who may not review each other. They may overlap. |
 | `forbidden` | Pairs in which neither may review the other. |
 | `earlier` | The reviews of all earlier rounds. They're repeated as little as possible, and one that was given twice counts double. |
-| `seed` | Shuffles the members. The same round always gets the same answer, so for a surprise, pass a random seed and keep it to yourself. |
+| `seed` | Shuffles the members. The same round always gets the same answer, so for a surprise, pass a random seed and keep it to yourself. It chooses among the best assignments, but they needn't be equally likely. |
 
 It seats the members around a circle, and has each review the next few, leaving out conflicts and
 repeats. It then fills the gaps along alternating chains: Ada takes over Ben's review of Eva, so Ben
@@ -64,9 +64,9 @@ nobody. If that counted, one of the others would be a review short. So it stands
 Ada is asked for another. Had Fay finished a review too, both would count.
 
 Someone may also finish too many, say both a canceled review and its replacement. Take the finished
-reviews between members who stay, each once. One of these is *spare* if, among them, its reviewer has
-given more than the requested number, or its author has received more. A spare review may be counted
-or stand as an extra, and the rest of these are always counted.
+reviews between members who stay, each once. One of these is *spare* if, among them, its reviewer
+has given more than the requested number, or its author has received more. A spare review may be
+counted or stand as an extra, and the rest of these are always counted.
 
 A repair counts as many finished reviews as it can, then cancels as few others as it can, and then
 repeats as little as it can.
@@ -128,4 +128,4 @@ mentors who are in thousands of them.
 
 A large round is much slower if many large teams overlap so that hardly any pair is allowed. With
 100,000 members divided into thirds in 15 unrelated ways, a call takes about half a minute, and with
-20 ways more than a minute.
+20 ways more than a minute. That's an accepted limit.
