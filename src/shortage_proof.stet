@@ -179,7 +179,12 @@ proof fn author_takes_no_more(
       and not inquiry.group.has(review.reviewer)
   })
 
-  prove inquiry.from_group(reviews, author)
+  count_by_source(inquiry, reviews, author)
+}
+
+proof fn count_by_source(inquiry: Inquiry, reviews: [Review], author: Text) {
+  require every name in inquiry.group { not inquiry.dropouts.has(name) }
+  claim inquiry.from_group(reviews, author)
       + inquiry.from_dropouts(reviews, author)
       + inquiry.from_others(reviews, author)
     == reviews.count(review => review.author == author)
