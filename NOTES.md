@@ -4,10 +4,11 @@
 None.
 
 ## Rules that must always hold
-1. I give exactly the requested number of reviews, and I receive exactly that many, apart from extras.
+1. In a new round or a repair, I give exactly the requested number of reviews, and I receive exactly
+   that many, apart from extras.
 2. I never review myself, a teammate, someone I'm forbidden to be paired with, or anyone twice.
 3. A review that I've finished is never taken away or asked of me again, and my finishing too many
-   never gets a repair refused as a mistake.
+   never gets a repair or a rescue refused as a mistake.
 4. After I drop out, I'm asked for no review, and nobody is asked to review me.
 5. I'm told that there's no assignment or repair only if there is none, and the members who are
    named really have too few partners between them.
@@ -18,28 +19,40 @@ None.
    assignment has it.
 9. My finished review of someone who stays always counts while I stay, unless I gave too many or its
    author received too many.
+10. A rescue never asks me for more than my limit, with all that I've finished counted, and never for
+    a review with a conflict.
+11. A rescue gets authors every review that it can, and names me if I'm left short.
+12. A repair or a rescue that's given its own answer, with nothing else changed, adds and cancels
+    nothing.
 
 ## Other rules
 - A past pairing has a direction. If I reviewed you, your reviewing me is still fresh.
 - Two members may review each other in the same round.
-- Earlier reviews that name a non-member are ignored. Anywhere else, such a name is refused.
-- With no members, or no reviews each, the assignment is empty.
+- Earlier reviews that name a non-member are ignored, apart from those that a rescue's stand-ins
+  gave. Anywhere else, such a name is refused, unless it's a stand-in's in a rescue's progress.
+- With no members, or no reviews each, a new assignment is empty.
 - If the number of reviews is at least the number of members, the shortage names just the first
   member who stays.
 - A repair gives exact numbers or fails with a shortage, however late it is. It never leaves an
   author short, or asks someone for one more.
 - A shortage always names reviewers. If it's an author who can't be served in a repair, it names the
   reviewers who are left with too few others to review, and they may be many.
-- A repair may be given a changed round. It takes in new members, and cancels an unfinished review
-  that has become a conflict.
+- A repair or a rescue may be given a changed round. It takes in new members, and cancels an
+  unfinished review that has become a conflict.
 - A finished review of oneself, a teammate or a forbidden partner is refused, spare or not. Whether
   to strike a biased review is the organizer's decision.
-- A finished review by or of a dropout always stands, and is extra where it can't be counted.
+- A finished review by or of a dropout always stands. In a repair, it's extra where it can't be
+  counted.
 - A finished review is kept even if it was never assigned.
 - A review or a dropout that's listed twice in the progress counts once.
-- A finished review between two dropouts is extra.
+- In a repair, a finished review between two dropouts is extra.
 - Each repair works out afresh which reviews are spare and which are extra. So an extra may be
   counted by a later repair, which may then cancel the review that replaced it.
-- A repair may return any answer that ties on extras, cancellations and repeats, even one that adds
-  more reviews. So with both dropouts and spare reviews, repairing again may add a review though
-  nothing has changed.
+- Among answers that tie on extras, cancellations and repeats, a repair adds the fewest reviews.
+- A team or a forbidden pair that names a stand-in is refused. A stand-in's conflicts go on their
+  own list.
+- A rescue cancels a stand-in's unfinished review of someone who is now on their list, and any that
+  a lowered limit has no room for.
+- Help includes finished reviews, even those of a dropout or over the helper's limit, and even if
+  the helper has since dropped out. A member who didn't volunteer is never listed as helping.
+- A rescue doesn't try to share help evenly among the helpers, or excuses among the members.
