@@ -68,8 +68,9 @@ reviews between members who stay, each once. One of these is *spare* if, among t
 has given more than the requested number, or its author has received more. A spare review may be
 counted or stand as an extra, and the rest of these are always counted.
 
-A repair counts as many finished reviews as it can, then cancels as few others as it can, and then
-repeats as little as it can.
+A repair counts as many finished reviews as it can, then cancels as few others as it can, then
+repeats as little as it can, and then adds as few as it can. Given its own answer, with nothing else
+changed, it adds and cancels nothing, so it's safe to run every night.
 
 ## Failures
 - `Shortage { members, needed, available }` means that no assignment exists. These members have to
@@ -92,7 +93,10 @@ So whenever a call returns reviews:
 - No assignment has fewer repeats than the one from `assign`. If a wholly fresh one exists, nobody
   gets a past pairing.
 - No other repair has fewer extras, or as many extras and fewer cancellations, or as many of both
-  and fewer repeats. A review between two dropouts is left out of that count of extras.
+  and fewer repeats, or as many of all three and fewer additions. A review between two dropouts is
+  left out of that count of extras.
+- A repair that's given its own answer, with nothing else changed, succeeds and adds and cancels
+  nothing.
 
 And whenever it fails with a `Shortage`:
 - No assignment keeps the first four of those rules.

@@ -50,12 +50,14 @@ pub fn assign(round: Round) -> List<Review> fails Shortage | InputError {
 }
 
 // Returns reviews that give everyone who stays their exact numbers. It counts as many finished
-// reviews as it can, then cancels as few others as it can, and then repeats as little as it can.
+// reviews as it can, then cancels as few others as it can, then repeats as little as it can, and
+// then adds as few as it can.
 pub fn repair(round: Round, progress: Progress) -> Repair fails Shortage | InputError {
   claim if succeeds {
     result.mends(round, progress) and result.loses_least(round, progress)
   }
 
+  claim if succeeds { progress.is_best_served_by(round, result.counted) }
   claim if fails Shortage(found) {
     progress.is_hopeless(round) and found.is_true_of(round, progress)
   }

@@ -259,3 +259,10 @@ test "reviews that aren't spare are counted, even if that leaves a shortage" {
     available: 0,
   }
 }
+
+test "a repair that's given its own answer asks for nothing more" {
+  done = "ab bc ca ac ba bd da"
+  repaired = repair(Round { ..four, seed: each(0..20) }, after(done, done, "d"))
+  expect repaired.counted.size == 3 and repaired.extra.size == 4
+  expect repaired.added.is_empty() and repaired.canceled.is_empty()
+}

@@ -69,13 +69,14 @@ pub spec fn Repair.mends(self, round: Round, progress: Progress) -> Bool {
   progress.is_completed_by(round, @counted) and @follows(progress)
 }
 
-// Its extras, cancellations and repeats, in the order in which they matter. A review between two
-// dropouts is left out, since it couldn't count toward anybody's numbers.
-pub spec fn Repair.loss(self, round: Round, progress: Progress) -> (Int, Int, Int) {
+// Its extras, cancellations, repeats and additions, in the order in which they matter. A review
+// between two dropouts is left out, since it couldn't count toward anybody's numbers.
+pub spec fn Repair.loss(self, round: Round, progress: Progress) -> (Int, Int, Int, Int) {
   (
     @extra.count(review => not progress.is_between_dropouts(review)),
     @canceled.size,
     round.repeats(@counted + @extra),
+    @added.size,
   )
 }
 
@@ -86,7 +87,7 @@ pub spec fn Repair.loses_least(self, round: Round, progress: Progress) -> Bool {
 }
 
 pub proof fn Repair.is_as_good_as_its_reviews(self, round: Round, progress: Progress) {
-  require @follows(progress), progress.is_best_served_by(round, @counted)
+  require @mends(round, progress), progress.is_best_served_by(round, @counted)
   claim @loses_least(round, progress)
   claim if progress.is_completed_by(round, progress.assigned)
       and every review in progress.finished { progress.assigned.has(review) } {
@@ -105,7 +106,7 @@ pub proof fn Repair.is_as_good_as_its_reviews(self, round: Round, progress: Prog
   }
 
   prove every other: Repair {
-    if other.follows(progress) {
+    if other.mends(round, progress) {
       other.loss(round, progress) == progress.loss(round, other.counted)
     }
   } by {
@@ -113,8 +114,41 @@ pub proof fn Repair.is_as_good_as_its_reviews(self, round: Round, progress: Prog
   }
 }
 
+// The first answer is still open to the second repair, and nothing can lose less than it does.
+pub proof fn Repair.is_final(
+  self,
+  round: Round,
+  progress: Progress,
+  later: Progress,
+  again: Repair,
+) {
+  require @mends(round, progress), progress.is_best_served_by(round, @counted)
+  require @leads_to(progress, later)
+  require again.mends(round, later), later.is_best_served_by(round, again.counted)
+  claim again.added.is_empty() and again.canceled.is_empty()
+
+  progress.completes_alike(later, round, @counted)
+  progress.completes_alike(later, round, again.counted)
+  prove later.loss(round, again.counted) <= later.loss(round, @counted)
+  prove progress.loss(round, @counted) <= progress.loss(round, again.counted)
+  prove later.uncounted(@counted) == progress.uncounted(@counted)
+  prove later.uncounted(again.counted) == progress.uncounted(again.counted)
+  prove later.cancellations(@counted) == 0
+  prove later.additions(@counted) == 0
+  prove later.cancellations(again.counted) == 0
+  prove every review in @counted { again.counted.has(review) or later.finished.has(review) }
+  prove round.repeats(@counted + later.finished) <= round.repeats(again.counted + later.finished)
+  prove later.additions(again.counted) == 0
+  again.loses_what_it_reports(round, later)
+}
+
+// Whether the later progress has this answer as assigned, and is otherwise the same.
+pub spec fn Repair.leads_to(self, progress: Progress, later: Progress) -> Bool {
+  later.assigned == @counted + @extra and later.has_same_work_as(progress)
+}
+
 proof fn Repair.loses_what_it_reports(self, round: Round, progress: Progress) {
-  require @follows(progress)
+  require @follows(progress), has_no_repeats(@counted)
   claim @loss(round, progress) == progress.loss(round, @counted)
 
   same_size(
@@ -126,5 +160,11 @@ proof fn Repair.loses_what_it_reports(self, round: Round, progress: Progress) {
     @canceled,
     distinct(progress.assigned)
       .filter(review => not @counted.has(review) and not progress.finished.has(review)),
+  )
+  same_size(
+    @added,
+    @counted.filter(
+      review => not progress.assigned.has(review) and not progress.finished.has(review)
+    ),
   )
 }

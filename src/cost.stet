@@ -7,6 +7,9 @@ pub data Cost {
   canceled: Int = 0,
   // How many times it was given in earlier rounds.
   repeats: Int = 0,
+  // -1 for a spare review. Two of those count for as much as one by a dropout and one of a dropout,
+  // but leave one review fewer to ask for.
+  spare: Int = 0,
 }
 
 pub Cost is Ordered
@@ -18,6 +21,7 @@ pub fn Cost.plus(self, other: Cost) -> Cost {
     extra: @extra + other.extra,
     canceled: @canceled + other.canceled,
     repeats: @repeats + other.repeats,
+    spare: @spare + other.spare,
   }
 }
 
@@ -26,5 +30,6 @@ pub fn Cost.minus(self, other: Cost) -> Cost {
     extra: @extra - other.extra,
     canceled: @canceled - other.canceled,
     repeats: @repeats - other.repeats,
+    spare: @spare - other.spare,
   }
 }

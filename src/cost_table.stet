@@ -27,7 +27,10 @@ pub spec fn is_open(round: Round, progress: Progress, review: Review) -> Bool {
 
 // What it costs to count an open review.
 pub spec fn cost_of(round: Round, progress: Progress, review: Review) -> Cost {
-  if progress.finished.has(review) { return Cost { extra: -1 } }
+  if progress.finished.has(review) {
+    return Cost { extra: -1, spare: -Int(not progress.involves_dropout(review)) }
+  }
+
   Cost {
     canceled: -Int(progress.assigned.has(review)),
     repeats: round.earlier.count(other => other == review),
@@ -69,7 +72,9 @@ pub fn CostTable.of(
     invariant every pair: Pair {
       if pair.is_in(round) {
         if progress.finished[..at].has(pair.review(round)) {
-          if is_open(round, progress, pair.review(round)) { costs.get(pair) == Cost { extra: -1 } }
+          if is_open(round, progress, pair.review(round)) {
+            costs.get(pair) == cost_of(round, progress, pair.review(round))
+          }
         } else if is_allowed_in(round, stays, pair) {
           is_unfinished_cost(
             costs.get(pair) else free,
@@ -86,7 +91,7 @@ pub fn CostTable.of(
       _ = costs.swap_remove(pair)
       settled.add(pair)
     } else if stays[pair.reviewer] or stays[pair.author] {
-      costs[pair] = Cost { extra: -1 }
+      costs[pair] = Cost { extra: -1, spare: -Int(stays[pair.reviewer] and stays[pair.author]) }
     }
   }
 
@@ -167,6 +172,7 @@ spec fn is_unfinished_cost(
   review: Review,
 ) -> Bool {
   cost.extra == 0
+    and cost.spare == 0
     and cost.canceled == -Int(assigned.has(review))
     and cost.repeats == earlier.count(other => other == review)
 }

@@ -9,7 +9,7 @@ part prices_proof
 
 import ./cost { Cost, free }
 import ./cost_table { CostTable, cost_of, is_open }
-import ./counting { count_changes_by, distinct, sum_by_key, sum_of_even, sum_shared }
+import ./counting { count_changes_by, count_within, distinct, sum_by_key, sum_of_even, sum_shared }
 import ./progress { Progress }
 import ./roster { Pair, Roster }
 import ./round { Review, Round, has_no_repeats }
@@ -22,7 +22,7 @@ pub spec fn Prices.justify(self, round: Round, progress: Progress, reviews: [Rev
   @are_for(round, progress) and every pair: Pair {
     if pair.is_in(round) and is_open(round, progress, pair.review(round)) {
       slack = @exact_slack(pair, cost_of(round, progress, pair.review(round)))
-      if reviews.has(pair.review(round)) { slack <= (0, 0, 0) } else { slack >= (0, 0, 0) }
+      if reviews.has(pair.review(round)) { slack <= (0, 0, 0, 0) } else { slack >= (0, 0, 0, 0) }
     }
   }
 }
@@ -34,12 +34,13 @@ spec fn Prices.are_for(self, round: Round, progress: Progress) -> Bool {
     }
 }
 
-spec fn Prices.exact_slack(self, pair: Pair, cost: Cost) -> (Int, Int, Int) {
+spec fn Prices.exact_slack(self, pair: Pair, cost: Cost) -> (Int, Int, Int, Int) {
   (from, to) = (@as_reviewer[pair.reviewer], @as_author[pair.author])
   (
     cost.extra + to.extra - from.extra,
     cost.canceled + to.canceled - from.canceled,
     cost.repeats + to.repeats - from.repeats,
+    cost.spare + to.spare - from.spare,
   )
 }
 

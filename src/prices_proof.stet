@@ -1,5 +1,5 @@
 // Why prices rule out every better assignment. This is the duality of linear programs, for each of
-// a cost's three parts.
+// a cost's four parts.
 
 part of prices
 
@@ -22,13 +22,14 @@ pub proof fn justified_is_best(
   }
 }
 
-type Aim = extra | canceled | repeats
+type Aim = extra | canceled | repeats | spare
 
 spec fn amount(cost: Cost, aim: Aim) -> Int {
   match aim {
     :extra => cost.extra
     :canceled => cost.canceled
     :repeats => cost.repeats
+    :spare => cost.spare
   }
 }
 
@@ -64,12 +65,22 @@ spec fn Market.total_slack(self, aim: Aim, reviews: [Review]) -> Int {
   reviews.sum(review => @slack(aim, review))
 }
 
-spec fn Market.slacks(self, reviews: [Review]) -> (Int, Int, Int) {
-  (@total_slack(:extra, reviews), @total_slack(:canceled, reviews), @total_slack(:repeats, reviews))
+spec fn Market.slacks(self, reviews: [Review]) -> (Int, Int, Int, Int) {
+  (
+    @total_slack(:extra, reviews),
+    @total_slack(:canceled, reviews),
+    @total_slack(:repeats, reviews),
+    @total_slack(:spare, reviews),
+  )
 }
 
-spec fn Market.slack_of(self, review: Review) -> (Int, Int, Int) {
-  (@slack(:extra, review), @slack(:canceled, review), @slack(:repeats, review))
+spec fn Market.slack_of(self, review: Review) -> (Int, Int, Int, Int) {
+  (
+    @slack(:extra, review),
+    @slack(:canceled, review),
+    @slack(:repeats, review),
+    @slack(:spare, review),
+  )
 }
 
 spec fn Market.compares(self, ours: [Review], other: [Review]) -> Bool {
@@ -93,6 +104,9 @@ proof fn Market.loses_no_more(self, ours: [Review], other: [Review]) {
   @cost_differs_by_slack(:extra, ours, other)
   @cost_differs_by_slack(:canceled, ours, other)
   @cost_differs_by_slack(:repeats, ours, other)
+  @cost_differs_by_slack(:spare, ours, other)
+  @additions_follow_costs(ours)
+  @additions_follow_costs(other)
 }
 
 spec fn without(reviews: [Review], others: [Review]) -> [Review] {
@@ -102,11 +116,11 @@ spec fn without(reviews: [Review], others: [Review]) -> [Review] {
 // Trading our reviews for the other's never lowers the slack.
 proof fn Market.differences_have_signs(self, ours: [Review], other: [Review]) {
   require @compares(ours, other)
-  claim every review in without(ours, other) { @slack_of(review) <= (0, 0, 0) } by {
+  claim every review in without(ours, other) { @slack_of(review) <= (0, 0, 0, 0) } by {
     @has_sign(ours, review)
   }
 
-  claim every review in without(other, ours) { @slack_of(review) >= (0, 0, 0) } by {
+  claim every review in without(other, ours) { @slack_of(review) >= (0, 0, 0, 0) } by {
     @has_sign(ours, review)
   }
 }
@@ -114,10 +128,14 @@ proof fn Market.differences_have_signs(self, ours: [Review], other: [Review]) {
 proof fn Market.has_sign(self, ours: [Review], review: Review) {
   require @prices.justify(@round, @progress, ours), @round.permits(review)
   claim if is_open(@round, @progress, review) {
-    if ours.has(review) { @slack_of(review) <= (0, 0, 0) } else { @slack_of(review) >= (0, 0, 0) }
+    if ours.has(review) {
+      @slack_of(review) <= (0, 0, 0, 0)
+    } else {
+      @slack_of(review) >= (0, 0, 0, 0)
+    }
   }
 
-  claim if @progress.is_between_dropouts(review) { @slack_of(review) == (0, 0, 0) }
+  claim if @progress.is_between_dropouts(review) { @slack_of(review) == (0, 0, 0, 0) }
 
   if @round.members.find(review.reviewer) is some(reviewer)
       and @round.members.find(review.author) is some(author) {
@@ -127,12 +145,12 @@ proof fn Market.has_sign(self, ours: [Review], review: Review) {
 }
 
 proof fn Market.slacks_add_up(self, reviews: [Review]) {
-  claim if (every review in reviews { @slack_of(review) <= (0, 0, 0) }) {
-    @slacks(reviews) <= (0, 0, 0)
+  claim if (every review in reviews { @slack_of(review) <= (0, 0, 0, 0) }) {
+    @slacks(reviews) <= (0, 0, 0, 0)
   }
 
-  claim if (every review in reviews { @slack_of(review) >= (0, 0, 0) }) {
-    @slacks(reviews) >= (0, 0, 0)
+  claim if (every review in reviews { @slack_of(review) >= (0, 0, 0, 0) }) {
+    @slacks(reviews) >= (0, 0, 0, 0)
   }
 
   if reviews.size > 0 { @slacks_add_up(reviews[..reviews.size - 1]) }
@@ -242,4 +260,61 @@ proof fn Market.repeats_cost_is_loss(self, reviews: [Review]) {
     reviews,
     review => Int(not @progress.finished.has(review)),
   )
+}
+
+// Each review has two ends, and those who stay have the same number of ends in every assignment. So
+// the reviews that are added are whatever the others leave over.
+proof fn Market.additions_follow_costs(self, reviews: [Review]) {
+  require has_no_repeats(@round.members), @progress.is_completed_by(@round, reviews)
+  claim 2 * @progress.additions(reviews)
+    == 2 * @round.members.sum(name => @stays(name) * @round.reviews_each)
+      - 2 * distinct(@progress.finished).count(review => @progress.is_settled(@round, review))
+      + 2 * @total_cost(:canceled, reviews)
+      + @total_cost(:extra, reviews)
+      + @total_cost(:spare, reviews)
+
+  @count_ends(reviews)
+  sum_of_even(
+    reviews,
+    review => review.reviewer,
+    @round.members,
+    name => @stays(name),
+    @round.reviews_each,
+  )
+  sum_of_even(
+    reviews,
+    review => review.author,
+    @round.members,
+    name => @stays(name),
+    @round.reviews_each,
+  )
+  count_within(
+    reviews,
+    distinct(@progress.finished),
+    review => @progress.is_settled(@round, review),
+  )
+  count_within(
+    distinct(@progress.finished),
+    reviews,
+    review => @progress.is_settled(@round, review),
+  )
+}
+
+spec fn Market.stays(self, name: Text) -> Int { Int(not @progress.dropouts.has(name)) }
+
+proof fn Market.count_ends(self, reviews: [Review]) {
+  require every review in reviews {
+    @round.permits(review)
+      and (@progress.finished.has(review) or not @progress.involves_dropout(review))
+  }
+
+  claim reviews.sum(review => @stays(review.reviewer))
+      + reviews.sum(review => @stays(review.author))
+    == 2 * @progress.additions(reviews)
+      + 2 * reviews.count(review => @progress.is_settled(@round, review))
+      - 2 * @total_cost(:canceled, reviews)
+      - @total_cost(:extra, reviews)
+      - @total_cost(:spare, reviews)
+
+  if reviews.size > 0 { @count_ends(reviews[..reviews.size - 1]) }
 }

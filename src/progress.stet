@@ -143,8 +143,13 @@ pub spec fn Progress.has_room_for(self, round: Round, reviews: [Review]) -> Bool
 }
 
 // What it would lose to count just these reviews, with the gravest loss first.
-pub spec fn Progress.loss(self, round: Round, reviews: [Review]) -> (Int, Int, Int) {
-  (@uncounted(reviews), @cancellations(reviews), round.repeats(reviews + @finished))
+pub spec fn Progress.loss(self, round: Round, reviews: [Review]) -> (Int, Int, Int, Int) {
+  (
+    @uncounted(reviews),
+    @cancellations(reviews),
+    round.repeats(reviews + @finished),
+    @additions(reviews),
+  )
 }
 
 // A review between two dropouts is left out, since it counts toward nobody's numbers.
@@ -154,6 +159,10 @@ pub spec fn Progress.uncounted(self, reviews: [Review]) -> Int {
 
 pub spec fn Progress.cancellations(self, reviews: [Review]) -> Int {
   distinct(@assigned).count(review => not reviews.has(review) and not @finished.has(review))
+}
+
+pub spec fn Progress.additions(self, reviews: [Review]) -> Int {
+  reviews.count(review => not @assigned.has(review) and not @finished.has(review))
 }
 
 pub spec fn Progress.is_between_dropouts(self, review: Review) -> Bool {
@@ -170,6 +179,16 @@ pub spec fn Progress.is_best_served_by(self, round: Round, reviews: [Review]) ->
 // Whether no reviews at all would complete the round.
 pub spec fn Progress.is_hopeless(self, round: Round) -> Bool {
   every reviews: List<Review> { not @is_completed_by(round, reviews) }
+}
+
+pub spec fn Progress.has_same_work_as(self, other: Progress) -> Bool {
+  @finished == other.finished and @dropouts == other.dropouts
+}
+
+// What was assigned has no bearing on which reviews complete the round.
+pub proof fn Progress.completes_alike(self, other: Progress, round: Round, reviews: [Review]) {
+  require other.has_same_work_as(self)
+  claim @is_completed_by(round, reviews) == other.is_completed_by(round, reviews)
 }
 
 // The settled reviews are always a try, so a limit on tries says something.

@@ -65,12 +65,9 @@ fn check(round: Round, edit progress: Progress) -> Bool {
   expect repaired.counted == model.in_order(round, repaired.counted)
   progress.assigned = repaired.all()
 
-  // With nothing new to mend, another repair changes nothing, apart from one kind of tie. Counting
-  // two spare reviews can be just as good as counting one by a dropout, one of a dropout and a new
-  // one.
+  // With nothing new to mend, another repair changes nothing.
   again = repair(round, progress)
-  can_tie = not model.spare(round, progress).is_empty() and not progress.dropouts.is_empty()
-  expect (again.added.is_empty() or can_tie) and again.canceled.is_empty()
+  expect again.added.is_empty() and again.canceled.is_empty()
   expect model.harm(round, progress, again.counted) == model.harm(round, progress, repaired.counted)
   true
 }

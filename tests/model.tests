@@ -84,6 +84,10 @@ pub fn harm(round: Round, progress: Progress, reviews: [Review]) -> (Int, Int, I
   )
 }
 
+pub fn added(progress: Progress, reviews: [Review]) -> List<Review> {
+  reviews.filter(review => not progress.assigned.has(review) and not progress.finished.has(review))
+}
+
 // By reviewer and then by author, as they're listed in the round.
 pub fn in_order(round: Round, reviews: [Review]) -> List<Review> {
   pairs =

@@ -23,6 +23,9 @@ fn check(round: Round, given: Progress) -> Bool {
   expect choices.any(choice => Set.of(choice) == Set.of(reviews) and choice.size == reviews.size)
   harms = choices.map(choice => model.harm(round, progress, choice))
   expect model.harm(round, progress, reviews) == harms.min()
+  ties = choices.filter(choice => model.harm(round, progress, choice) == harms.min())
+  expect model.added(progress, reviews).size
+    == ties.map(choice => model.added(progress, choice).size).min()
   true
 }
 
