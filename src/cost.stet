@@ -1,15 +1,20 @@
 // What choosing a review costs. Costs are compared field by field, so no amount of a later field
 // outweighs one of an earlier field.
+//
+// A large round has millions of costs, so the two fields that stay small share one word.
 pub data Cost {
-  // -1 for a finished review that's spare, or by or of a dropout. It's extra unless it's chosen.
-  extra: Int = 0,
+  // In a repair, -1 for a finished review that's spare, or by or of a dropout. It's extra unless
+  // it's chosen. In a rescue, an author's first missing review costs 1, their second 2, and so on.
+  lost: Int = 0,
   // -1 for a review that's under way, which is canceled unless it's chosen.
   canceled: Int = 0,
+  // In a rescue, -1 for help that was offered and isn't needed.
+  help: i32 = 0,
   // How many times it was given in earlier rounds.
   repeats: Int = 0,
-  // -1 for a spare review. Two of those count for as much as one by a dropout and one of a dropout,
-  // but leave one review fewer to ask for.
-  spare: Int = 0,
+  // In a repair, -1 for a spare review. Two of those count for as much as one by a dropout and one
+  // of a dropout, but leave one review fewer to ask for.
+  spare: i32 = 0,
 }
 
 pub Cost is Ordered
@@ -18,8 +23,9 @@ pub const free = Cost {}
 
 pub fn Cost.plus(self, other: Cost) -> Cost {
   Cost {
-    extra: @extra + other.extra,
+    lost: @lost + other.lost,
     canceled: @canceled + other.canceled,
+    help: @help + other.help,
     repeats: @repeats + other.repeats,
     spare: @spare + other.spare,
   }
@@ -27,8 +33,9 @@ pub fn Cost.plus(self, other: Cost) -> Cost {
 
 pub fn Cost.minus(self, other: Cost) -> Cost {
   Cost {
-    extra: @extra - other.extra,
+    lost: @lost - other.lost,
     canceled: @canceled - other.canceled,
+    help: @help - other.help,
     repeats: @repeats - other.repeats,
     spare: @spare - other.spare,
   }

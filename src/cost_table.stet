@@ -28,7 +28,7 @@ pub spec fn is_open(round: Round, progress: Progress, review: Review) -> Bool {
 // What it costs to count an open review.
 pub spec fn cost_of(round: Round, progress: Progress, review: Review) -> Cost {
   if progress.finished.has(review) {
-    return Cost { extra: -1, spare: -Int(not progress.involves_dropout(review)) }
+    return Cost { lost: -1, spare: -i32(not progress.involves_dropout(review)) }
   }
 
   Cost {
@@ -91,7 +91,7 @@ pub fn CostTable.of(
       _ = costs.swap_remove(pair)
       settled.add(pair)
     } else if stays[pair.reviewer] or stays[pair.author] {
-      costs[pair] = Cost { extra: -1, spare: -Int(stays[pair.reviewer] and stays[pair.author]) }
+      costs[pair] = Cost { lost: -1, spare: -i32(stays[pair.reviewer] and stays[pair.author]) }
     }
   }
 
@@ -171,7 +171,8 @@ spec fn is_unfinished_cost(
   assigned: [Review],
   review: Review,
 ) -> Bool {
-  cost.extra == 0
+  cost.lost == 0
+    and cost.help == 0
     and cost.spare == 0
     and cost.canceled == -Int(assigned.has(review))
     and cost.repeats == earlier.count(other => other == review)

@@ -21,6 +21,6 @@ test "the table has the repeats, the work under way and the finished work of dro
     (Pair { reviewer: 0, author: 1 }, Cost { canceled: -1, repeats: 2 }),
     (Pair { reviewer: 1, author: 0 }, Cost { repeats: 1 }),
     (Pair { reviewer: 2, author: 1 }, Cost { canceled: -1 }),
-    (Pair { reviewer: 1, author: 3 }, Cost { extra: -1 }),
+    (Pair { reviewer: 1, author: 3 }, Cost { lost: -1 }),
   ])
 }

@@ -13,6 +13,9 @@
 //
 // Dropouts share one node, for both roles. So any of their finished reviews may be chosen, as long
 // as they give as many in all as they receive. Otherwise the others' numbers couldn't add up.
+//
+// In a rescue, the numbers needn't be exact. That same node then also stands for nobody: a reviewer
+// is excused by reviewing nobody, and an author goes short by being reviewed by nobody.
 
 import random { Rng }
 import ./cost { Cost, free }
@@ -20,8 +23,12 @@ import ./pool { Pool }
 import ./prices { Prices }
 import ./roster { Pair, Roster }
 
-// A link leads from its reviewer to its author, or the other way while it's chosen.
-type Link { pair: Pair, cost: Cost, is_chosen: Bool }
+// A link leads from its reviewer to its author while it can be chosen, and the other way while it
+// can be dropped. Only one to or from nobody can be chosen more than once.
+type Link { pair: Pair, cost: Cost, times: u32 = 0, most: u32 = 1 }
+
+// One move of a chain, which leaves a node by a link.
+type Step { from: Size, link: Size }
 
 pub type Network {
   roster: read Roster,
@@ -66,7 +73,7 @@ pub fn Network.new(roster: Roster, circle: [Size], reviews_each: Size) -> Networ
     roster,
     circle,
     by_team: roster.grouped_by_team(circle),
-    seated: List.filled(roster.size(), false),
+    seated: List.filled(roster.size() + 1, false),
     links_at: List.filled(node_count, List<Size>()),
     surplus: List.filled(node_count, 0),
     prices: List.filled(node_count, free),
@@ -74,11 +81,17 @@ pub fn Network.new(roster: Roster, circle: [Size], reviews_each: Size) -> Networ
 
   for member in circle {
     network.seated[member] = true
-    network.surplus[network.reviewer_node(member)] = reviews_each
-    network.surplus[network.author_node(member)] = -reviews_each
+    network.raise_numbers(member, reviews_each, reviews_each)
   }
 
   network
+}
+
+// Has a member give and receive this many more. Nobody makes up the difference.
+pub fn Network.raise_numbers(edit self, member: Size, gives: Int, receives: Int) {
+  @surplus[@reviewer_node(member)] += gives
+  @surplus[@author_node(member)] -= receives
+  @surplus[@dropout_node()] += receives - gives
 }
 
 // Chooses a review that no chain may drop. Like `offer`, this has to come before any shift.
@@ -92,8 +105,21 @@ pub fn Network.settle(edit self, pair: Pair) {
 // Gives an allowed review its cost. One that's better than free starts out chosen, so that its
 // slack isn't negative.
 pub fn Network.offer(edit self, pair: Pair, cost: Cost) {
-  link = @add_link(pair, cost)
-  if cost < free { @flip(link) }
+  link = @add_review(pair, cost)
+  if cost < free { @choose(link, 1) }
+}
+
+// Lets a reviewer give up to this many fewer, each at the same cost.
+pub fn Network.offer_excuse(edit self, reviewer: Size, most: Int, cost: Cost) {
+  if most == 0 { return }
+  link = @add_link(Link { pair: Pair { reviewer, author: @nobody() }, cost, most: u32(most) })
+  if cost < free { @choose(link, most) }
+}
+
+// Lets an author receive up to this many fewer. Each loses one more than the one before it.
+pub fn Network.offer_shortfall(edit self, author: Size, most: Int, first: Cost) {
+  if most == 0 { return }
+  _ = @add_link(Link { pair: Pair { reviewer: @nobody(), author }, cost: first, most: u32(most) })
 }
 
 // Has each member review the one who sits this many places on, if both can take it at no cost.
@@ -102,7 +128,7 @@ pub fn Network.choose_shift(edit self, shift: Size) {
     pair = Pair { reviewer, author: @circle[(seat + shift) % @circle.size] }
     has_room = @surplus[@reviewer_node(reviewer)] > 0 and @surplus[@author_node(pair.author)] < 0
     if has_room and @roster.allows(reviewer, pair.author) and not @listed.has(pair) {
-      @flip(@add_link(pair, free))
+      @choose(@add_review(pair, free), 1)
     }
   }
 }
@@ -121,18 +147,22 @@ pub fn Network.balance(edit self) -> Outcome {
     }
   }
 
-  :balanced(@settled + @links.filter(link => link.is_chosen).map(link => link.pair))
+  chosen = @links.filter(link => {
+    link.times > 0 and link.pair.reviewer != @nobody() and link.pair.author != @nobody()
+  })
+
+  :balanced(@settled + chosen.map(link => link.pair))
 }
 
 pub fn Network.has_repeats(self) -> Bool {
-  @links.any(link => link.is_chosen and link.cost.repeats > 0)
+  @links.any(link => link.times > 0 and link.cost.repeats > 0)
 }
 
 // Drops each review of a balanced network that has no slack, and shuffles the order in which chains
 // try the links. The prices still hold, so balancing it again draws among the cheapest assignments.
 pub fn Network.reopen_ties(edit self, edit rng: Rng) {
   for link in 0..@links.size {
-    if @links[link].is_chosen and @slack(link) == free { @flip(link) }
+    if @slack(Step { from: @ends(link).1, link }) == free { @choose(link, -1) }
   }
 
   for edit links in @links_at { rng.shuffle(edit links) }
@@ -150,6 +180,8 @@ pub fn Network.member_prices(self) -> Prices {
   }
 }
 
+fn Network.nobody(self) -> Size { @roster.size() }
+
 fn Network.dropout_node(self) -> Size { 2 * @roster.size() }
 
 fn Network.reviewer_node(self, member: Size) -> Size {
@@ -164,46 +196,64 @@ fn Network.reviewer_at(self, node: Size) -> Size? {
   if node < @roster.size() { node } else { none }
 }
 
-// The nodes that a link now leads from and to.
+// The nodes of a link's reviewer and its author.
 fn Network.ends(self, link: Size) -> (Size, Size) {
-  Link { pair, is_chosen, .. } = @links[link]
-  (reviewer, author) = (@reviewer_node(pair.reviewer), @author_node(pair.author))
-  if is_chosen { (author, reviewer) } else { (reviewer, author) }
+  pair = @links[link].pair
+  (@reviewer_node(pair.reviewer), @author_node(pair.author))
 }
 
-fn Network.slack(self, link: Size) -> Cost {
-  Link { cost, is_chosen, .. } = @links[link]
-  (from, to) = @ends(link)
-  rise = @prices[to].minus(@prices[from])
-  if is_chosen { rise.minus(cost) } else { rise.plus(cost) }
+fn Network.destination(self, step: Step) -> Size {
+  (reviewer, author) = @ends(step.link)
+  if step.from == reviewer { author } else { reviewer }
+}
+
+// It's none if the link doesn't now lead that way. Reading prices is slow, so ask this last.
+inline fn Network.slack(self, step: Step) -> Cost? {
+  link = @links[step.link]
+  (reviewer, author) = @ends(step.link)
+  if step.from == reviewer {
+    if link.times == link.most { return none }
+    @prices[author].minus(@prices[reviewer]).plus(@cost_after(link, link.times))
+  } else {
+    if link.times == 0 { return none }
+    @prices[reviewer].minus(@prices[author]).minus(@cost_after(link, link.times - 1))
+  }
+}
+
+// What it costs to choose a link that's chosen this many times already.
+fn Network.cost_after(self, link: Link, times: Int) -> Cost {
+  if link.pair.reviewer == @nobody() { link.cost.plus(Cost { lost: times }) } else { link.cost }
 }
 
 fn Network.unlisted_slack(self, pair: Pair) -> Cost {
   @prices[@author_node(pair.author)].minus(@prices[@reviewer_node(pair.reviewer)])
 }
 
-// Where a chain gets to by this link, if it may leave the node that way.
-fn Network.follow(self, node: Size, link: Size) -> Size? {
-  (from, to) = @ends(link)
-  if from == node and @slack(link) == free { to } else { none }
+fn Network.add_review(edit self, pair: Pair, cost: Cost) -> Size {
+  @listed.add(pair)
+  @add_link(Link { pair, cost })
 }
 
-fn Network.add_link(edit self, pair: Pair, cost: Cost) -> Size {
+fn Network.add_link(edit self, added: Link) -> Size {
   link = @links.size
-  @links.push(Link { pair, cost, is_chosen: false })
-  @listed.add(pair)
-  (from, to) = @ends(link)
-  @links_at[from].push(link)
-  @links_at[to].push(link)
+  @links.push(added)
+  (reviewer, author) = @ends(link)
+  @links_at[reviewer].push(link)
+  @links_at[author].push(link)
   link
 }
 
-// Chooses a review, or drops one that was chosen.
-fn Network.flip(edit self, link: Size) {
-  (from, to) = @ends(link)
-  @surplus[from] -= 1
-  @surplus[to] += 1
-  @links[link].is_chosen = not @links[link].is_chosen
+// Chooses a link this many more times, or drops it if that's negative.
+fn Network.choose(edit self, link: Size, times: Int) {
+  (reviewer, author) = @ends(link)
+  @surplus[reviewer] -= times
+  @surplus[author] += times
+  @links[link].times = u32(Int(@links[link].times) + times)
+}
+
+// Chooses a link on leaving a reviewer, and drops it on leaving an author.
+fn Network.flip(edit self, step: Step) {
+  @choose(step.link, if step.from == @ends(step.link).0 { 1 } else { -1 })
 }
 
 // The lowest price comes first, so each reviewer finds authors in order of slack.
@@ -236,7 +286,11 @@ fn Network.measure_depths(self) -> Depths {
   var unreached = @pool(@by_team)
   while queue.pop_front() is some((node, depth)) {
     for link in @links_at[node] {
-      if @follow(node, link) is some(next) { reach(edit depths, edit queue, next, depth + 1) }
+      step = Step { from: node, link }
+      next = @destination(step)
+      if depths[next] is none and @slack(step) == free {
+        reach(edit depths, edit queue, next, depth + 1)
+      }
     }
 
     var cursor: Size = 0
@@ -264,8 +318,10 @@ fn Network.reaches_deficit(self, depths: Depths) -> Bool {
 fn Network.least_slack_out(self, depths: Depths) -> Cost? {
   var least: Cost? = none
   for link in 0..@links.size {
-    (from, to) = @ends(link)
-    if depths[from] is not none and depths[to] is none { lower(edit least, @slack(link)) }
+    (reviewer, author) = @ends(link)
+    if (depths[reviewer] is none) == (depths[author] is none) { continue }
+    from = if depths[author] is none { reviewer } else { author }
+    if @slack(Step { from, link }) is some(slack) { lower(edit least, slack) }
   }
 
   var unreached = @pool(@by_team.filter(author => depths[@author_node(author)] is none))
@@ -298,21 +354,22 @@ fn Network.sweep(edit self, depths: Depths) {
 
   for start in 0..depths.size {
     while @surplus[start] > 0 and @find_chain(edit sweep, start) is some(chain) {
-      for link in chain { @flip(link) }
+      for step in chain { @flip(step) }
     }
   }
 }
 
 // Searches depth first, without recursion, since a chain can pass through every member.
-fn Network.find_chain(edit self, edit sweep: Sweep, start: Size) -> List<Size>? {
-  var chain = List<Size>(), node = start
+fn Network.find_chain(edit self, edit sweep: Sweep, start: Size) -> List<Step>? {
+  var chain = List<Step>(), node = start
   while @surplus[node] >= 0 {
     if @next_link(edit sweep, node, chain.size + 1) is some(link) {
-      chain.push(link)
-      node = @ends(link).1
+      step = Step { from: node, link }
+      chain.push(step)
+      node = @destination(step)
     } else {
       sweep.is_dead_end[node] = true
-      node = @ends(try chain.pop()).0
+      node = (try chain.pop()).from
     }
   }
 
@@ -322,9 +379,9 @@ fn Network.find_chain(edit self, edit sweep: Sweep, start: Size) -> List<Size>? 
 // A link from this node to one at the given depth that isn't known to be a dead end.
 fn Network.next_link(edit self, edit sweep: Sweep, node: Size, depth: Size) -> Size? {
   while @links_at[node].get(sweep.link_cursors[node]) is some(link) {
-    if @follow(node, link) is some(next)
-        and sweep.depths[next] == depth
-        and not sweep.is_dead_end[next] {
+    step = Step { from: node, link }
+    next = @destination(step)
+    if sweep.depths[next] == depth and not sweep.is_dead_end[next] and @slack(step) == free {
       return link
     }
 
@@ -334,7 +391,7 @@ fn Network.next_link(edit self, edit sweep: Sweep, node: Size, depth: Size) -> S
   edit pool = sweep.pools[depth]
   edit cursor = sweep.pool_cursors[node]
   while @follow_unlisted(node, edit pool, edit cursor) is some(pair) {
-    if not sweep.is_dead_end[@author_node(pair.author)] { return @add_link(pair, free) }
+    if not sweep.is_dead_end[@author_node(pair.author)] { return @add_review(pair, free) }
     pool.remove(cursor)
   }
 

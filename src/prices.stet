@@ -22,7 +22,11 @@ pub spec fn Prices.justify(self, round: Round, progress: Progress, reviews: [Rev
   @are_for(round, progress) and every pair: Pair {
     if pair.is_in(round) and is_open(round, progress, pair.review(round)) {
       slack = @exact_slack(pair, cost_of(round, progress, pair.review(round)))
-      if reviews.has(pair.review(round)) { slack <= (0, 0, 0, 0) } else { slack >= (0, 0, 0, 0) }
+      if reviews.has(pair.review(round)) {
+        slack <= (0, 0, 0, 0, 0)
+      } else {
+        slack >= (0, 0, 0, 0, 0)
+      }
     }
   }
 }
@@ -34,11 +38,12 @@ spec fn Prices.are_for(self, round: Round, progress: Progress) -> Bool {
     }
 }
 
-spec fn Prices.exact_slack(self, pair: Pair, cost: Cost) -> (Int, Int, Int, Int) {
+spec fn Prices.exact_slack(self, pair: Pair, cost: Cost) -> (Int, Int, Int, Int, Int) {
   (from, to) = (@as_reviewer[pair.reviewer], @as_author[pair.author])
   (
-    cost.extra + to.extra - from.extra,
+    cost.lost + to.lost - from.lost,
     cost.canceled + to.canceled - from.canceled,
+    cost.help + to.help - from.help,
     cost.repeats + to.repeats - from.repeats,
     cost.spare + to.spare - from.spare,
   )

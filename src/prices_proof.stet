@@ -1,5 +1,5 @@
 // Why prices rule out every better assignment. This is the duality of linear programs, for each of
-// a cost's four parts.
+// a cost's parts.
 
 part of prices
 
@@ -22,12 +22,13 @@ pub proof fn justified_is_best(
   }
 }
 
-type Aim = extra | canceled | repeats | spare
+type Aim = lost | canceled | help | repeats | spare
 
 spec fn amount(cost: Cost, aim: Aim) -> Int {
   match aim {
-    :extra => cost.extra
+    :lost => cost.lost
     :canceled => cost.canceled
+    :help => cost.help
     :repeats => cost.repeats
     :spare => cost.spare
   }
@@ -65,19 +66,21 @@ spec fn Market.total_slack(self, aim: Aim, reviews: [Review]) -> Int {
   reviews.sum(review => @slack(aim, review))
 }
 
-spec fn Market.slacks(self, reviews: [Review]) -> (Int, Int, Int, Int) {
+spec fn Market.slacks(self, reviews: [Review]) -> (Int, Int, Int, Int, Int) {
   (
-    @total_slack(:extra, reviews),
+    @total_slack(:lost, reviews),
     @total_slack(:canceled, reviews),
+    @total_slack(:help, reviews),
     @total_slack(:repeats, reviews),
     @total_slack(:spare, reviews),
   )
 }
 
-spec fn Market.slack_of(self, review: Review) -> (Int, Int, Int, Int) {
+spec fn Market.slack_of(self, review: Review) -> (Int, Int, Int, Int, Int) {
   (
-    @slack(:extra, review),
+    @slack(:lost, review),
     @slack(:canceled, review),
+    @slack(:help, review),
     @slack(:repeats, review),
     @slack(:spare, review),
   )
@@ -101,8 +104,9 @@ proof fn Market.loses_no_more(self, ours: [Review], other: [Review]) {
   @differences_have_signs(ours, other)
   @slacks_add_up(without(ours, other))
   @slacks_add_up(without(other, ours))
-  @cost_differs_by_slack(:extra, ours, other)
+  @cost_differs_by_slack(:lost, ours, other)
   @cost_differs_by_slack(:canceled, ours, other)
+  @cost_differs_by_slack(:help, ours, other)
   @cost_differs_by_slack(:repeats, ours, other)
   @cost_differs_by_slack(:spare, ours, other)
   @additions_follow_costs(ours)
@@ -116,11 +120,11 @@ spec fn without(reviews: [Review], others: [Review]) -> [Review] {
 // Trading our reviews for the other's never lowers the slack.
 proof fn Market.differences_have_signs(self, ours: [Review], other: [Review]) {
   require @compares(ours, other)
-  claim every review in without(ours, other) { @slack_of(review) <= (0, 0, 0, 0) } by {
+  claim every review in without(ours, other) { @slack_of(review) <= (0, 0, 0, 0, 0) } by {
     @has_sign(ours, review)
   }
 
-  claim every review in without(other, ours) { @slack_of(review) >= (0, 0, 0, 0) } by {
+  claim every review in without(other, ours) { @slack_of(review) >= (0, 0, 0, 0, 0) } by {
     @has_sign(ours, review)
   }
 }
@@ -129,13 +133,13 @@ proof fn Market.has_sign(self, ours: [Review], review: Review) {
   require @prices.justify(@round, @progress, ours), @round.permits(review)
   claim if is_open(@round, @progress, review) {
     if ours.has(review) {
-      @slack_of(review) <= (0, 0, 0, 0)
+      @slack_of(review) <= (0, 0, 0, 0, 0)
     } else {
-      @slack_of(review) >= (0, 0, 0, 0)
+      @slack_of(review) >= (0, 0, 0, 0, 0)
     }
   }
 
-  claim if @progress.is_between_dropouts(review) { @slack_of(review) == (0, 0, 0, 0) }
+  claim if @progress.is_between_dropouts(review) { @slack_of(review) == (0, 0, 0, 0, 0) }
 
   if @round.members.find(review.reviewer) is some(reviewer)
       and @round.members.find(review.author) is some(author) {
@@ -145,12 +149,12 @@ proof fn Market.has_sign(self, ours: [Review], review: Review) {
 }
 
 proof fn Market.slacks_add_up(self, reviews: [Review]) {
-  claim if (every review in reviews { @slack_of(review) <= (0, 0, 0, 0) }) {
-    @slacks(reviews) <= (0, 0, 0, 0)
+  claim if (every review in reviews { @slack_of(review) <= (0, 0, 0, 0, 0) }) {
+    @slacks(reviews) <= (0, 0, 0, 0, 0)
   }
 
-  claim if (every review in reviews { @slack_of(review) >= (0, 0, 0, 0) }) {
-    @slacks(reviews) >= (0, 0, 0, 0)
+  claim if (every review in reviews { @slack_of(review) >= (0, 0, 0, 0, 0) }) {
+    @slacks(reviews) >= (0, 0, 0, 0, 0)
   }
 
   if reviews.size > 0 { @slacks_add_up(reviews[..reviews.size - 1]) }
@@ -203,11 +207,12 @@ proof fn Market.slack_adds_prices(self, aim: Aim, reviews: [Review]) {
 proof fn Market.cost_is_loss(self, reviews: [Review]) {
   require @progress.is_respected_by(@round, reviews)
   claim @progress.uncounted(reviews)
-    == @progress.uncounted(@progress.settled(@round)) + @total_cost(:extra, reviews)
+    == @progress.uncounted(@progress.settled(@round)) + @total_cost(:lost, reviews)
   claim @progress.cancellations(reviews)
     == @progress.cancellations([]) + @total_cost(:canceled, reviews)
   claim @round.repeats(reviews + @progress.finished)
     == @round.repeats(@progress.finished) + @total_cost(:repeats, reviews)
+  claim @total_cost(:help, reviews) == 0
 
   @extra_cost_is_loss(reviews)
   @canceled_cost_is_loss(reviews)
@@ -217,14 +222,14 @@ proof fn Market.cost_is_loss(self, reviews: [Review]) {
 proof fn Market.extra_cost_is_loss(self, reviews: [Review]) {
   require @progress.is_respected_by(@round, reviews)
   claim @progress.uncounted(reviews)
-    == @progress.uncounted(@progress.settled(@round)) + @total_cost(:extra, reviews)
+    == @progress.uncounted(@progress.settled(@round)) + @total_cost(:lost, reviews)
 
   finished = distinct(@progress.finished)
-  sum_shared(finished, reviews, review => @cost(:extra, review))
-  filter_sum(finished, review => reviews.has(review), review => @cost(:extra, review))
-  filter_sum(reviews, review => finished.has(review), review => @cost(:extra, review))
-  prove @total_cost(:extra, reviews)
-    == finished.sum(review => if reviews.has(review) { @cost(:extra, review) } else { 0 })
+  sum_shared(finished, reviews, review => @cost(:lost, review))
+  filter_sum(finished, review => reviews.has(review), review => @cost(:lost, review))
+  filter_sum(reviews, review => finished.has(review), review => @cost(:lost, review))
+  prove @total_cost(:lost, reviews)
+    == finished.sum(review => if reviews.has(review) { @cost(:lost, review) } else { 0 })
   prove every review in finished {
     @progress.settled(@round).has(review) == @progress.is_settled(@round, review)
   }
@@ -234,7 +239,7 @@ proof fn Market.extra_cost_is_loss(self, reviews: [Review]) {
     review => not reviews.has(review) and not @progress.is_between_dropouts(review),
     review => not @progress.settled(@round).has(review)
       and not @progress.is_between_dropouts(review),
-    review => if reviews.has(review) { @cost(:extra, review) } else { 0 },
+    review => if reviews.has(review) { @cost(:lost, review) } else { 0 },
   )
 }
 
@@ -247,6 +252,16 @@ proof fn Market.canceled_cost_is_loss(self, reviews: [Review]) {
   sum_shared(assigned, reviews, review => @cost(:canceled, review))
   filter_sum(assigned, review => reviews.has(review), review => @cost(:canceled, review))
   filter_sum(reviews, review => assigned.has(review), review => @cost(:canceled, review))
+  prove @total_cost(:canceled, reviews)
+    == assigned.sum(review => if reviews.has(review) { @cost(:canceled, review) } else { 0 })
+
+  // Without this, the proof takes a long search.
+  count_changes_by(
+    assigned,
+    review => not reviews.has(review) and not @progress.finished.has(review),
+    review => not @progress.finished.has(review),
+    review => if reviews.has(review) { @cost(:canceled, review) } else { 0 },
+  )
 }
 
 proof fn Market.repeats_cost_is_loss(self, reviews: [Review]) {
@@ -270,7 +285,7 @@ proof fn Market.additions_follow_costs(self, reviews: [Review]) {
     == 2 * @round.members.sum(name => @stays(name) * @round.reviews_each)
       - 2 * distinct(@progress.finished).count(review => @progress.is_settled(@round, review))
       + 2 * @total_cost(:canceled, reviews)
-      + @total_cost(:extra, reviews)
+      + @total_cost(:lost, reviews)
       + @total_cost(:spare, reviews)
 
   @count_ends(reviews)
@@ -313,7 +328,7 @@ proof fn Market.count_ends(self, reviews: [Review]) {
     == 2 * @progress.additions(reviews)
       + 2 * reviews.count(review => @progress.is_settled(@round, review))
       - 2 * @total_cost(:canceled, reviews)
-      - @total_cost(:extra, reviews)
+      - @total_cost(:lost, reviews)
       - @total_cost(:spare, reviews)
 
   if reviews.size > 0 { @count_ends(reviews[..reviews.size - 1]) }
