@@ -28,15 +28,11 @@ fn require_members(round: Round, roster: Roster, progress: Progress) fails Input
   proved require roster.describes(round)
   claim succeeds == progress.names_only(round.members)
 
-  for name in progress.dropouts { require_member(roster, name) }
+  for name in progress.dropouts { roster.require_member(name) }
   for review in progress.assigned + progress.finished {
-    require_member(roster, review.reviewer)
-    require_member(roster, review.author)
+    roster.require_member(review.reviewer)
+    roster.require_member(review.author)
   }
-}
-
-fn require_member(roster: Roster, name: Str) fails InputError {
-  if roster.find(name) is none { fail :unknown_member(name) }
 }
 
 // The finished reviews between those who stay that a repair may leave uncounted.

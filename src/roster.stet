@@ -39,6 +39,10 @@ pub fn Roster.size(self) -> Size { @teams_of.size }
 
 pub fn Roster.find(self, name: Str) -> Size? { @numbers.get(name) }
 
+pub fn Roster.require_member(self, name: Str) fails InputError {
+  if @find(name) is none { fail :unknown_member(name) }
+}
+
 // It's none unless both are members.
 pub fn Roster.pair(self, review: Review) -> Pair? {
   Pair { reviewer: try @find(review.reviewer), author: try @find(review.author) }
