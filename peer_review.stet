@@ -1,23 +1,33 @@
 // Assigns members to one another's work, so that everyone gives and receives the same number of
-// reviews, and repairs the assignment when somebody drops out.
+// reviews, and repairs or rescues the assignment when somebody drops out.
 
 pub module
 
 import ./src/changes
 import ./src/check
 import ./src/cost_table { CostTable }
+import ./src/crew { Crew }
+import ./src/helpers as offers
 import ./src/prices { justified_is_best }
 import ./src/progress as under_way
+import ./src/rescue as outcome
 import ./src/roster { Roster }
 import ./src/round as rules
 import ./src/search
 import ./src/shortage
+import ./src/workload { Workload }
 
 pub type Round = rules.Round
 pub type Review = rules.Review
 pub type Progress = under_way.Progress
 pub type Repair = changes.Repair
+pub type Helpers = offers.Helpers
+pub type Volunteer = offers.Volunteer
+pub type StandIn = offers.StandIn
+pub type Rescue = outcome.Rescue
+pub type Count = outcome.Count
 pub type InputError = rules.InputError
+pub type HelperError = offers.HelperError
 pub type Shortage = shortage.Shortage
 
 // Returns who reviews whom, ordered by reviewer and then by author, as they're listed in the round.
@@ -114,6 +124,19 @@ pub fn repair(round: Round, progress: Progress) -> Repair fails Shortage | Input
   repaired = changes.compare(progress, complete(round, roster, progress))
   proof repaired.is_as_good_as_its_reviews(round, progress)
   repaired
+}
+
+// Returns the best that can be done with these helpers, whether or not the numbers come out exact.
+// As many authors as possible get one review, then as many as possible get two, and so on. It then
+// cancels as few reviews as it can, then uses as little help, and then repeats as little.
+pub fn rescue(round: Round, progress: Progress, helpers: Helpers = Helpers {}) -> Rescue
+    fails InputError | HelperError {
+  crew = Crew.of(round, helpers)
+  crew.validate(progress)
+  costs = CostTable.with_all_settled(crew.round, crew.roster, progress)
+  done = Workload.of(Set.of(progress.finished).keys())
+  (reviews, _) = search.propose_rescue(crew, costs, done)
+  outcome.report(crew, progress, reviews)
 }
 
 fn complete(round: Round, roster: Roster, progress: Progress) -> List<Review> fails Shortage {

@@ -3,6 +3,7 @@
 import ./progress { Progress, involves }
 import ./roster { Roster }
 import ./round { Review, Round, has_no_repeats }
+import ./workload { Workload }
 
 pub fn completes(
   round: Round,
@@ -44,19 +45,9 @@ fn are_even(round: Round, dropouts: Set<Text>, reviews: [Review]) -> Bool {
   claim result
     == every name in round.members { dropouts.has(name) or round.is_even_for(name, reviews) }
 
-  var given = Map<Text, Int>(), received = Map<Text, Int>()
-  for at, next in reviews {
-    invariant every name: Text {
-      (given.get(name) else 0) == reviews[..at].count(review => review.reviewer == name)
-        and (received.get(name) else 0) == reviews[..at].count(review => review.author == name)
-    }
-
-    given.increment(next.reviewer)
-    received.increment(next.author)
-  }
-
+  load = Workload.of(reviews)
   round.members.all(name => {
-    counts = (given.get(name) else 0, received.get(name) else 0)
+    counts = (load.given(name), load.received(name))
     dropouts.has(name) or counts == (round.reviews_each, round.reviews_each)
   })
 }

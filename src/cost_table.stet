@@ -9,7 +9,8 @@ import ./round { Review, Round }
 pub type CostTable {
   // For each member, whether they stay.
   pub readonly stays: List<Bool>,
-  // The finished reviews between those who stay that aren't spare. Every assignment has them.
+  // The finished reviews that every answer has. In a rescue that's all of them, and otherwise it's
+  // those between members who stay that aren't spare.
   pub readonly settled: Set<Pair>,
   // An open review that isn't listed is free.
   pub readonly listed: Map<Pair, Cost>,
@@ -93,6 +94,22 @@ pub fn CostTable.of(
     } else if stays[pair.reviewer] or stays[pair.author] {
       costs[pair] = Cost { lost: -1, spare: -i32(stays[pair.reviewer] and stays[pair.author]) }
     }
+  }
+
+  CostTable { stays, settled, listed: costs }
+}
+
+// The table for a rescue, in which every finished review counts.
+pub fn CostTable.with_all_settled(round: Round, roster: Roster, progress: Progress) -> CostTable {
+  proved require roster.describes(round)
+
+  dropouts = Set.of(progress.dropouts)
+  stays = round.members.map(name => not dropouts.has(name))
+  var costs = unfinished_costs(round, roster, progress, stays), settled = Set<Pair>()
+  for review in progress.finished {
+    pair = roster.pair(review) else continue
+    _ = costs.swap_remove(pair)
+    settled.add(pair)
   }
 
   CostTable { stays, settled, listed: costs }

@@ -32,7 +32,7 @@ type Step { from: Size, link: Size }
 
 pub type Network {
   roster: read Roster,
-  circle: [Size],
+  pub readonly circle: [Size],
   // The same members, in the order that suits a Pool.
   by_team: List<Size>,
   seated: List<Bool>,

@@ -2,11 +2,14 @@
 // Nothing here is proved, so its answers are checked before a caller sees them.
 
 import random
+import ./cost { Cost, free }
 import ./cost_table { CostTable }
+import ./crew { Crew }
 import ./network { Network }
 import ./prices { Prices }
 import ./roster { Pair, Roster }
 import ./round { Review, Round }
+import ./workload { Workload }
 
 pub type Proposal =
   // The prices show that no other reviews cost less.
@@ -27,9 +30,7 @@ pub fn propose(round: Round, roster: Roster, costs: CostTable) -> Proposal {
   rng.shuffle(edit circle)
 
   var network = Network.new(roster, circle, round.reviews_each)
-  for pair in costs.settled { network.settle(pair) }
-  for pair, cost in costs.listed { network.offer(pair, cost) }
-  for shift in 1..min(round.reviews_each + 1, circle.size) { network.choose_shift(shift) }
+  make_first_choice(edit network, costs, round.reviews_each)
   var outcome = network.balance()
 
   // Shifts leave out repeats, so the seed has had no say in which ones were chosen.
@@ -42,6 +43,42 @@ pub fn propose(round: Round, roster: Roster, costs: CostTable) -> Proposal {
     :balanced(pairs) => :reviews(named(round, pairs), network.member_prices())
     :stuck(reviewers) => :stuck(reviewers.map(member => round.members[member]))
   }
+}
+
+// The same for a rescue, where `done` counts the finished reviews.
+pub fn propose_rescue(crew: Crew, costs: CostTable, done: Workload) -> (List<Review>, Prices) {
+  var circle = costs.staying(), rng = random.new(crew.round.seed)
+  rng.shuffle(edit circle)
+
+  var network = Network.new(crew.roster, circle, 0)
+  for person in circle { give_leeway(edit network, crew, done, person) }
+  make_first_choice(edit network, costs, crew.round.reviews_each)
+  :balanced(pairs) = network.balance() else panic("anyone can be excused or left short")
+  (named(crew.round, pairs), network.member_prices())
+}
+
+// Asks someone for all that they could give and receive, and lets them off any of it at its cost.
+fn give_leeway(edit network: Network, crew: Crew, done: Workload, person: Size) {
+  name = crew.round.members[person]
+  (share, given, received) = (crew.share(name), done.given(name), done.received(name))
+  lacking = max(share - received, 0)
+
+  // Nobody has this many partners, so the search needn't try more, however large a limit is.
+  plenty = crew.roster.size()
+  owed = (share - given).clamp(0, plenty)
+  offered = (crew.limit(name) - max(share, given)).clamp(0, plenty)
+  wanted = min(lacking, plenty)
+
+  network.raise_numbers(person, given + owed + offered, received + wanted)
+  network.offer_excuse(person, owed, free)
+  network.offer_excuse(person, offered, Cost { help: -1 })
+  network.offer_shortfall(person, wanted, Cost { lost: lacking - wanted + 1 })
+}
+
+fn make_first_choice(edit network: Network, costs: CostTable, reviews_each: Size) {
+  for pair in costs.settled { network.settle(pair) }
+  for pair, cost in costs.listed { network.offer(pair, cost) }
+  for shift in 1..min(reviews_each + 1, network.circle.size) { network.choose_shift(shift) }
 }
 
 fn named(round: Round, pairs: [Pair]) -> List<Review> {
