@@ -1,6 +1,6 @@
 // Random rounds, with enough conflicts that some have no assignment and many have few.
 
-import peer_review { Progress, Review, Round }
+import peer_review { Helpers, Progress, Review, Round, StandIn, Volunteer }
 import random { Rng }
 import ./model
 
@@ -51,8 +51,28 @@ pub fn untidy_progress(edit rng: Rng, round: Round) -> Progress {
   }
 }
 
+// A few volunteers and stand-ins or none, some of whom offer nothing.
+pub fn random_helpers(edit rng: Rng, round: Round) -> Helpers {
+  size = round.members.size
+  var helpers = Helpers {}
+  for name in rng.sample(round.members, rng.below(size / 2 + 1)) {
+    helpers.volunteers.push(Volunteer { name, additional: rng.below(4) })
+  }
+
+  for number in 0..rng.below(3) {
+    may_not_review = draw(edit rng, round.members, size)
+    helpers.stand_ins.push(StandIn {
+      name: "s{number}",
+      limit: rng.below(size + 2),
+      may_not_review,
+    })
+  }
+
+  helpers
+}
+
 // Up to `most` of the items, each of which may be drawn again.
-fn draw<T: Owned + Copy>(edit rng: Rng, items: [T], most: Size) -> List<T> {
+pub fn draw<T: Owned + Copy>(edit rng: Rng, items: [T], most: Size) -> List<T> {
   if items.is_empty() { return [] }
   List.filled_by(rng.below(most + 1), _ => items[rng.below(items.size)])
 }
