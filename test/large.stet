@@ -4,9 +4,9 @@
 import peer_review { Progress, Review, Round, Shortage, assign, repair }
 import random
 
-const course_size = 100_000
+pub const course_size = 100_000
 
-fn round_of(size: Size, reviews_each: Size, team_size: Size) -> Round {
+pub fn round_of(size: Size, reviews_each: Size, team_size: Size) -> Round {
   members = List.filled_by(size, number => "member {number}")
   Round { teams: members.chunks(team_size).map(team => copy team), members, reviews_each }
 }
@@ -16,7 +16,7 @@ fn repeats(round: Round, reviews: [Review]) -> Int {
   reviews.count(review => earlier.has(review))
 }
 
-fn timed<E>(title: Str, work: fn() -> Bool fails E) fails E {
+pub fn timed<E>(title: Str, work: fn() -> Bool fails E) fails E {
   start = Clock.monotonic()
   if not work() { panic("a large round got the wrong answer") }
   Console.print("{(Clock.monotonic() - start).ms()} ms: {title}")

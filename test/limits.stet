@@ -1,6 +1,8 @@
 // Checks that no shape of teams makes a large round take far more time or memory than a plain one.
 
-import peer_review { Progress, Review, Round, Shortage, assign, repair }
+import peer_review {
+  Count, Helpers, Progress, Review, Round, Shortage, StandIn, assign, repair, rescue,
+}
 import random { Rng }
 import tasks { Limits }
 
@@ -43,6 +45,16 @@ fn run_latecomer(limits: Limits, take round: Round, assigned: [Review]) {
   round.teams[0].push("latecomer")
   if run(limits, "  a latecomer", round, Progress { assigned, finished }) is not none {
     panic("nobody was left to review the latecomer")
+  }
+
+  Console.print("  the latecomer's rescue")
+  helpers = Helpers { stand_ins: [StandIn { name: "stand-in", limit: 2 }] }
+  short = tasks.isolated(
+    limits: limits,
+    () => rescue(round, Progress { assigned, finished }, helpers).short,
+  )
+  if short != [Count { name: "latecomer", reviews: 2 }] {
+    panic("only the stand-in was left to review the latecomer, and just once")
   }
 }
 

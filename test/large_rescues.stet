@@ -1,0 +1,51 @@
+// Runs rescues of a real size through the built package, and prints how long each took.
+
+import peer_review { Helpers, Progress, StandIn, Volunteer, assign, rescue }
+import random { Rng }
+import ./large { course_size, round_of, timed }
+
+// 1,000 volunteers for two more reviews each, and 50 stand-ins who have 1,000 conflicts each.
+fn helpers_for(edit rng: Rng, members: [Text], limit: Size) -> Helpers {
+  volunteers = rng.sample(members, 1000).map(name => Volunteer { name, additional: 2 })
+  var helpers = Helpers { volunteers }
+  for number in 0..50 {
+    may_not_review = rng.sample(members, 1000)
+    helpers.stand_ins.push(StandIn { name: "stand-in {number}", limit, may_not_review })
+  }
+
+  helpers
+}
+
+// A tenth of the members drop out without giving any reviews.
+fn main() {
+  var round = round_of(course_size, 3, 5), rng = random.new(3)
+  round.earlier = assign(round)
+  (assigned, dropouts) = (assign(round), rng.sample(round.members, course_size / 10))
+  gone = Set.of(dropouts)
+  staying = round.members.filter(name => not gone.has(name))
+  (few, plenty) =
+    (helpers_for(edit rng, staying, 100), helpers_for(edit rng, staying, Size.largest()))
+  finished = assigned.filter(review => not gone.has(review.reviewer))
+  lost = assigned.count(review => gone.has(review.reviewer) and not gone.has(review.author))
+  late = Progress { assigned, finished, dropouts }
+  timed("a rescue after the rest have finished, with too little help", () => {
+    rescued = rescue(round, late, few)
+    rescued.added.size == 7000 and rescued.short.sum(count => count.reviews) == lost - 7000
+  })
+
+  timed("the same, with stand-ins who have no limit", () => {
+    rescued = rescue(round, late, plenty)
+    rescued.short.is_empty() and rescued.help.sum(count => count.reviews) == lost
+  })
+
+  halfway = Progress { ..late, finished: rng.sample(finished, finished.size / 2) }
+  timed("a rescue halfway through, and again with its own answer", () => {
+    rescued = rescue(round, halfway, few)
+    again = rescue(round, Progress { ..halfway, assigned: rescued.reviews }, few)
+    again.reviews == rescued.reviews and rescued.help.size == 1050
+  })
+
+  timed("a rescue of one team of everyone", () => {
+    rescue(round_of(course_size, 3, course_size), Progress { dropouts }, few).reviews.size == 5000
+  })
+}
