@@ -15,7 +15,8 @@ import ./src/roster { Roster }
 import ./src/round as rules
 import ./src/search
 import ./src/shortage
-import ./src/workload { Workload }
+import ./src/situation as rescue_rules
+import ./src/workload { Workload, given, received }
 
 pub type Round = rules.Round
 pub type Review = rules.Review
@@ -29,6 +30,9 @@ pub type Count = outcome.Count
 pub type InputError = rules.InputError
 pub type HelperError = offers.HelperError
 pub type Shortage = shortage.Shortage
+
+// Only claims use this.
+pub type Situation = rescue_rules.Situation
 
 // Returns who reviews whom, ordered by reviewer and then by author, as they're listed in the round.
 // No other assignment repeats earlier reviews less, counting each as often as it was given.
@@ -131,12 +135,58 @@ pub fn repair(round: Round, progress: Progress) -> Repair fails Shortage | Input
 // cancels as few reviews as it can, then uses as little help, and then repeats as little.
 pub fn rescue(round: Round, progress: Progress, helpers: Helpers = Helpers {}) -> Rescue
     fails InputError | HelperError {
+  spec situation = Situation { round, progress, helpers }
+
+  claim succeeds == situation.has_no_mistake()
+  claim if succeeds {
+    situation.allows(result.reviews) and result.follows(progress) and result.names_people(situation)
+  }
+
+  // Nobody's finished work is lost, called off or asked for again.
+  claim if succeeds {
+    every review in progress.finished {
+      result.reviews.has(review)
+        and not result.canceled.has(review)
+        and not result.added.has(review)
+    }
+  }
+
+  // A member who didn't volunteer is never asked for more than anyone else.
+  claim if succeeds {
+    every review in result.reviews {
+      if not progress.finished.has(review) and not helpers.has(review.reviewer) {
+        given(result.reviews, review.reviewer) <= round.reviews_each
+      }
+    }
+  }
+
+  // Nobody reviews themselves, a teammate or a forbidden partner, even as a volunteer.
+  claim if succeeds {
+    every review in result.reviews {
+      helpers.has_stand_in(review.reviewer) or round.permits(review)
+    }
+  }
+
+  // No author who stays goes short without being named.
+  claim if succeeds {
+    every name in round.members {
+      progress.dropouts.has(name)
+        or received(result.reviews, name) >= round.reviews_each
+        or result.short.map(count => count.name).has(name)
+    }
+  }
+
   crew = Crew.of(round, helpers)
   crew.validate(progress)
   costs = CostTable.with_all_settled(crew.round, crew.roster, progress)
   done = Workload.of(Set.of(progress.finished).keys())
   (reviews, _) = search.propose_rescue(crew, costs, done)
-  outcome.report(crew, progress, reviews)
+  load = Workload.of(reviews)
+  if not check.rescues(crew, progress, reviews, load) {
+    panic("the search found a rescue that breaks a rule")
+  }
+
+  outcome.report(crew, progress, reviews, load)
 }
 
 fn complete(round: Round, roster: Roster, progress: Progress) -> List<Review> fails Shortage {

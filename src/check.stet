@@ -1,8 +1,12 @@
-// Checks an assignment against the rules, so that the search that found it needn't be trusted.
+// Checks an assignment or a rescue against the rules, so that the search that found it needn't be
+// trusted.
 
+import ./crew { Crew }
+import ./helpers { Helpers }
 import ./progress { Progress, involves }
 import ./roster { Roster }
 import ./round { Review, Round, has_no_repeats }
+import ./situation { Situation }
 import ./workload { Workload }
 
 pub fn completes(
@@ -25,6 +29,31 @@ pub fn completes(
       review => kept.has(review) or involves(review, dropouts) or spare.has(review)
     )
     and are_even(round, dropouts, reviews)
+}
+
+pub fn rescues(crew: Crew, progress: Progress, reviews: [Review], load: Workload) -> Bool {
+  proved require crew.roster.describes(crew.round) and load.counts(reviews)
+  claim every round: Round, helpers: Helpers {
+    if crew.describes(round, helpers) {
+      result == Situation { round, progress, helpers }.allows(reviews)
+    }
+  }
+
+  dropouts = Set.of(progress.dropouts)
+  finished = Set.of(progress.finished)
+  kept = Set.of(reviews)
+  are_distinct(reviews)
+    and progress.finished.all(review => kept.has(review))
+    and reviews.all(
+      review => finished.has(review)
+        or (not involves(review, dropouts) and has_room(crew, load, review))
+    )
+}
+
+fn has_room(crew: Crew, load: Workload, review: Review) -> Bool {
+  crew.permits(review)
+    and load.given(review.reviewer) <= crew.limit(review.reviewer)
+    and load.received(review.author) <= crew.round.reviews_each
 }
 
 fn are_distinct(reviews: [Review]) -> Bool {

@@ -1,3 +1,4 @@
+import ./helpers { StandIn, Volunteer }
 import ./shorthand { names, reviews }
 
 fn passes(round: Round, pairs: Str, progress: Progress = Progress {}) -> Bool {
@@ -37,4 +38,34 @@ test "a spare review may be left out, but no other" {
   progress = Progress { finished: reviews("ab ac cd") }
   expect passes(four, each("ab bc cd da", "ac cd db ba"), progress)
   expect not passes(four, "ab bd dc ca", progress)
+}
+
+// The volunteer is a, for one more review. The stand-in t has a limit of 1, and may not review a.
+fn passes_as_rescue(pairs: Str, progress: Progress = Progress {}) -> Bool {
+  helpers = Helpers {
+    volunteers: [Volunteer { name: "a", additional: 1 }],
+    stand_ins: [StandIn { name: "t", limit: 1, may_not_review: ["a"] }],
+  }
+
+  crew = Crew.of(Round { ..four, teams: [names("ad")] }, helpers)
+  rescues(crew, progress, reviews(pairs), Workload.of(reviews(pairs)))
+}
+
+test "a rescue may fall short, and may use its helpers" {
+  expect passes_as_rescue(each("", "ab", "ab ac td ba"))
+}
+
+test "a rescue that goes over a limit is caught, with finished reviews counted" {
+  expect not passes_as_rescue(each("ba bc", "tb tc", "ab cb"))
+  expect not passes_as_rescue("ba bc", Progress { finished: reviews("ba"), dropouts: ["a"] })
+  expect passes_as_rescue("ba bc", Progress { finished: reviews("ba bc") })
+}
+
+test "a rescue with a conflict, a stranger or a review of a stand-in is caught" {
+  expect not passes_as_rescue(each("ad", "ta", "aa", "xb", "bt"))
+}
+
+test "a rescue that loses a finished review, repeats one or involves a dropout is caught" {
+  expect not passes_as_rescue(each("", "ab ab"), Progress { finished: reviews("ab") })
+  expect not passes_as_rescue("tb", Progress { dropouts: [each("t", "b")] })
 }

@@ -43,6 +43,14 @@ pub fn Crew.validate(self, progress: Progress) fails InputError | HelperError {
   under_way.validate(@round, @roster, progress)
 }
 
+pub fn Crew.permits(self, review: Review) -> Bool {
+  claim every round: Round, helpers: Helpers {
+    if @describes(round, helpers) { result == helpers.permit(round, review) }
+  }
+
+  @roster.permits(review.reviewer, review.author) and not @stand_ins.has(review.author)
+}
+
 pub fn Crew.is_helper(self, name: Str) -> Bool { @offers.has(name) }
 
 pub fn Crew.share(self, name: Str) -> Size {

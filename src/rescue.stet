@@ -2,9 +2,11 @@
 
 import ./changes
 import ./crew { Crew }
+import ./helpers { Helpers }
 import ./progress { Progress }
 import ./roster { Roster }
-import ./round { Review }
+import ./round { Review, Round, has_no_repeats }
+import ./situation { Situation }
 import ./workload { Workload }
 
 // A person, and a number of reviews that's at least 1.
@@ -26,34 +28,43 @@ pub data Rescue {
   help: List<Count>,
 }
 
-pub fn report(crew: Crew, progress: Progress, reviews: [Review]) -> Rescue {
+pub fn report(crew: Crew, progress: Progress, reviews: [Review], load: Workload) -> Rescue {
+  proved require has_no_repeats(reviews) and load.counts(reviews)
+  claim result.reviews == reviews and result.follows(progress)
+  claim every round: Round, helpers: Helpers {
+    if crew.describes(round, helpers) {
+      result.names_people(Situation { round, progress, helpers })
+    }
+  }
+
   changed = changes.compare(progress, reviews)
-  load = Workload.of(reviews)
   dropouts = Set.of(progress.dropouts)
   everyone = crew.round.members
-  Rescue {
+  rescued = Rescue {
     reviews,
     added: changed.added,
     canceled: in_order(crew.roster, changed.canceled),
-    short: counts(everyone, name => if dropouts.has(name) {
-      0
-    } else {
-      crew.share(name) - load.received(name)
-    }),
-    excused: counts(everyone, name => if dropouts.has(name) {
-      0
-    } else {
-      crew.share(name) - load.given(name)
-    }),
-    help: counts(everyone, name => if crew.is_helper(name) {
-      load.given(name) - crew.share(name)
-    } else {
-      0
-    }),
+    short: counts(everyone, name => gap(crew, dropouts, name, load.received(name))),
+    excused: counts(everyone, name => gap(crew, dropouts, name, load.given(name))),
+    help: counts(everyone, name => help_from(crew, name, load.given(name))),
   }
+
+  proof rescued.counts_by_the_rules(crew, progress, dropouts, load)
+  rescued
+}
+
+// How far a count is below the share of someone who stays.
+fn gap(crew: Crew, dropouts: Set<Text>, name: Text, count: Int) -> Int {
+  if dropouts.has(name) { 0 } else { max(crew.share(name) - count, 0) }
+}
+
+fn help_from(crew: Crew, name: Text, given: Int) -> Int {
+  if crew.is_helper(name) { max(given - crew.share(name), 0) } else { 0 }
 }
 
 fn in_order(roster: Roster, reviews: [Review]) -> List<Review> {
+  claim is_permutation(result, reviews)
+
   reviews.sorted_by(review => {
     pair = roster.pair(review) else panic("the progress names only the crew")
     (pair.reviewer, pair.author)
@@ -61,5 +72,80 @@ fn in_order(roster: Roster, reviews: [Review]) -> List<Review> {
 }
 
 fn counts(names: [Text], amount: pure fn(Text) -> Int) -> List<Count> {
+  claim lists(result, names, amount)
+
   names.filter(name => amount(name) > 0).map(name => Count { name, reviews: amount(name) })
+}
+
+// Whether `added` and `canceled` say just how the reviews differ from the progress, and say it
+// once.
+pub spec fn Rescue.follows(self, progress: Progress) -> Bool {
+  has_no_repeats(@added) and has_no_repeats(@canceled) and every review: Review {
+    is_kept = @reviews.has(review)
+    was_assigned = progress.assigned.has(review)
+    is_finished = progress.finished.has(review)
+    @added.has(review) == (is_kept and not was_assigned and not is_finished)
+      and @canceled.has(review) == (was_assigned and not is_kept and not is_finished)
+  }
+}
+
+// Whether it lists just those who are short, excused or helping, in order and with their numbers.
+pub spec fn Rescue.names_people(self, situation: Situation) -> Bool {
+  everyone = situation.helpers.everyone(situation.round)
+  lists(@short, everyone, name => situation.short_by(@reviews, name))
+    and lists(@excused, everyone, name => situation.excused_by(@reviews, name))
+    and lists(@help, everyone, name => situation.help_by(@reviews, name))
+}
+
+spec fn lists(found: [Count], names: [Text], amount: fn(Text) -> Int) -> Bool {
+  found.map(count => count.name) == names.filter(name => amount(name) > 0)
+    and every count in found { count.reviews == amount(count.name) }
+}
+
+proof fn Rescue.counts_by_the_rules(
+  self,
+  crew: Crew,
+  progress: Progress,
+  dropouts: Set<Text>,
+  load: Workload,
+) {
+  spec everyone = crew.round.members
+
+  require load.counts(@reviews),
+    every name: Text { dropouts.has(name) == progress.dropouts.has(name) }
+  require lists(@short, everyone, name => gap(crew, dropouts, name, load.received(name)))
+  require lists(@excused, everyone, name => gap(crew, dropouts, name, load.given(name)))
+  require lists(@help, everyone, name => help_from(crew, name, load.given(name)))
+
+  claim every round: Round, helpers: Helpers {
+    if crew.describes(round, helpers) { @names_people(Situation { round, progress, helpers }) }
+  } by {
+    situation = Situation { round, progress, helpers }
+    lists_same(
+      @short,
+      everyone,
+      name => gap(crew, dropouts, name, load.received(name)),
+      name => situation.short_by(@reviews, name),
+    )
+    lists_same(
+      @excused,
+      everyone,
+      name => gap(crew, dropouts, name, load.given(name)),
+      name => situation.excused_by(@reviews, name),
+    )
+    lists_same(
+      @help,
+      everyone,
+      name => help_from(crew, name, load.given(name)),
+      name => situation.help_by(@reviews, name),
+    )
+  }
+}
+
+proof fn lists_same(found: [Count], names: [Text], one: fn(Text) -> Int, other: fn(Text) -> Int) {
+  require lists(found, names, one), every name in names { one(name) == other(name) }
+  claim lists(found, names, other)
+
+  filter_same(names, name => one(name) > 0, name => other(name) > 0)
+  prove every count in found { names.has(count.name) }
 }
