@@ -11,6 +11,7 @@ import ./src/helpers as offers
 import ./src/prices { justified_is_best }
 import ./src/progress as under_way
 import ./src/rescue as outcome
+import ./src/rescue_prices
 import ./src/roster { Roster }
 import ./src/round as rules
 import ./src/search
@@ -179,11 +180,15 @@ pub fn rescue(round: Round, progress: Progress, helpers: Helpers = Helpers {}) -
   crew = Crew.of(round, helpers)
   crew.validate(progress)
   costs = CostTable.with_all_settled(crew.round, crew.roster, progress)
-  done = Workload.of(Set.of(progress.finished).keys())
-  (reviews, _) = search.propose_rescue(crew, costs, done)
+  done = Workload.of_distinct(progress.finished)
+  (reviews, prices) = search.propose_rescue(crew, costs, done)
   load = Workload.of(reviews)
   if not check.rescues(crew, progress, reviews, load) {
     panic("the search found a rescue that breaks a rule")
+  }
+
+  if not rescue_prices.confirm(prices, crew, progress, costs, reviews, done, load) {
+    panic("the search found a rescue that its prices don't show to be the best")
   }
 
   outcome.report(crew, progress, reviews, load)

@@ -40,3 +40,7 @@ pub fn Cost.minus(self, other: Cost) -> Cost {
     spare: @spare - other.spare,
   }
 }
+
+pub spec fn Cost.parts(self) -> (Int, Int, Int, Int, Int) {
+  (@lost, @canceled, @help, @repeats, @spare)
+}

@@ -50,6 +50,20 @@ pub spec fn CostTable.describes(self, round: Round, progress: Progress) -> Bool 
   }
 }
 
+// The same for just the unfinished reviews, which cost as much in a rescue as in a repair.
+pub spec fn CostTable.describes_unfinished(self, round: Round, progress: Progress) -> Bool {
+  marks_staying(@stays, round, progress) and every pair: Pair {
+    if pair.is_in(round) and could_be_asked(round, progress, pair.review(round)) {
+      not @settled.has(pair)
+        and (@listed.get(pair) else free) == cost_of(round, progress, pair.review(round))
+    }
+  }
+}
+
+pub spec fn could_be_asked(round: Round, progress: Progress, review: Review) -> Bool {
+  is_open(round, progress, review) and not progress.finished.has(review)
+}
+
 pub fn CostTable.of(
   round: Round,
   roster: Roster,
@@ -102,11 +116,14 @@ pub fn CostTable.of(
 // The table for a rescue, in which every finished review counts.
 pub fn CostTable.with_all_settled(round: Round, roster: Roster, progress: Progress) -> CostTable {
   proved require roster.describes(round)
+  claim result.describes_unfinished(round, progress)
 
   dropouts = Set.of(progress.dropouts)
   stays = round.members.map(name => not dropouts.has(name))
   var costs = unfinished_costs(round, roster, progress, stays), settled = Set<Pair>()
   for review in progress.finished {
+    invariant CostTable { stays, settled, listed: costs }.describes_unfinished(round, progress)
+
     pair = roster.pair(review) else continue
     _ = costs.swap_remove(pair)
     settled.add(pair)

@@ -8,7 +8,7 @@
 part prices_proof
 
 import ./cost { Cost, free }
-import ./cost_table { CostTable, cost_of, is_open }
+import ./cost_table { CostTable, cost_of, could_be_asked, is_open }
 import ./counting { count_changes_by, count_within, distinct, sum_by_key, sum_of_even, sum_shared }
 import ./progress { Progress }
 import ./roster { Pair, Roster }
@@ -21,14 +21,34 @@ pub data Prices { as_reviewer: List<Cost>, as_author: List<Cost> }
 pub spec fn Prices.justify(self, round: Round, progress: Progress, reviews: [Review]) -> Bool {
   @are_for(round, progress) and every pair: Pair {
     if pair.is_in(round) and is_open(round, progress, pair.review(round)) {
-      slack = @exact_slack(pair, cost_of(round, progress, pair.review(round)))
-      if reviews.has(pair.review(round)) {
-        slack <= (0, 0, 0, 0, 0)
-      } else {
-        slack >= (0, 0, 0, 0, 0)
-      }
+      @agree_on(round, progress, reviews, pair)
     }
   }
+}
+
+// The same for just the unfinished reviews, which are all that a rescue can choose.
+pub spec fn Prices.justify_unfinished(
+  self,
+  round: Round,
+  progress: Progress,
+  reviews: [Review],
+) -> Bool {
+  @are_for(round, progress) and every pair: Pair {
+    if pair.is_in(round) and could_be_asked(round, progress, pair.review(round)) {
+      @agree_on(round, progress, reviews, pair)
+    }
+  }
+}
+
+spec fn Prices.agree_on(
+  self,
+  round: Round,
+  progress: Progress,
+  reviews: [Review],
+  pair: Pair,
+) -> Bool {
+  slack = @exact_slack(pair, cost_of(round, progress, pair.review(round)))
+  if reviews.has(pair.review(round)) { slack <= (0, 0, 0, 0, 0) } else { slack >= (0, 0, 0, 0, 0) }
 }
 
 spec fn Prices.are_for(self, round: Round, progress: Progress) -> Bool {
@@ -57,8 +77,9 @@ pub fn Prices.confirm(
   costs: CostTable,
   reviews: [Review],
 ) -> Bool {
-  proved require roster.describes(round) and costs.describes(round, progress)
-  claim if result { @justify(round, progress, reviews) }
+  proved require roster.describes(round) and costs.describes_unfinished(round, progress)
+  claim if result { @justify_unfinished(round, progress, reviews) }
+  claim if result and costs.describes(round, progress) { @justify(round, progress, reviews) }
 
   chosen = pairs_of(round, roster, reviews)
   @fit(costs.stays)

@@ -1,5 +1,6 @@
 // How many reviews of a list each person gives and receives.
 
+import ./counting { count_in_any_order, distinct }
 import ./round { Review }
 
 pub type Workload { by_reviewer: Map<Text, Int> = Map(), by_author: Map<Text, Int> = Map() }
@@ -16,6 +17,22 @@ pub fn Workload.of(reviews: [Review]) -> Workload {
   }
 
   workload
+}
+
+// The same, with a review that's listed twice counted once.
+pub fn Workload.of_distinct(reviews: [Review]) -> Workload {
+  claim result.counts(distinct(reviews))
+
+  once = Set.of(reviews).keys()
+  prove every name: Text {
+    given(once, name) == given(distinct(reviews), name)
+      and received(once, name) == received(distinct(reviews), name)
+  } by {
+    count_in_any_order(once, distinct(reviews), review => review.reviewer == name)
+    count_in_any_order(once, distinct(reviews), review => review.author == name)
+  }
+
+  Workload.of(once)
 }
 
 pub fn Workload.given(self, name: Str) -> Int { @by_reviewer.get(name) else 0 }
