@@ -143,6 +143,8 @@ pub fn rescue(round: Round, progress: Progress, helpers: Helpers = Helpers {}) -
     situation.allows(result.reviews) and result.follows(progress) and result.names_people(situation)
   }
 
+  claim if succeeds { situation.is_best_served_by(result.reviews) }
+
   // Nobody's finished work is lost, called off or asked for again.
   claim if succeeds {
     every review in progress.finished {
@@ -191,6 +193,7 @@ pub fn rescue(round: Round, progress: Progress, helpers: Helpers = Helpers {}) -
     panic("the search found a rescue that its prices don't show to be the best")
   }
 
+  proof rescue_prices.justified_is_best(situation, crew.round, prices, reviews)
   outcome.report(crew, progress, reviews, load)
 }
 

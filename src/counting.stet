@@ -112,3 +112,56 @@ pub proof fn same_size<T: Exact + Equal>(one: [T], other: [T]) {
   pigeonhole(one, item => item, other)
   pigeonhole(other, item => item, one)
 }
+
+pub proof fn sum_splits<T: Exact>(
+  items: [T],
+  both: fn(T) -> Int,
+  one: fn(T) -> Int,
+  other: fn(T) -> Int,
+) {
+  require every item in items { both(item) == one(item) + other(item) }
+  claim items.sum(both) == items.sum(one) + items.sum(other)
+}
+
+pub spec fn without(reviews: [Review], others: [Review]) -> [Review] {
+  reviews.filter(review => not others.has(review))
+}
+
+pub proof fn sum_differs(ours: [Review], other: [Review], weight: fn(Review) -> Int) {
+  require has_no_repeats(ours), has_no_repeats(other)
+  claim other.sum(weight) - ours.sum(weight)
+    == without(other, ours).sum(weight) - without(ours, other).sum(weight)
+
+  sum_shared(ours, other, weight)
+  filter_sum(ours, review => other.has(review), weight)
+  filter_sum(other, review => ours.has(review), weight)
+}
+
+pub proof fn sum_differs_by_key(
+  ours: [Review],
+  other: [Review],
+  key: fn(Review) -> Text,
+  names: [Text],
+  weight: fn(Text) -> Int,
+  more: fn(Text) -> Int,
+) {
+  require has_no_repeats(names),
+    (every review in ours { names.has(key(review)) }),
+    every review in other { names.has(key(review)) }
+  require every name in names {
+    more(name)
+      == other.count(review => key(review) == name) - ours.count(review => key(review) == name)
+  }
+
+  claim other.sum(review => weight(key(review))) - ours.sum(review => weight(key(review)))
+    == names.sum(name => weight(name) * more(name))
+
+  sum_by_key(ours, key, names, weight)
+  sum_by_key(other, key, names, weight)
+  sum_splits(
+    names,
+    name => weight(name) * other.count(review => key(review) == name),
+    name => weight(name) * ours.count(review => key(review) == name),
+    name => weight(name) * more(name),
+  )
+}

@@ -87,9 +87,7 @@ fn index_offers(offers: [(Text, Size)]) -> Map<Text, Size> fails HelperError {
 
 fn widen(round: Round, helpers: Helpers) -> Round {
   proved require round.is_well_formed() and helpers.fit(round)
-  claim result.is_well_formed() and result.members == helpers.everyone(round)
-  claim result.earlier == round.earlier and result.reviews_each == round.reviews_each
-  claim has_same_conflicts(result, round, helpers)
+  claim result.is_well_formed() and widens(result, round, helpers)
 
   proof stand_ins_differ(round, helpers)
   Round {
@@ -110,13 +108,19 @@ fn barred_pairs(stand_ins: [StandIn]) -> List<(Text, Text)> {
 
 pub spec fn Crew.describes(self, round: Round, helpers: Helpers) -> Bool {
   helpers.fit(round)
+    and widens(@round, round, helpers)
     and @roster.describes(@round)
-    and @round.members == helpers.everyone(round)
-    and @round.earlier == round.earlier
-    and @round.reviews_each == round.reviews_each
-    and has_same_conflicts(@round, round, helpers)
     and is_offer_index(@offers, helpers.offers())
     and every name: Text { @stand_ins.has(name) == helpers.has_stand_in(name) }
+}
+
+// Whether it's the same round with the stand-ins as members, apart from reviews of them.
+pub spec fn widens(widened: Round, round: Round, helpers: Helpers) -> Bool {
+  widened.members == helpers.everyone(round)
+    and has_no_repeats(widened.members)
+    and widened.earlier == round.earlier
+    and widened.reviews_each == round.reviews_each
+    and has_same_conflicts(widened, round, helpers)
 }
 
 spec fn has_same_conflicts(widened: Round, round: Round, helpers: Helpers) -> Bool {

@@ -9,7 +9,9 @@ part prices_proof
 
 import ./cost { Cost, free }
 import ./cost_table { CostTable, cost_of, could_be_asked, is_open }
-import ./counting { count_changes_by, count_within, distinct, sum_by_key, sum_of_even, sum_shared }
+import ./counting {
+  count_changes_by, count_within, distinct, sum_by_key, sum_of_even, sum_shared, without,
+}
 import ./progress { Progress }
 import ./roster { Pair, Roster }
 import ./round { Review, Round, has_no_repeats }

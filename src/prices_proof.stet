@@ -22,7 +22,7 @@ pub proof fn justified_is_best(
   }
 }
 
-type Aim = lost | canceled | help | repeats | spare
+pub type Aim = lost | canceled | help | repeats | spare
 
 spec fn amount(cost: Cost, aim: Aim) -> Int {
   match aim {
@@ -34,9 +34,9 @@ spec fn amount(cost: Cost, aim: Aim) -> Int {
   }
 }
 
-spec data Market { round: Round, progress: Progress, prices: Prices }
+pub spec data Market { round: Round, progress: Progress, prices: Prices }
 
-spec fn Market.cost(self, aim: Aim, review: Review) -> Int {
+pub spec fn Market.cost(self, aim: Aim, review: Review) -> Int {
   if is_open(@round, @progress, review) {
     amount(cost_of(@round, @progress, review), aim)
   } else {
@@ -44,7 +44,7 @@ spec fn Market.cost(self, aim: Aim, review: Review) -> Int {
   }
 }
 
-spec fn Market.price(self, prices: [Cost], aim: Aim, name: Text) -> Int {
+pub spec fn Market.price(self, prices: [Cost], aim: Aim, name: Text) -> Int {
   if @round.members.find(name) is some(member) and member < prices.size {
     amount(prices[member], aim)
   } else {
@@ -52,13 +52,13 @@ spec fn Market.price(self, prices: [Cost], aim: Aim, name: Text) -> Int {
   }
 }
 
-spec fn Market.slack(self, aim: Aim, review: Review) -> Int {
+pub spec fn Market.slack(self, aim: Aim, review: Review) -> Int {
   @cost(aim, review)
     + @price(@prices.as_author, aim, review.author)
     - @price(@prices.as_reviewer, aim, review.reviewer)
 }
 
-spec fn Market.total_cost(self, aim: Aim, reviews: [Review]) -> Int {
+pub spec fn Market.total_cost(self, aim: Aim, reviews: [Review]) -> Int {
   reviews.sum(review => @cost(aim, review))
 }
 
@@ -76,7 +76,7 @@ spec fn Market.slacks(self, reviews: [Review]) -> (Int, Int, Int, Int, Int) {
   )
 }
 
-spec fn Market.slack_of(self, review: Review) -> (Int, Int, Int, Int, Int) {
+pub spec fn Market.slack_of(self, review: Review) -> (Int, Int, Int, Int, Int) {
   (
     @slack(:lost, review),
     @slack(:canceled, review),
@@ -113,10 +113,6 @@ proof fn Market.loses_no_more(self, ours: [Review], other: [Review]) {
   @additions_follow_costs(other)
 }
 
-spec fn without(reviews: [Review], others: [Review]) -> [Review] {
-  reviews.filter(review => not others.has(review))
-}
-
 // Trading our reviews for the other's never lowers the slack.
 proof fn Market.differences_have_signs(self, ours: [Review], other: [Review]) {
   require @compares(ours, other)
@@ -148,7 +144,7 @@ proof fn Market.has_sign(self, ours: [Review], review: Review) {
   }
 }
 
-proof fn Market.slacks_add_up(self, reviews: [Review]) {
+pub proof fn Market.slacks_add_up(self, reviews: [Review]) {
   claim if (every review in reviews { @slack_of(review) <= (0, 0, 0, 0, 0) }) {
     @slacks(reviews) <= (0, 0, 0, 0, 0)
   }
@@ -204,7 +200,7 @@ proof fn Market.slack_adds_prices(self, aim: Aim, reviews: [Review]) {
 }
 
 // An assignment's loss is its cost, plus an amount that's the same for all.
-proof fn Market.cost_is_loss(self, reviews: [Review]) {
+pub proof fn Market.cost_is_loss(self, reviews: [Review]) {
   require @progress.is_respected_by(@round, reviews)
   claim @progress.uncounted(reviews)
     == @progress.uncounted(@progress.settled(@round)) + @total_cost(:lost, reviews)

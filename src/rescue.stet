@@ -91,7 +91,7 @@ pub spec fn Rescue.follows(self, progress: Progress) -> Bool {
 
 // Whether it lists just those who are short, excused or helping, in order and with their numbers.
 pub spec fn Rescue.names_people(self, situation: Situation) -> Bool {
-  everyone = situation.helpers.everyone(situation.round)
+  everyone = situation.everyone()
   lists(@short, everyone, name => situation.short_by(@reviews, name))
     and lists(@excused, everyone, name => situation.excused_by(@reviews, name))
     and lists(@help, everyone, name => situation.help_by(@reviews, name))

@@ -4,14 +4,17 @@
 // anyone's numbers. So a person's prices also have to show that there's nothing to gain by their
 // giving or receiving one more, if they could, or one fewer.
 
+part rescue_prices_proof
+
 import ./cost { Cost }
-import ./cost_table { CostTable }
-import ./counting { distinct }
-import ./crew { Crew }
+import ./cost_table { CostTable, could_be_asked }
+import ./counting { distinct, sum_differs, sum_differs_by_key, sum_splits, without }
+import ./crew { Crew, widens }
 import ./helpers { Helpers }
-import ./prices { Prices }
+import ./prices { Aim, Market, Prices }
 import ./progress { Progress }
-import ./round { Review, Round }
+import ./roster { Pair }
+import ./round { Review, Round, has_no_repeats }
 import ./situation { Situation }
 import ./workload { Workload, given, received }
 

@@ -1,6 +1,7 @@
 // The rules that a rescue has to keep. They're written for a reader and for the prover, and are
 // never run.
 
+import ./counting { count_within, distinct }
 import ./helpers { Helpers }
 import ./progress { Progress }
 import ./round { Review, Round, has_no_repeats }
@@ -31,8 +32,15 @@ pub spec fn Situation.stays(self, name: Text) -> Bool {
   @round.members.has(name) and not @progress.dropouts.has(name)
 }
 
+pub spec fn Situation.everyone(self) -> [Text] { @helpers.everyone(@round) }
+
 pub spec fn Situation.short_by(self, reviews: [Review], name: Text) -> Int {
-  if @stays(name) { max(@round.reviews_each - received(reviews, name), 0) } else { 0 }
+  @missing_for(reviews, name, @round.reviews_each)
+}
+
+// How many more reviews it would take for an author who stays to have this many.
+pub spec fn Situation.missing_for(self, reviews: [Review], name: Text, level: Int) -> Int {
+  if @stays(name) { max(level - received(reviews, name), 0) } else { 0 }
 }
 
 pub spec fn Situation.excused_by(self, reviews: [Review], name: Text) -> Int {
@@ -41,4 +49,81 @@ pub spec fn Situation.excused_by(self, reviews: [Review], name: Text) -> Int {
 
 pub spec fn Situation.help_by(self, reviews: [Review], name: Text) -> Int {
   if @helpers.has(name) { max(given(reviews, name) - @helpers.share(@round, name), 0) } else { 0 }
+}
+
+pub spec fn Situation.is_best_served_by(self, reviews: [Review]) -> Bool {
+  every other: List<Review> {
+    if @allows(other) { @is_as_good(reviews, other) }
+  }
+}
+
+// Whether ours gets authors as many reviews in all, and is no worse by the first aim that differs.
+pub spec fn Situation.is_as_good(self, ours: [Review], other: [Review]) -> Bool {
+  @missing(ours, @round.reviews_each) <= @missing(other, @round.reviews_each)
+    and (every level in 1..=@round.reviews_each {
+      if @serves_alike(ours, other, level - 1) { @served(ours, level) >= @served(other, level) }
+    })
+    and if @serves_alike(ours, other, @round.reviews_each) { @loss(ours) <= @loss(other) }
+}
+
+pub spec fn Situation.missing(self, reviews: [Review], level: Int) -> Int {
+  @everyone().sum(name => @missing_for(reviews, name, level))
+}
+
+// How many authors who stay have at least this many reviews.
+pub spec fn Situation.served(self, reviews: [Review], level: Int) -> Int {
+  @everyone().count(name => @stays(name) and received(reviews, name) >= level)
+}
+
+pub spec fn Situation.serves_alike(self, one: [Review], other: [Review], up_to: Int) -> Bool {
+  every level in 1..=up_to { @served(one, level) == @served(other, level) }
+}
+
+// The cancellations, the help and the repeats, in the order in which they matter.
+pub spec fn Situation.loss(self, reviews: [Review]) -> (Int, Int, Int) {
+  (@progress.cancellations(reviews), @help(reviews), @round.repeats(reviews))
+}
+
+pub spec fn Situation.help(self, reviews: [Review]) -> Int {
+  @everyone().sum(name => @help_by(reviews, name))
+}
+
+// Each level adds one missing review for every author who hasn't reached it.
+pub proof fn Situation.count_level(self, reviews: [Review], level: Int) {
+  claim @missing(reviews, level) + @served(reviews, level)
+    == @missing(reviews, level - 1) + @everyone().count(name => @stays(name))
+}
+
+pub proof fn Situation.misses_alike(self, one: [Review], other: [Review], level: Int) {
+  require level >= 0, @serves_alike(one, other, level)
+  claim @missing(one, level) == @missing(other, level)
+
+  if level > 0 {
+    @misses_alike(one, other, level - 1)
+    @count_level(one, level)
+    @count_level(other, level)
+  }
+}
+
+// Everyone has their finished reviews, and has more only within their limits.
+pub proof fn Situation.keeps_numbers(self, reviews: [Review], name: Text) {
+  require @allows(reviews)
+
+  spec finished = distinct(@progress.finished)
+
+  claim given(reviews, name) == given(finished, name)
+    or (not @progress.dropouts.has(name)
+      and given(finished, name) < given(reviews, name) <= @helpers.limit(@round, name))
+  claim received(reviews, name) == received(finished, name)
+    or (@stays(name) and received(finished, name) < received(reviews, name) <= @round.reviews_each)
+
+  count_within(finished, reviews, review => review.reviewer == name)
+  count_within(finished, reviews, review => review.author == name)
+  if (every review in reviews { review.reviewer != name or finished.has(review) }) {
+    count_within(reviews, finished, review => review.reviewer == name)
+  }
+
+  if (every review in reviews { review.author != name or finished.has(review) }) {
+    count_within(reviews, finished, review => review.author == name)
+  }
 }

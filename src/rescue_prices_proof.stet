@@ -1,0 +1,533 @@
+// Why prices rule out every better rescue. It's the duality of prices_proof.stet, used in two ways.
+// The prices' first part shows that no other rescue leaves fewer reviews missing, up to any level.
+// All the parts together then show that one that serves the authors alike loses no less.
+
+part of rescue_prices
+
+pub proof fn justified_is_best(
+  situation: Situation,
+  widened: Round,
+  prices: Prices,
+  reviews: [Review],
+) {
+  require situation.has_no_mistake(), widens(widened, situation.round, situation.helpers)
+  require situation.allows(reviews), justify(prices, situation, widened, reviews)
+  claim situation.is_best_served_by(reviews)
+
+  prove every other: List<Review> {
+    if situation.allows(other) { situation.is_as_good(reviews, other) }
+  } by {
+    market = Market { round: widened, progress: situation.progress, prices }
+    Contest { situation, market, ours: reviews, other }.is_won()
+  }
+}
+
+spec data Contest { situation: Situation, market: Market, ours: [Review], other: [Review] }
+
+spec fn Contest.is_fair(self) -> Bool {
+  @situation.has_no_mistake()
+    and widens(@market.round, @situation.round, @situation.helpers)
+    and @market.progress == @situation.progress
+    and @situation.allows(@ours)
+    and @situation.allows(@other)
+    and justify(@market.prices, @situation, @market.round, @ours)
+}
+
+spec fn Contest.names(self) -> [Text] { @market.round.members }
+
+spec fn Contest.as_reviewer(self, aim: Aim, name: Text) -> Int {
+  @market.price(@market.prices.as_reviewer, aim, name)
+}
+
+spec fn Contest.as_author(self, aim: Aim, name: Text) -> Int {
+  @market.price(@market.prices.as_author, aim, name)
+}
+
+spec fn Contest.more_given(self, name: Text) -> Int { given(@other, name) - given(@ours, name) }
+
+spec fn Contest.more_received(self, name: Text) -> Int {
+  received(@other, name) - received(@ours, name)
+}
+
+spec fn parts(amount: fn(Aim) -> Int) -> (Int, Int, Int, Int, Int) {
+  (amount(:lost), amount(:canceled), amount(:help), amount(:repeats), amount(:spare))
+}
+
+proof fn Contest.is_won(self) {
+  require @is_fair()
+  claim @situation.is_as_good(@ours, @other)
+
+  each = @situation.round.reviews_each
+  prove every level in 0..=each {
+    @situation.missing(@ours, level) <= @situation.missing(@other, level)
+  } by {
+    @misses_no_more(level)
+  }
+
+  prove every level in 1..=each {
+    if @situation.serves_alike(@ours, @other, level - 1) {
+      @situation.served(@ours, level) >= @situation.served(@other, level)
+    }
+  } by {
+    @situation.misses_alike(@ours, @other, level - 1)
+    @situation.count_level(@ours, level)
+    @situation.count_level(@other, level)
+  }
+
+  prove if @situation.serves_alike(@ours, @other, each) {
+    @situation.loss(@ours) <= @situation.loss(@other)
+  } by {
+    @weighs_alike(each)
+    @loses_no_more()
+  }
+}
+
+// Where the two differ, it's in reviews that could be asked for, and that agree with their slack.
+proof fn Contest.differences_have_signs(self) {
+  require @is_fair()
+  claim every review in without(@ours, @other) {
+    could_be_asked(@market.round, @market.progress, review)
+      and @market.slack_of(review) <= (0, 0, 0, 0, 0)
+  } by {
+    @has_sign(review)
+  }
+
+  claim every review in without(@other, @ours) {
+    could_be_asked(@market.round, @market.progress, review)
+      and @market.slack_of(review) >= (0, 0, 0, 0, 0)
+  } by {
+    @has_sign(review)
+  }
+}
+
+proof fn Contest.has_sign(self, review: Review) {
+  require @market.prices.justify_unfinished(@market.round, @market.progress, @ours)
+  require could_be_asked(@market.round, @market.progress, review)
+  claim if @ours.has(review) {
+    @market.slack_of(review) <= (0, 0, 0, 0, 0)
+  } else {
+    @market.slack_of(review) >= (0, 0, 0, 0, 0)
+  }
+
+  if @names().find(review.reviewer) is some(reviewer)
+      and @names().find(review.author) is some(author) {
+    pair = Pair { reviewer, author }
+    prove pair.is_in(@market.round) and pair.review(@market.round) == review
+  }
+}
+
+// What's known of someone's prices, if the other rescue gives them other numbers.
+proof fn Contest.prices_suit(self, name: Text) {
+  require @is_fair(), @names().has(name)
+
+  spec each = @situation.round.reviews_each
+  spec share = @situation.helpers.share(@situation.round, name)
+  spec as_reviewer = parts(aim => @as_reviewer(aim, name))
+  spec as_author = parts(aim => @as_author(aim, name))
+
+  claim if @more_given(name) > 0 {
+    as_reviewer >= (0, 0, -Int(given(@ours, name) >= share), 0, 0)
+  }
+
+  claim if @more_given(name) < 0 {
+    as_reviewer <= (0, 0, -Int(given(@ours, name) > share), 0, 0)
+  }
+
+  claim if @more_given(name) != 0 and not @situation.helpers.has(name) {
+    max(given(@ours, name), given(@other, name)) <= share
+  }
+
+  claim if @more_received(name) > 0 { as_author <= (received(@ours, name) - each, 0, 0, 0, 0) }
+  claim if @more_received(name) < 0 { as_author >= (received(@ours, name) - each - 1, 0, 0, 0, 0) }
+  claim if @more_received(name) != 0 {
+    @situation.stays(name) and max(received(@ours, name), received(@other, name)) <= each
+  }
+
+  @situation.keeps_numbers(@ours, name)
+  @situation.keeps_numbers(@other, name)
+  if @names().find(name) is some(person) {
+    prove as_reviewer == @market.prices.as_reviewer[person].parts()
+    prove as_author == @market.prices.as_author[person].parts()
+  }
+}
+
+// How much more of a weight the other rescue has, in the reviews where the two differ.
+spec fn Contest.more(self, weight: fn(Review) -> Int) -> Int {
+  without(@other, @ours).sum(weight) - without(@ours, @other).sum(weight)
+}
+
+proof fn Contest.more_splits(
+  self,
+  both: fn(Review) -> Int,
+  one: fn(Review) -> Int,
+  other: fn(Review) -> Int,
+) {
+  require every review: Review { both(review) == one(review) + other(review) }
+  claim @more(both) == @more(one) + @more(other)
+
+  sum_splits(without(@other, @ours), both, one, other)
+  sum_splits(without(@ours, @other), both, one, other)
+}
+
+// Adding up prices review by review is the same as adding them up person by person.
+proof fn Contest.prices_add_up(self, as_reviewer: fn(Text) -> Int, as_author: fn(Text) -> Int) {
+  require @is_fair()
+  claim @more(review => as_author(review.author) - as_reviewer(review.reviewer))
+    == @names().sum(name => as_author(name) * @more_received(name))
+      - @names().sum(name => as_reviewer(name) * @more_given(name))
+
+  @more_splits(
+    review => as_author(review.author),
+    review => as_author(review.author) - as_reviewer(review.reviewer),
+    review => as_reviewer(review.reviewer),
+  )
+  @authors_add_up(as_author)
+  @reviewers_add_up(as_reviewer)
+}
+
+proof fn Contest.authors_add_up(self, price: fn(Text) -> Int) {
+  require @is_fair()
+  claim @more(review => price(review.author))
+    == @names().sum(name => price(name) * @more_received(name))
+
+  sum_differs(@ours, @other, review => price(review.author))
+  sum_differs_by_key(
+    @ours,
+    @other,
+    review => review.author,
+    @names(),
+    price,
+    name => @more_received(name),
+  )
+}
+
+proof fn Contest.reviewers_add_up(self, price: fn(Text) -> Int) {
+  require @is_fair()
+  claim @more(review => price(review.reviewer))
+    == @names().sum(name => price(name) * @more_given(name))
+
+  sum_differs(@ours, @other, review => price(review.reviewer))
+  sum_differs_by_key(
+    @ours,
+    @other,
+    review => review.reviewer,
+    @names(),
+    price,
+    name => @more_given(name),
+  )
+}
+
+// Marks a price that's low enough to be that of an author who hasn't got beyond this level.
+spec fn Contest.mark(self, price: Int, level: Int) -> Int {
+  Int(price < level - @situation.round.reviews_each)
+}
+
+// The marks are prices too, for a rescue whose only aim is to fill this level and those below it.
+proof fn Contest.misses_no_more(self, level: Int) {
+  require @is_fair(), 0 <= level <= @situation.round.reviews_each
+  claim @situation.missing(@ours, level) <= @situation.missing(@other, level)
+
+  @prices_add_up(
+    name => @mark(@as_reviewer(:lost, name), level),
+    name => @mark(@as_author(:lost, name), level),
+  )
+  @marks_have_signs(level)
+  prove every name in @names() {
+    @mark(@as_reviewer(:lost, name), level) * @more_given(name) <= 0
+      and @more_missing(name, level) + @mark(@as_author(:lost, name), level) * @more_received(name)
+        >= 0
+  } by {
+    @prices_suit(name)
+  }
+
+  prove @names().sum(name => @mark(@as_reviewer(:lost, name), level) * @more_given(name)) <= 0
+  prove @names().sum(
+    name => @more_missing(name, level)
+      + @mark(@as_author(:lost, name), level) * @more_received(name)
+  ) >= 0
+  sum_splits(
+    @names(),
+    name => @more_missing(name, level)
+      + @mark(@as_author(:lost, name), level) * @more_received(name),
+    name => @more_missing(name, level),
+    name => @mark(@as_author(:lost, name), level) * @more_received(name),
+  )
+  @missing_adds_up(level)
+}
+
+proof fn Contest.marks_have_signs(self, level: Int) {
+  require @is_fair()
+  claim @more(
+    review => @mark(@as_author(:lost, review.author), level)
+      - @mark(@as_reviewer(:lost, review.reviewer), level)
+  ) <= 0
+
+  @differences_have_signs()
+}
+
+spec fn Contest.more_missing(self, name: Text, level: Int) -> Int {
+  @situation.missing_for(@other, name, level) - @situation.missing_for(@ours, name, level)
+}
+
+proof fn Contest.missing_adds_up(self, level: Int) {
+  require @names() == @situation.everyone()
+  claim @names().sum(name => @more_missing(name, level))
+    == @situation.missing(@other, level) - @situation.missing(@ours, level)
+
+  sum_splits(
+    @names(),
+    name => @situation.missing_for(@other, name, level),
+    name => @situation.missing_for(@ours, name, level),
+    name => @more_missing(name, level),
+  )
+}
+
+// What the search charges an author with this many reviews: 1 for the first that they lack of this
+// level, 2 for the second, and so on.
+spec fn weight(count: Int, level: Int) -> Int {
+  if level <= 0 { 0 } else { weight(count, level - 1) + max(level - count, 0) }
+}
+
+proof fn weight_falls(count: Int, level: Int) {
+  require count >= 0
+  claim weight(count, level) - weight(count + 1, level) == max(level - count, 0)
+
+  if level > 0 { weight_falls(count, level - 1) }
+}
+
+// Each further review is worth less than the one before.
+proof fn weight_is_convex(low: Int, high: Int, level: Int) {
+  require 0 <= low <= high <= level
+  claim (high - low) * (level - high + 1)
+    <= weight(low, level) - weight(high, level)
+    <= (high - low) * (level - low)
+
+  if low < high {
+    weight_is_convex(low, high - 1, level)
+    weight_falls(high - 1, level)
+  }
+}
+
+spec fn Contest.more_weight(self, name: Text, level: Int) -> Int {
+  if @situation.stays(name) {
+    weight(received(@other, name), level) - weight(received(@ours, name), level)
+  } else {
+    0
+  }
+}
+
+proof fn Contest.weighs_alike(self, level: Int) {
+  require @names() == @situation.everyone(), @situation.serves_alike(@ours, @other, level)
+  claim @names().sum(name => @more_weight(name, level)) == 0
+
+  if level > 0 {
+    @weighs_alike(level - 1)
+    @situation.misses_alike(@ours, @other, level)
+    @missing_adds_up(level)
+    sum_splits(
+      @names(),
+      name => @more_weight(name, level),
+      name => @more_weight(name, level - 1),
+      name => @more_missing(name, level),
+    )
+  }
+}
+
+// What the other rescue's numbers cost one person.
+spec fn Contest.author_cost(self, aim: Aim, name: Text) -> Int {
+  if aim == :lost { @more_weight(name, @situation.round.reviews_each) } else { 0 }
+}
+
+spec fn Contest.reviewer_cost(self, aim: Aim, name: Text) -> Int {
+  if aim == :help {
+    @situation.help_by(@other, name) - @situation.help_by(@ours, name)
+  } else {
+    0
+  }
+}
+
+// The same, beyond what their prices account for.
+spec fn Contest.author_slack(self, aim: Aim, name: Text) -> Int {
+  @author_cost(aim, name) - @as_author(aim, name) * @more_received(name)
+}
+
+spec fn Contest.reviewer_slack(self, aim: Aim, name: Text) -> Int {
+  @reviewer_cost(aim, name) + @as_reviewer(aim, name) * @more_given(name)
+}
+
+proof fn Contest.author_gains_nothing(self, name: Text) {
+  require @is_fair(), @names().has(name)
+  claim parts(aim => @author_slack(aim, name)) >= (0, 0, 0, 0, 0)
+
+  @prices_suit(name)
+  (ours, other, each) =
+    (received(@ours, name), received(@other, name), @situation.round.reviews_each)
+  if ours != other {
+    weight_is_convex(min(ours, other), max(ours, other), each)
+    scale(
+      parts(aim => @as_author(aim, name)),
+      (ours - each - Int(other < ours), 0, 0, 0, 0),
+      ours - other,
+    )
+  }
+}
+
+proof fn Contest.reviewer_gains_nothing(self, name: Text) {
+  require @is_fair(), @names().has(name)
+  claim parts(aim => @reviewer_slack(aim, name)) >= (0, 0, 0, 0, 0)
+
+  @prices_suit(name)
+  (ours, other) = (given(@ours, name), given(@other, name))
+  share = @situation.helpers.share(@situation.round, name)
+  if ours != other {
+    scale(
+      parts(aim => @as_reviewer(aim, name)),
+      (0, 0, -Int(ours - Int(other < ours) >= share), 0, 0),
+      other - ours,
+    )
+  }
+}
+
+proof fn scale(price: (Int, Int, Int, Int, Int), bound: (Int, Int, Int, Int, Int), times: Int) {
+  require (times > 0 and price >= bound) or (times < 0 and price <= bound)
+  claim (price.0 * times, price.1 * times, price.2 * times, price.3 * times, price.4 * times)
+    >= (bound.0 * times, bound.1 * times, bound.2 * times, bound.3 * times, bound.4 * times)
+}
+
+proof fn gains_add_up(names: [Text], slack: fn(Aim, Text) -> Int) {
+  require every name in names { parts(aim => slack(aim, name)) >= (0, 0, 0, 0, 0) }
+  claim parts(aim => names.sum(name => slack(aim, name))) >= (0, 0, 0, 0, 0)
+
+  if names.size > 0 { gains_add_up(names[..names.size - 1], slack) }
+}
+
+// How much more the other rescue costs in all.
+spec fn Contest.more_cost(self, aim: Aim) -> Int {
+  @more(review => @market.cost(aim, review))
+    + @names().sum(name => @author_cost(aim, name))
+    + @names().sum(name => @reviewer_cost(aim, name))
+}
+
+proof fn Contest.cost_differs_by_slack(self, aim: Aim) {
+  require @is_fair()
+  claim @more_cost(aim)
+    == @more(review => @market.slack(aim, review))
+      + @names().sum(name => @author_slack(aim, name))
+      + @names().sum(name => @reviewer_slack(aim, name))
+
+  @prices_add_up(name => @as_reviewer(aim, name), name => @as_author(aim, name))
+  @more_splits(
+    review => @market.slack(aim, review),
+    review => @market.cost(aim, review),
+    review => @as_author(aim, review.author) - @as_reviewer(aim, review.reviewer),
+  )
+  sum_splits(
+    @names(),
+    name => @author_cost(aim, name),
+    name => @author_slack(aim, name),
+    name => @as_author(aim, name) * @more_received(name),
+  )
+  sum_splits(
+    @names(),
+    name => @reviewer_slack(aim, name),
+    name => @reviewer_cost(aim, name),
+    name => @as_reviewer(aim, name) * @more_given(name),
+  )
+}
+
+proof fn Contest.costs_no_more(self) {
+  require @is_fair()
+  claim parts(aim => @more_cost(aim)) >= (0, 0, 0, 0, 0)
+
+  @differences_have_signs()
+  @market.slacks_add_up(without(@ours, @other))
+  @market.slacks_add_up(without(@other, @ours))
+  prove every name in @names() { parts(aim => @author_slack(aim, name)) >= (0, 0, 0, 0, 0) } by {
+    @author_gains_nothing(name)
+  }
+
+  prove every name in @names() { parts(aim => @reviewer_slack(aim, name)) >= (0, 0, 0, 0, 0) } by {
+    @reviewer_gains_nothing(name)
+  }
+
+  gains_add_up(@names(), (aim, name) => @author_slack(aim, name))
+  gains_add_up(@names(), (aim, name) => @reviewer_slack(aim, name))
+  @cost_differs_by_slack(:lost)
+  @cost_differs_by_slack(:canceled)
+  @cost_differs_by_slack(:help)
+  @cost_differs_by_slack(:repeats)
+  @cost_differs_by_slack(:spare)
+}
+
+proof fn Contest.loses_no_more(self) {
+  require @is_fair(), @names().sum(name => @more_weight(name, @situation.round.reviews_each)) == 0
+  claim @situation.loss(@ours) <= @situation.loss(@other)
+
+  @costs_no_more()
+  @more_lost()
+  @more_canceled()
+  @more_help()
+  @more_repeats()
+}
+
+proof fn Contest.more_lost(self) {
+  require @is_fair()
+  claim @more_cost(:lost) == @names().sum(name => @more_weight(name, @situation.round.reviews_each))
+
+  @differences_have_signs()
+  prove @more(review => @market.cost(:lost, review)) == 0
+  sum_same(
+    @names(),
+    name => @author_cost(:lost, name),
+    name => @more_weight(name, @situation.round.reviews_each),
+  )
+}
+
+proof fn Contest.more_canceled(self) {
+  require @is_fair()
+  claim @more_cost(:canceled)
+    == @situation.progress.cancellations(@other) - @situation.progress.cancellations(@ours)
+
+  @cost_is_loss(@ours)
+  @cost_is_loss(@other)
+  sum_differs(@ours, @other, review => @market.cost(:canceled, review))
+}
+
+proof fn Contest.more_help(self) {
+  require @is_fair()
+  claim @more_cost(:help) == @situation.help(@other) - @situation.help(@ours)
+
+  prove @more(review => @market.cost(:help, review)) == 0
+
+  sum_splits(
+    @names(),
+    name => @situation.help_by(@other, name),
+    name => @situation.help_by(@ours, name),
+    name => @reviewer_cost(:help, name),
+  )
+}
+
+proof fn Contest.more_repeats(self) {
+  require @is_fair()
+  claim @more_cost(:repeats) == @situation.round.repeats(@other) - @situation.round.repeats(@ours)
+
+  @cost_is_loss(@ours)
+  @cost_is_loss(@other)
+  sum_differs(@ours, @other, review => @market.cost(:repeats, review))
+}
+
+proof fn Contest.cost_is_loss(self, reviews: [Review]) {
+  require @is_fair(), @situation.allows(reviews)
+  claim @situation.progress.cancellations(reviews)
+    == @situation.progress.cancellations([]) + @market.total_cost(:canceled, reviews)
+  claim @situation.round.repeats(reviews)
+    == @situation.round.repeats(@situation.progress.finished)
+      + @market.total_cost(:repeats, reviews)
+
+  @market.cost_is_loss(reviews)
+  count_same(
+    @situation.round.earlier,
+    review => reviews.has(review),
+    review => (reviews + @situation.progress.finished).has(review),
+  )
+}
