@@ -102,6 +102,20 @@ spec fn lists(found: [Count], names: [Text], amount: fn(Text) -> Int) -> Bool {
     and every count in found { count.reviews == amount(count.name) }
 }
 
+// This is the second of two rescues, and the later situation has the first one's answer.
+pub proof fn Rescue.changes_nothing(self, earlier: Situation, later: Situation) {
+  spec first = later.progress.assigned
+
+  require earlier.allows(first), earlier.is_best_served_by(first), earlier.leads_to(first, later)
+  require later.allows(@reviews), later.is_best_served_by(@reviews), @follows(later.progress)
+
+  claim @added.is_empty() and @canceled.is_empty()
+
+  earlier.is_final(first, later, @reviews)
+  prove every review in @canceled { first.has(review) and not @reviews.has(review) }
+  prove every review in @added { @reviews.has(review) and not first.has(review) }
+}
+
 proof fn Rescue.counts_by_the_rules(
   self,
   crew: Crew,
