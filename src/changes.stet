@@ -129,16 +129,15 @@ pub proof fn Repair.is_final(
 
   progress.completes_alike(later, round, @counted)
   progress.completes_alike(later, round, again.counted)
+
+  // Each answer is the best of its own call, so the two tie on everything but additions.
   prove later.loss(round, again.counted) <= later.loss(round, @counted)
   prove progress.loss(round, @counted) <= progress.loss(round, again.counted)
-  prove later.uncounted(@counted) == progress.uncounted(@counted)
-  prove later.uncounted(again.counted) == progress.uncounted(again.counted)
   prove later.cancellations(@counted) == 0
   prove later.additions(@counted) == 0
   prove later.cancellations(again.counted) == 0
   prove every review in @counted { again.counted.has(review) or later.finished.has(review) }
   prove round.repeats(@counted + later.finished) <= round.repeats(again.counted + later.finished)
-  prove later.additions(again.counted) == 0
   again.loses_what_it_reports(round, later)
 }
 

@@ -139,8 +139,4 @@ spec fn is_offer_index(index: Map<Text, Size>, offers: [(Text, Size)]) -> Bool {
 proof fn stand_ins_differ(round: Round, helpers: Helpers) {
   require helpers.fit(round)
   claim has_no_repeats(helpers.stand_ins.map(stand_in => stand_in.name))
-
-  prove every at, stand_in in helpers.stand_ins {
-    helpers.offers().map(offer => offer.0)[helpers.volunteers.size + at] == stand_in.name
-  }
 }

@@ -223,7 +223,6 @@ proof fn Market.extra_cost_is_loss(self, reviews: [Review]) {
   finished = distinct(@progress.finished)
   sum_shared(finished, reviews, review => @cost(:lost, review))
   filter_sum(finished, review => reviews.has(review), review => @cost(:lost, review))
-  filter_sum(reviews, review => finished.has(review), review => @cost(:lost, review))
   prove @total_cost(:lost, reviews)
     == finished.sum(review => if reviews.has(review) { @cost(:lost, review) } else { 0 })
   prove every review in finished {
@@ -247,7 +246,6 @@ proof fn Market.canceled_cost_is_loss(self, reviews: [Review]) {
   assigned = distinct(@progress.assigned)
   sum_shared(assigned, reviews, review => @cost(:canceled, review))
   filter_sum(assigned, review => reviews.has(review), review => @cost(:canceled, review))
-  filter_sum(reviews, review => assigned.has(review), review => @cost(:canceled, review))
   prove @total_cost(:canceled, reviews)
     == assigned.sum(review => if reviews.has(review) { @cost(:canceled, review) } else { 0 })
 

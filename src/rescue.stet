@@ -159,7 +159,4 @@ proof fn Rescue.counts_by_the_rules(
 proof fn lists_same(found: [Count], names: [Text], one: fn(Text) -> Int, other: fn(Text) -> Int) {
   require lists(found, names, one), every name in names { one(name) == other(name) }
   claim lists(found, names, other)
-
-  filter_same(names, name => one(name) > 0, name => other(name) > 0)
-  prove every count in found { names.has(count.name) }
 }

@@ -95,8 +95,6 @@ proof fn Contest.differences_have_signs(self) {
   claim every review in without(@other, @ours) {
     could_be_asked(@market.round, @market.progress, review)
       and @market.slack_of(review) >= (0, 0, 0, 0, 0)
-  } by {
-    @has_sign(review)
   }
 }
 
@@ -146,6 +144,7 @@ proof fn Contest.prices_suit(self, name: Text) {
   @situation.keeps_numbers(@ours, name)
   @situation.keeps_numbers(@other, name)
   if @names().find(name) is some(person) {
+    // The check went by the person's number, and the proof goes by their name.
     prove as_reviewer == @market.prices.as_reviewer[person].parts()
     prove as_author == @market.prices.as_author[person].parts()
   }
@@ -176,11 +175,6 @@ proof fn Contest.prices_add_up(self, as_reviewer: fn(Text) -> Int, as_author: fn
     == @names().sum(name => as_author(name) * @more_received(name))
       - @names().sum(name => as_reviewer(name) * @more_given(name))
 
-  @more_splits(
-    review => as_author(review.author),
-    review => as_author(review.author) - as_reviewer(review.reviewer),
-    review => as_reviewer(review.reviewer),
-  )
   @authors_add_up(as_author)
   @reviewers_add_up(as_reviewer)
 }
@@ -273,13 +267,6 @@ proof fn Contest.missing_adds_up(self, level: Int) {
   require @names() == @situation.everyone()
   claim @names().sum(name => @more_missing(name, level))
     == @situation.missing(@other, level) - @situation.missing(@ours, level)
-
-  sum_splits(
-    @names(),
-    name => @situation.missing_for(@other, name, level),
-    name => @situation.missing_for(@ours, name, level),
-    name => @more_missing(name, level),
-  )
 }
 
 // What the search charges an author with this many reviews: 1 for the first that they lack of this
@@ -476,11 +463,6 @@ proof fn Contest.more_lost(self) {
 
   @differences_have_signs()
   prove @more(review => @market.cost(:lost, review)) == 0
-  sum_same(
-    @names(),
-    name => @author_cost(:lost, name),
-    name => @more_weight(name, @situation.round.reviews_each),
-  )
 }
 
 proof fn Contest.more_canceled(self) {

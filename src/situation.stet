@@ -163,8 +163,6 @@ proof fn Situation.beats(self, best: List<Review>, other: List<Review>) {
 proof fn Situation.keeps_assigned(self, reviews: [Review]) {
   require @allows(reviews), @progress.cancellations(reviews) == 0
   claim every review in @progress.assigned { reviews.has(review) }
-
-  prove every review in distinct(@progress.assigned) { reviews.has(review) }
 }
 
 proof fn Situation.both_serve_alike(
