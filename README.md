@@ -1,8 +1,9 @@
 # peer_review: Everyone Reviews Someone Else
 A Stet package for peer grading, feedback circles and gift exchanges. It assigns members to one
 another's work so that everyone gives and receives the same number of reviews. It honors teams and
-forbidden pairs, avoids past pairings, and repairs the assignment when somebody drops out. It reads
-no files, clock or network.
+forbidden pairs, avoids past pairings, and repairs the assignment when somebody drops out. If it's too
+late for that, it rescues the round with volunteers and stand-ins. It reads no files, clock or
+network.
 
 Add it to your program with `stet add PATH_TO_THIS_FOLDER local/peer_review`.
 
@@ -28,7 +29,7 @@ fn main() {
 }
 ```
 
-demo/main.stet goes on to a second week and to a round that can't be assigned.
+demo/main.stet goes on to a second week, a rescue and a round that can't be assigned.
 
 ## assign(round)
 Returns a list of `Review { reviewer, author }`, in the order of the members.
@@ -72,19 +73,79 @@ A repair counts as many finished reviews as it can, then cancels as few others a
 repeats as little as it can, and then adds as few as it can. Given its own answer, with nothing else
 changed, it adds and cancels nothing, so it's safe to run every night.
 
+## rescue(round, progress, helpers)
+Use `repair` while everyone should still give and receive exactly the same number, which usually
+means early in a round. It may ask someone who has finished for another review, and it may fail with
+a `Shortage`. Use `rescue` when it does, when those who have finished shouldn't be given more, or
+when you have helpers. A rescue never has a shortage. It gets the authors all the reviews that it
+can, and tells you who is left short.
+
+```stet
+import local/peer_review { Helpers, Progress, Round, StandIn, Volunteer, assign, rescue }
+
+fn main() {
+  round = Round { members: ["Ada", "Ben", "Cho", "Dev", "Eva"], reviews_each: 2 }
+  assigned = assign(round)
+
+  // Everyone else has finished when Eva drops out.
+  finished = assigned.filter(review => review.reviewer != "Eva")
+  helpers = Helpers {
+    volunteers: [Volunteer { name: "Cho", additional: 1 }],
+    stand_ins: [StandIn { name: "Tam", limit: 5, may_not_review: ["Ada"] }],
+  }
+
+  rescued = rescue(round, Progress { assigned, finished, dropouts: ["Eva"] }, helpers)
+  for review in rescued.added { Console.print("added: {review.reviewer}, {review.author}") }
+  for short in rescued.short { Console.print("{short.name} lacks {short.reviews}") }
+  for help in rescued.help { Console.print("{help.name} helps with {help.reviews}") }
+}
+```
+
+The helpers are optional, and there are two kinds:
+- A `Volunteer` is a member who'll give up to `additional` reviews beyond the requested number.
+  Their teams and forbidden pairs still apply.
+- A `StandIn` isn't a member, and is never reviewed. They give up to `limit` reviews, of any members
+  but those in `may_not_review`. The progress may name one as a reviewer or a dropout, and their
+  `earlier` reviews count toward repeats.
+
+A rescue has no extras. Every finished review counts for both its reviewer and its author, even if
+it's spare, or by or of a dropout. No unfinished review takes its reviewer over their limit, or its
+author over the requested number. Within that, as many authors as possible get one review, then as
+many as possible get two, and so on. It then cancels as few reviews as it can, then uses as little
+help, and then repeats as little. So it will use a helper to save a cancellation.
+
+| Field of `Rescue` | Meaning |
+|-|-|
+| `reviews` | All the reviews, finished or not. Pass them as `assigned` next time. |
+| `added`, `canceled` | What to tell the reviewers. |
+| `short` | The authors who stay and receive too few, with how many each lacks. |
+| `excused` | The members who stay and give too few, with how many fewer. Don't mark them down. |
+| `help` | Each helper who gives any help, with how much. That's every review by a stand-in, and a volunteer's beyond the requested number. |
+
+The last three are lists of `Count { name, reviews }`. Every list follows the members' order, and
+then the stand-ins'. Like a repair, a rescue that's given its own answer changes nothing.
+
+Once a round has used helpers, keep calling `rescue`, and keep listing them, even those who have
+dropped out. `repair` knows nothing of helpers, so it refuses a stand-in's name, and may cancel a
+volunteer's help.
+
 ## Failures
 - `Shortage { members, needed, available }` means that no assignment exists. These members have to
   give `needed` reviews between them, and their eligible partners can take at most `available`. It
   prints as "Ada, Ben, Cho, Dev must give 8 reviews, but can give at most 4".
 - `InputError` means that a member is listed twice, that a name isn't a member's, or that a
-  finished review is of oneself, a teammate or a forbidden partner.
+  finished review is of oneself, a teammate, a forbidden partner or someone on the stand-in's list.
+  Volunteers and the names on a stand-in's list have to be members.
+- `HelperError` is a mistake in the input that only a rescue can have: a helper is listed twice, a
+  stand-in is a member, or the progress has a review of a stand-in.
 
 ## What's proved, checked and tested
 The search isn't proved. Its answer is **checked on every call**, and a wrong one would panic
 instead of being returned. To show that an answer is the best, the search also gives each member
-prices, which src/prices.stet checks. Those checks are proved, for rounds of any size.
+prices, which src/prices.stet and src/rescue_prices.stet check. Those checks are proved, for rounds
+of any size.
 
-So whenever a call returns reviews:
+So whenever `assign` or `repair` returns reviews:
 - Everyone who stays gives and receives exactly the requested number, not counting extras.
 - No review, counted or extra, is of oneself, a teammate or a forbidden partner, or is there twice.
 - Every finished review between members who stay is counted unless it's spare, and every other
@@ -106,20 +167,36 @@ And whenever it fails with a `Shortage`:
   rules, have nobody who stays receiving too many, and include no more reviews of dropouts than by
   them.
 
+Whenever `rescue` returns:
+- It has every finished review, and no review twice. None that's finished is canceled or asked for
+  again.
+- No review is of oneself, a teammate, a forbidden partner, a stand-in or someone on the stand-in's
+  list.
+- No unfinished review is by or of a dropout, or takes its reviewer over their limit or its author
+  over the requested number, with all that's finished counted.
+- No other reviews that keep those rules leave the authors who stay short of fewer in all, or are
+  better by the four aims in their order.
+- Given its own answer, with nothing else changed, it succeeds and adds and cancels nothing.
+
 These are **proved**, and don't rest on a check:
 - `extra`, `added` and `canceled` have just the reviews that differ from the progress, each once.
 - `assign` fails with an `InputError` exactly when a member is listed twice, or a team or a
   forbidden pair names a stranger.
 - `repair` does so exactly when `assign` would, or the progress names a stranger, or a finished
   review has a conflict. So finishing too many is never refused as a mistake.
+- A rescue's `short`, `excused` and `help` name just the right people, in order and with the right
+  numbers.
+- `rescue` fails exactly when its input has one of the mistakes under Failures, where the progress
+  may name a stand-in as a reviewer or a dropout.
 
 The proofs stop at calls that end without a panic. The rest is **only tested**:
 - That the search always ends, with an answer that passes its checks. Rounds of up to 7 members are
   compared with a search of every assignment, rounds of up to 30 with a least-cost flow, and some
-  rounds of 100,000 with a best answer that's known beforehand.
+  rounds of 100,000 with a best answer that's known beforehand. Rescues are tested in the same
+  three ways, with up to 4 members and 2 stand-ins for the search of every answer.
 - That the members in a `Shortage` could really give as many as `available`, which is compared with
   a maximum flow. Which group is named, when several are short, is tested only by example.
-- Which mistake an `InputError` reports, and the wording of both failures.
+- Which mistake an `InputError` or a `HelperError` reports, and the wording of the failures.
 - The order of the reviews and of a shortage's members.
 - That the seed can change any review from `assign`, unless every best assignment has it.
 - That a finished review between two dropouts is extra, and not counted.
@@ -127,8 +204,9 @@ The proofs stop at calls that end without a panic. The rest is **only tested**:
 test/large.stet runs rounds of 100,000 members with three reviews each. An assignment or a repair
 takes at most about 1 to 3 seconds, depending on the machine, and the whole run peaks at about
 500 MB. A repair with tens of thousands of spare reviews, and much still unfinished, can take about
-10 seconds. test/limits.stet limits the time and memory of rounds with overlapping teams, and with
-mentors who are in thousands of them.
+10 seconds. test/large_rescues.stet adds 10,000 dropouts, 1,000 volunteers and 50 stand-ins, and a
+rescue takes about 2 to 5 seconds. test/limits.stet limits the time and memory of rounds with
+overlapping teams, and with mentors who are in thousands of them.
 
 A large round is much slower if many large teams overlap so that hardly any pair is allowed. With
 100,000 members divided into thirds in 15 unrelated ways, a call takes about half a minute, and with

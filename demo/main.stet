@@ -1,10 +1,17 @@
-// Two weeks of peer grading in a class of six, and a dropout in the second.
+// Two weeks of peer grading in a class of six, and a dropout in the second, early or late.
 
-import peer_review { Progress, Review, Round, Shortage, assign, repair }
+import peer_review {
+  Count, Helpers, Progress, Review, Round, Shortage, StandIn, assign, repair, rescue,
+}
 
 fn describe(reviews: [Review]) -> Text {
   if reviews.is_empty() { return "none" }
   reviews.map(review => "{review.reviewer} -> {review.author}").join(", ")
+}
+
+fn describe_counts(counts: [Count]) -> Text {
+  if counts.is_empty() { return "none" }
+  counts.map(count => "{count.name} by {count.reviews}").join(", ")
 }
 
 fn print_assignment(title: Str, round: Round, reviews: [Review]) {
@@ -36,6 +43,16 @@ fn main() {
   Console.print("  canceled: {describe(repaired.canceled)}")
   Console.print("  added: {describe(repaired.added)}")
   Console.print("  finished, but no longer counted: {describe(repaired.extra)}")
+
+  all_but_fay = second_week.filter(review => review.reviewer != "Fay")
+  late = Progress { assigned: second_week, finished: all_but_fay, dropouts: ["Fay"] }
+  rescued = rescue(round, late, Helpers {
+    stand_ins: [StandIn { name: "Tam", limit: 5, may_not_review: ["Ada"] }],
+  })
+
+  Console.print("Or she drops out when the rest have finished, and Tam stands in for all but Ada")
+  Console.print("  added: {describe(rescued.added)}")
+  Console.print("  short: {describe_counts(rescued.short)}")
 
   Console.print("Week 3, with the two teams merged")
   round.teams = [["Ada", "Ben", "Cho", "Dev"]]

@@ -1,6 +1,6 @@
 import system { FakeLog, FakeStdout }
 
-test "the demo assigns two weeks, repairs one and explains a shortage" {
+test "the demo assigns two weeks, repairs and rescues one, and explains a shortage" {
   var stdout = FakeStdout.new()
   code = with Console = edit stdout, Log = FakeLog.new() { main() }
   expect code == 0
@@ -23,6 +23,9 @@ test "the demo assigns two weeks, repairs one and explains a shortage" {
       canceled: Cho -> Fay, Dev -> Fay, Fay -> Ada, Fay -> Ben
       added: Cho -> Ben, Dev -> Ada
       finished, but no longer counted: none
+    Or she drops out when the rest have finished, and Tam stands in for all but Ada
+      added: Tam -> Ben
+      short: Ada by 1
     Week 3, with the two teams merged
       Ada, Ben, Cho, Dev must give 8 reviews, but can give at most 4
     """
