@@ -19,8 +19,8 @@ None.
    assignment has it.
 9. My finished review of someone who stays always counts while I stay, unless I gave too many or its
    author received too many.
-10. A rescue never asks me for more than my limit, with all that I've finished counted, and never for
-    a review with a conflict.
+10. A rescue never asks me for more than my limit, with all that I've finished counted, and never
+    for a review with a conflict.
 11. A rescue gets authors every review that it can, and names me if I'm left short.
 12. A repair or a rescue that's given its own answer, with nothing else changed, adds and cancels
     nothing.

@@ -1,8 +1,8 @@
 # peer_review: Everyone Reviews Someone Else
 A Stet package for peer grading, feedback circles and gift exchanges. It assigns members to one
 another's work so that everyone gives and receives the same number of reviews. It honors teams and
-forbidden pairs, avoids past pairings, and repairs the assignment when somebody drops out. If it's too
-late for that, it rescues the round with volunteers and stand-ins. It reads no files, clock or
+forbidden pairs, avoids past pairings, and repairs the assignment when somebody drops out. If it's
+too late for that, it rescues the round with volunteers and stand-ins. It reads no files, clock or
 network.
 
 Add it to your program with `stet add PATH_TO_THIS_FOLDER local/peer_review`.
