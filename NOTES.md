@@ -1,7 +1,13 @@
 # Notes
 
 ## Open questions
-None.
+- What if a helper has room, but can't take the review? They may have a conflict with its author, be
+  its author, or review them already. The ticket "Share the help evenly" makes no exception for
+  that. But if only Tam may review six authors and Uma has room, keeping him within one of her would
+  leave five of them short, against rule 11, or give her conflicts, against rule 10. Those rules
+  win, so Tam gives all six, and rule 13 counts only a helper who could take the review. The help is
+  then as even as the conflicts allow. That decides even in the rare case where a less even answer
+  would keep the ticket's words, by canceling somebody else's review of an author who has too many.
 
 ## Rules that must always hold
 1. In a new round or a repair, I give exactly the requested number of reviews, and I receive exactly
@@ -24,6 +30,9 @@ None.
 11. A rescue gets authors every review that it can, and names me if I'm left short.
 12. A repair or a rescue that's given its own answer, with nothing else changed, adds and cancels
     nothing.
+13. I'm given no new help that puts me two ahead of a helper who has room and could take it, unless
+    that saves a cancellation or lowers the total help.
+14. Nobody's review is canceled, and no more help is asked for, just to even out the help.
 
 ## Other rules
 - A past pairing has a direction. If I reviewed you, your reviewing me is still fresh.
@@ -55,4 +64,6 @@ None.
   a lowered limit has no room for.
 - Help includes finished reviews, even those of a dropout or over the helper's limit, and even if
   the helper has since dropped out. A member who didn't volunteer is never listed as helping.
-- A rescue doesn't try to share help evenly among the helpers, or excuses among the members.
+- If a rescue has to cancel one of several reviews anyway, it picks the one that leaves the help
+  most even, even if that keeps a repeat.
+- A rescue doesn't try to share excuses evenly among the members.
