@@ -133,7 +133,8 @@ pub fn repair(round: Round, progress: Progress) -> Repair fails Shortage | Input
 
 // Returns the best that can be done with these helpers, whether or not the numbers come out exact.
 // As many authors as possible get one review, then as many as possible get two, and so on. It then
-// cancels as few reviews as it can, then uses as little help, and then repeats as little.
+// cancels as few reviews as it can, then uses as little help, then shares that help as evenly, and
+// then repeats as little.
 pub fn rescue(round: Round, progress: Progress, helpers: Helpers = Helpers {}) -> Rescue
     fails InputError | HelperError {
   spec situation = Situation { round, progress, helpers }

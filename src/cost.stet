@@ -8,7 +8,9 @@ pub data Cost {
   lost: Int = 0,
   // -1 for a review that's under way, which is canceled unless it's chosen.
   canceled: Int = 0,
-  // In a rescue, -1 for help that was offered and isn't needed.
+  // In a rescue, a helper's first review of help costs 1, their second 2, and so on. That evens out
+  // the help. It never raises the total, since a chain takes one review from one reviewer and gives
+  // it to another, and any help costs more than none.
   help: i32 = 0,
   // How many times it was given in earlier rounds.
   repeats: Int = 0,

@@ -109,11 +109,19 @@ pub fn Network.offer(edit self, pair: Pair, cost: Cost) {
   if cost < free { @choose(link, 1) }
 }
 
-// Lets a reviewer give up to this many fewer, each at the same cost.
-pub fn Network.offer_excuse(edit self, reviewer: Size, most: Int, cost: Cost) {
+// Lets a reviewer give up to this many fewer, at no cost.
+pub fn Network.offer_excuse(edit self, reviewer: Size, most: Int) {
   if most == 0 { return }
+  _ = @add_link(Link { pair: Pair { reviewer, author: @nobody() }, cost: free, most: u32(most) })
+}
+
+// The same for help, beyond what the helper has finished. They start out excused from all of it.
+// The first excuse saves what their last review would cost, and each further one saves one less.
+pub fn Network.offer_help(edit self, reviewer: Size, most: Int, finished: Int) {
+  if most == 0 { return }
+  cost = Cost { help: -i32(finished + most) }
   link = @add_link(Link { pair: Pair { reviewer, author: @nobody() }, cost, most: u32(most) })
-  if cost < free { @choose(link, most) }
+  @choose(link, most)
 }
 
 // Lets an author receive up to this many fewer. Each loses one more than the one before it.
@@ -222,7 +230,9 @@ inline fn Network.slack(self, step: Step) -> Cost? {
 
 // What it costs to choose a link that's chosen this many times already.
 fn Network.cost_after(self, link: Link, times: Int) -> Cost {
-  if link.pair.reviewer == @nobody() { link.cost.plus(Cost { lost: times }) } else { link.cost }
+  if link.pair.reviewer == @nobody() { return link.cost.plus(Cost { lost: times }) }
+  if link.cost.help == 0 { return link.cost }
+  Cost { help: link.cost.help + i32(times) }
 }
 
 fn Network.unlisted_slack(self, pair: Pair) -> Cost {

@@ -13,7 +13,7 @@ test "a reviewer is excused from what no author takes" {
   (roster, circle) = (Roster.of(three), [Size(0), 1, 2])
   var network = Network.new(roster, circle, 0)
   network.raise_numbers(0, 3, 0)
-  network.offer_excuse(0, 3, free)
+  network.offer_excuse(0, 3)
   network.raise_numbers(1, 0, 1)
   expect balanced(edit network) == [(0, 1)]
 }
@@ -22,11 +22,9 @@ test "the reviewer whose excuse is worth more gives nothing" {
   (roster, circle) = (Roster.of(three), [Size(0), 1, 2])
   var network = Network.new(roster, circle, 0)
   helper = each(0, 1)
-  for reviewer in 0..2 {
-    network.raise_numbers(reviewer, 2, 0)
-    network.offer_excuse(reviewer, 2, if reviewer == helper { Cost { help: -1 } } else { free })
-  }
-
+  for reviewer in 0..2 { network.raise_numbers(reviewer, 2, 0) }
+  network.offer_help(helper, 2, 0)
+  network.offer_excuse(1 - helper, 2)
   network.raise_numbers(2, 0, 1)
   expect balanced(edit network) == [(1 - helper, 2)]
 }

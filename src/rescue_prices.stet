@@ -50,11 +50,11 @@ pub fn confirm(
     })
 }
 
-// A review beyond the reviewer's share costs one help, and any other costs nothing.
+// A review costs as much help as its reviewer gives with it, which is none within their share.
 fn suits_reviewer(price: Cost, crew: Crew, name: Text, finished: Int, count: Int) -> Bool {
   share = crew.share(name)
-  (count >= crew.limit(name) or price >= Cost { help: -i32(count >= share) })
-    and (count <= finished or price <= Cost { help: -i32(count > share) })
+  (count >= crew.limit(name) or price >= Cost { help: -i32(max(count + 1 - share, 0)) })
+    and (count <= finished or price <= Cost { help: -i32(max(count - share, 0)) })
 }
 
 // A review is worth as many as its author would lack without it.
@@ -86,9 +86,9 @@ spec fn is_reviewer_price(
 ) -> Bool {
   (count, share) = (given(reviews, name), situation.helpers.share(situation.round, name))
   (count >= situation.helpers.limit(situation.round, name)
-      or price >= (0, 0, -Int(count >= share), 0, 0))
+      or price >= (0, 0, -max(count + 1 - share, 0), 0, 0))
     and (count <= given(distinct(situation.progress.finished), name)
-      or price <= (0, 0, -Int(count > share), 0, 0))
+      or price <= (0, 0, -max(count - share, 0), 0, 0))
 }
 
 spec fn is_author_price(

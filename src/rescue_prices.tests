@@ -4,14 +4,14 @@ import ./shorthand { names, reviews }
 // Two teammates want two reviews each, and only the stand-ins t and u can give any.
 const pair = Round { members: names("ab"), reviews_each: 2, teams: [names("ab")] }
 
-fn crew_of(round: Round) -> Crew {
-  Crew.of(round, Helpers { stand_ins: names("tu").map(name => StandIn { name, limit: 1 }) })
+fn crew_of(round: Round, limit: Size) -> Crew {
+  Crew.of(round, Helpers { stand_ins: names("tu").map(name => StandIn { name, limit }) })
 }
 
 // Tries every price in the list for a and b as authors, and for t and u as reviewers. The other
 // prices are those that constrain least.
-fn can_pass(round: Round, pairs: Str, choices: [Cost]) -> Bool {
-  (crew, progress, chosen) = (crew_of(round), Progress {}, reviews(pairs))
+fn can_pass(round: Round, pairs: Str, choices: [Cost], limit: Size = 1) -> Bool {
+  (crew, progress, chosen) = (crew_of(round, limit), Progress {}, reviews(pairs))
   costs = CostTable.with_all_settled(crew.round, crew.roster, progress)
   (done, load) = (Workload.of([]), Workload.of(chosen))
   any digits in 0..choices.size.pow(4) {
@@ -36,4 +36,11 @@ test "no prices excuse help that isn't needed" {
   round = Round { ..pair, reviews_each: 1, teams: [] }
   expect can_pass(round, "ab ba", choices)
   expect not can_pass(round, each("ab ta", "ta ub"), choices)
+}
+
+test "no prices excuse piling the help on one helper" {
+  choices = List.filled_by(4, at => Cost { help: -i32(at) })
+  round = Round { ..pair, reviews_each: 1 }
+  expect can_pass(round, each("ta ub", "tb ua"), choices, limit: 2)
+  expect not can_pass(round, each("ta tb", "ua ub"), choices, limit: 2)
 }

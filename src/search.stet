@@ -2,7 +2,7 @@
 // Nothing here is proved, so its answers are checked before a caller sees them.
 
 import random
-import ./cost { Cost, free }
+import ./cost { Cost }
 import ./cost_table { CostTable }
 import ./crew { Crew }
 import ./network { Network }
@@ -70,8 +70,8 @@ fn give_leeway(edit network: Network, crew: Crew, done: Workload, person: Size) 
   wanted = min(lacking, plenty)
 
   network.raise_numbers(person, given + owed + offered, received + wanted)
-  network.offer_excuse(person, owed, free)
-  network.offer_excuse(person, offered, Cost { help: -1 })
+  network.offer_excuse(person, owed)
+  network.offer_help(person, offered, max(given - share, 0))
   network.offer_shortfall(person, wanted, Cost { lost: lacking - wanted + 1 })
 }
 

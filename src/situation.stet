@@ -79,13 +79,19 @@ pub spec fn Situation.serves_alike(self, one: [Review], other: [Review], up_to: 
   every level in 1..=up_to { @served(one, level) == @served(other, level) }
 }
 
-// The cancellations, the help and the repeats, in the order in which they matter.
-pub spec fn Situation.loss(self, reviews: [Review]) -> (Int, Int, Int) {
-  (@progress.cancellations(reviews), @help(reviews), @round.repeats(reviews))
+// The cancellations, the help, its unevenness and the repeats, in the order in which they matter.
+pub spec fn Situation.loss(self, reviews: [Review]) -> (Int, Int, Int, Int) {
+  (@progress.cancellations(reviews), @help(reviews), @unevenness(reviews), @round.repeats(reviews))
 }
 
 pub spec fn Situation.help(self, reviews: [Review]) -> Int {
   @everyone().sum(name => @help_by(reviews, name))
+}
+
+// The sum of the squares, which falls whenever a review goes to a helper who was two or more
+// behind.
+pub spec fn Situation.unevenness(self, reviews: [Review]) -> Int {
+  @everyone().sum(name => @help_by(reviews, name) * @help_by(reviews, name))
 }
 
 // Each level adds one missing review for every author who hasn't reached it.

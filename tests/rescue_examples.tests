@@ -1,4 +1,4 @@
-// Rescues with known answers. The members are a, b, c and so on, and the stand-ins are t and u.
+// Rescues with known answers. The members are a, b, c and so on, and the stand-ins t, u and v.
 
 import peer_review {
   Count, HelperError, Helpers, InputError, Progress, Rescue, Review, Round, Shortage, StandIn,
@@ -155,4 +155,101 @@ test "with no members or no reviews each, nothing is asked of anyone" {
   expect rescue(Round { members: [], reviews_each: 3 }, Progress {}, stand_ins([uma])) == answer("")
   expect rescue(Round { ..five(0), reviews_each: 0 }, after("ab bc ua", "ab", ""), stand_ins([uma]))
     == answer("ab", canceled: "bc ua")
+}
+
+// One team of six, so that only stand-ins can review.
+fn one_team(seed: Int, earlier: Str = "") -> Round {
+  members = names("abcdef")
+  Round { members, reviews_each: 1, teams: [members], earlier: reviews(earlier), seed }
+}
+
+// "t4 u40" is two stand-ins, with limits of 4 and 40.
+fn limited(words: Str) -> Helpers {
+  stand_ins(counts(words).map(count => StandIn { name: count.name, limit: count.reviews }))
+}
+
+// Rescues a round of `one_team`, in which everyone is served and nothing is canceled.
+fn covered(round: Round, progress: Progress, helpers: Helpers) -> Rescue {
+  rescued = rescue(round, progress, helpers)
+  expect rescued.short.is_empty() and rescued.canceled.is_empty()
+  expect rescued.excused == counts("a1 b1 c1 d1 e1 f1")
+  rescued
+}
+
+test "help is shared among the stand-ins who stay" {
+  (round, helpers) = (one_team(each(0..20)), limited("t10 u10 v10"))
+  expect covered(round, Progress {}, helpers).help == counts("t2 u2 v2")
+  expect covered(round, after("", "", "v"), helpers).help == counts("t3 u3")
+}
+
+test "help is shared by numbers, and not in proportion to the limits" {
+  round = one_team(each(0..20))
+  expect covered(round, Progress {}, limited("t4 u40")).help == counts("t3 u3")
+  expect covered(round, Progress {}, limited("t1 u2 v10")).help == counts("t1 u2 v3")
+}
+
+test "help that's finished or under way counts, so a late helper gets the new work" {
+  rescued = covered(one_team(each(0..20)), after("ta tb tc", "ta tb", ""), limited("t10 u10"))
+  expect rescued.added == reviews("ud ue uf") and rescued.help == counts("t3 u3")
+}
+
+test "nothing is canceled to even out the help" {
+  rescued = covered(one_team(each(0..20)), after("ta tb tc td te", "", ""), limited("t10 u10"))
+  expect rescued.added == reviews("uf") and rescued.help == counts("t5 u1")
+}
+
+test "sharing comes before repeats, which then decide who reviews whom" {
+  (seed, helpers) = (each(0..20), limited("t10 u10"))
+  expect covered(one_team(seed, "ta tb tc td te tf"), Progress {}, helpers).help == counts("t3 u3")
+  expect covered(one_team(seed, "ta tb tc"), Progress {}, helpers).added
+    == reviews("td te tf ua ub uc")
+}
+
+// Each of six has the next two, and e and f drop out. c, d and t each offer five.
+fn rescue_circle(seed: Int, finished: Str) -> Rescue {
+  volunteers = names("cd").map(name => Volunteer { name, additional: 5 })
+  rescued = rescue(
+    Round { members: names("abcdef"), reviews_each: 2, seed },
+    after("ab ac bc bd cd ce de df ef ea fa fb", finished, "ef"),
+    Helpers { ..limited("t5"), volunteers },
+  )
+
+  expect rescued.short.is_empty() and rescued.excused.is_empty()
+  rescued
+}
+
+test "volunteers and stand-ins share alike" {
+  rescued = rescue_circle(each(0..20), "ab ac bc bd cd ce de df")
+  expect rescued.added.map(review => review.author).sorted() == names("aab")
+  expect rescued.canceled == reviews("ea ef fa fb") and rescued.help == counts("c1 d1 t1")
+}
+
+test "no help is asked for just to share it" {
+  expect rescue_circle(each(0..20), "")
+    == answer("ab ac bc bd ca cd da db", added: "ca da db", canceled: "ce de df ea ef fa fb")
+}
+
+test "nobody goes short to wait for a helper who has room but can't take the work" {
+  (round, free_hand) = (one_team(each(0..20)), StandIn { name: "t", limit: 10 })
+  for (barred, help) in [("abcdef", "t6"), ("abcde", "t5 u1"), ("abc", "t3 u3")] {
+    helpers =
+      stand_ins([free_hand, StandIn { name: "u", limit: 10, may_not_review: names(barred) }])
+    expect covered(round, Progress {}, helpers).help == counts(help)
+  }
+}
+
+test "help is passed along a chain to a helper who can't take it directly" {
+  helpers = stand_ins([
+    StandIn { name: "t", limit: 10, may_not_review: names("ef") },
+    StandIn { name: "u", limit: 10, may_not_review: names("ab") },
+    StandIn { name: "v", limit: 10, may_not_review: names("abcd") },
+  ])
+
+  expect covered(one_team(each(0..20)), Progress {}, helpers).added == reviews("ta tb uc ud ve vf")
+}
+
+test "where one of two reviews has to be canceled, it's the busier helper's" {
+  round = one_team(each(0..20), "ua")
+  rescued = rescue(round, after("ta tb tc td ua ue uf", "", ""), limited("t10 u10"))
+  expect rescued.canceled == reviews("ta") and rescued.help == counts("t3 u3")
 }

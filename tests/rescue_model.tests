@@ -54,18 +54,19 @@ pub fn Case.has_room(self, reviews: [Review], review: Review) -> Bool {
     and received(reviews, review.author) < @round.reviews_each
 }
 
-// The aims in their order, with less being better in each.
+// The aims in their order, with less being better in each. Help is shared better if the busiest
+// helper gives less of it, then the next busiest, and so on.
 pub fn Case.harm(self, reviews: [Review]) -> List<Int> {
   staying = model.staying(@round, @progress)
   unserved = List.filled_by(
     @round.reviews_each,
     at => Int(staying.count(name => received(reviews, name) <= at)),
   )
-  unserved + [
-    @progress.assigned.count(review => not reviews.has(review)),
-    @everyone().sum(name => @help(name, given(reviews, name))),
-    @round.earlier.count(review => reviews.has(review)),
-  ]
+  help = @everyone().map(name => @help(name, given(reviews, name)))
+  unserved
+    + [@progress.assigned.count(review => not reviews.has(review)), help.sum()]
+    + help.sorted().reversed()
+    + [@round.earlier.count(review => reviews.has(review))]
 }
 
 // The least harm of any rescue, found by trying them all.

@@ -23,7 +23,7 @@ fn check(given: Case, least_harm: fn(Case) -> List<Int>) -> Rescue {
 // Each new review is a unit of flow, and as many flow as can. Each weight is more than the lesser
 // costs of any one cycle can add up to.
 fn harm_of_best_flow(case: Case) -> List<Int> {
-  (level, canceled, help) = (100_000_000, 100_000, 10_000)
+  (level, canceled, help, ahead) = (400_000_000, 2_000_000, 500_000, 10_000)
   (everyone, options, finished) = (case.everyone(), case.options(), case.progress.finished)
   numbers = Map.of(everyone, name => (name, everyone.find(name) else panic("it's listed")))
   (source, sink) = (2 * everyone.size, 2 * everyone.size + 1)
@@ -37,7 +37,8 @@ fn harm_of_best_flow(case: Case) -> List<Int> {
   for at, name in everyone {
     for count in model.given(finished, name)..case.limit(name) {
       edges.push((source, at))
-      costs.push(u32(help * (case.help(name, count + 1) - case.help(name, count))))
+      (before, after) = (case.help(name, count), case.help(name, count + 1))
+      costs.push(u32(help * (after - before) + ahead * before))
     }
 
     for count in model.received(finished, name)..case.round.reviews_each {
