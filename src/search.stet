@@ -53,7 +53,9 @@ pub fn propose_rescue(crew: Crew, costs: CostTable, done: Workload) -> (List<Rev
   var network = Network.new(crew.roster, circle, 0)
   for person in circle { give_leeway(edit network, crew, done, person) }
   make_first_choice(edit network, costs, crew.round.reviews_each)
-  :balanced(pairs) = network.balance() else panic("anyone can be excused or left short")
+  var outcome = network.balance()
+  while network.refine_help() { outcome = network.balance() }
+  :balanced(pairs) = outcome else panic("anyone can be excused or left short")
   (named(crew.round, pairs), network.member_prices())
 }
 

@@ -1,6 +1,6 @@
 // Runs rescues of a real size through the built package, and prints how long each took.
 
-import peer_review { Helpers, Progress, StandIn, Volunteer, assign, rescue }
+import peer_review { Count, Helpers, Progress, StandIn, Volunteer, assign, rescue }
 import random { Rng }
 import ./large { course_size, round_of, timed }
 
@@ -14,6 +14,34 @@ fn helpers_for(edit rng: Rng, members: [Text], limit: Size) -> Helpers {
   }
 
   helpers
+}
+
+// Whether each volunteer gives their two, and the stand-ins are within one review of each other.
+fn is_even(help: [Count]) -> Bool {
+  amounts = help.map(count => count.reviews)
+  amounts.size == 1050
+    and amounts[..1000].all(amount => amount == 2)
+    and amounts[1000..].all(one => amounts[1000..].all(other => one <= other + 1))
+}
+
+// Only stand-ins can review, and each may review a stretch of the members more than the one before.
+// The stretches grow, so every stand-in ends up at a level of their own.
+fn run_ladder() {
+  round = round_of(course_size, 1, course_size)
+  var helpers = Helpers {}
+  for number in 1..=10 {
+    may_not_review = round.members[number * number * 1000..]
+    helpers.stand_ins.push(StandIn {
+      name: "stand-in {number}",
+      limit: course_size,
+      may_not_review,
+    })
+  }
+
+  timed("a rescue by stand-ins whose conflicts keep them far apart", () => {
+    rescue(round, Progress {}, helpers).help.map(count => count.reviews)
+      == List.filled_by(10, at => (2 * at + 1) * 1000)
+  })
 }
 
 // A tenth of the members drop out without giving any reviews.
@@ -35,7 +63,9 @@ fn main() {
 
   timed("the same, with stand-ins who have no limit", () => {
     rescued = rescue(round, late, plenty)
-    rescued.short.is_empty() and rescued.help.sum(count => count.reviews) == lost
+    rescued.short.is_empty()
+      and rescued.help.sum(count => count.reviews) == lost
+      and is_even(rescued.help)
   })
 
   halfway = Progress { ..late, finished: rng.sample(finished, finished.size / 2) }
@@ -45,7 +75,19 @@ fn main() {
     again.reviews == rescued.reviews and rescued.help.size == 1050
   })
 
+  timed(
+    "the same once, with stand-ins who have no limit",
+    () => is_even(rescue(round, halfway, plenty).help),
+  )
+
   timed("a rescue of one team of everyone", () => {
     rescue(round_of(course_size, 3, course_size), Progress { dropouts }, few).reviews.size == 5000
   })
+
+  timed("the same, with stand-ins who give all the reviews", () => {
+    rescued = rescue(round_of(course_size, 3, course_size), Progress { dropouts }, plenty)
+    rescued.help.map(count => count.reviews) == List.filled(50, 5400)
+  })
+
+  run_ladder()
 }

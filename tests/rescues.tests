@@ -132,6 +132,29 @@ test "rescues of up to 30 members, through one wave of dropouts after another" (
   }
 }
 
+// One large team leaves most of the work to the stand-ins, who have conflicts and pasts of their
+// own.
+test "much help is shared among many helpers, some of whom join late" (seed: Int) {
+  var rng = random.new(seed)
+  (size, reviews_each) = (rng.between(5, 30), rng.between(1, 3))
+  var case = random_case(edit rng, size, reviews_each)
+  members = copy case.round.members
+  case.round.teams.push(rng.sample(members, rng.between(size / 2, size)))
+  for number in 0..6 {
+    (name, may_not_review) = ("late {number}", samples.draw(edit rng, members, 2 * size))
+    case.helpers.stand_ins.push(StandIn { name, limit: rng.below(2 * size), may_not_review })
+    for author in samples.draw(edit rng, members, 2 * size) {
+      case.round.earlier.push(Review { reviewer: name, author })
+    }
+
+    if number % 2 == 1 {
+      reviews = check(case, harm_of_best_flow).reviews
+      case.progress.assigned = rng.sample(reviews, rng.below(reviews.size + 1))
+      case.progress.finished += samples.draw(edit rng, reviews, reviews.size / 4)
+    }
+  }
+}
+
 test "a rescue copes with progress that no assignment led to" (seed: Int) {
   var rng = random.new(seed)
   (size, reviews_each) = (rng.between(5, 20), rng.between(1, 6))
