@@ -16,15 +16,14 @@
 //
 // In a rescue, the numbers needn't be exact. That same node then also stands for nobody: a reviewer
 // is excused by reviewing nobody, and an author goes short by being reviewed by nobody.
-//
-// Each review of help costs more than the one before, so prices would have to go up once for each.
-// To save that, help is first priced in coarse steps, which are halved until they're exact.
+// Help is charged for by a Tariff, and the network is balanced again as that's refined.
 
 import random { Rng }
 import ./cost { Cost, free }
 import ./pool { Pool }
 import ./prices { Prices }
 import ./roster { Pair, Roster }
+import ./tariff { Tariff }
 
 // A link leads from its reviewer to its author while it can be chosen, and the other way while it
 // can be dropped. Only one to or from nobody can be chosen more than once.
@@ -49,8 +48,9 @@ pub type Network {
   // For each node, how many more chains have to start there, or if it's negative, to end there.
   surplus: List<Int>,
   prices: List<Cost>,
-  // How many reviews of help in a row cost the same. It's a power of two.
-  help_step: Int = 1,
+  // The positions of the links that excuse a helper from help.
+  help_links: List<Size> = [],
+  tariff: Tariff = Tariff(),
 }
 
 pub type Outcome =
@@ -127,7 +127,8 @@ pub fn Network.offer_help(edit self, reviewer: Size, most: Int, finished: Int) {
   cost = Cost { help: -i32(finished + most) }
   link = @add_link(Link { pair: Pair { reviewer, author: @nobody() }, cost, most: u32(most) })
   @choose(link, most)
-  while @help_step < finished + most { @help_step *= 2 }
+  @help_links.push(link)
+  @tariff.add_offer(finished, most)
 }
 
 // Lets an author receive up to this many fewer. Each loses one more than the one before it.
@@ -168,14 +169,14 @@ pub fn Network.balance(edit self) -> Outcome {
   :balanced(@settled + chosen.map(link => link.pair))
 }
 
-// Halves the step of a balanced network until some help costs more than its helper's price, and
+// Refines the tariff of a balanced network until some help costs more than its helper's price, and
 // excuses them from that help. The prices then hold again, so the network can be balanced anew.
-// Returns false if the steps became exact with nothing to excuse.
+// Returns false if the tariff became exact with nothing to excuse.
 pub fn Network.refine_help(edit self) -> Bool {
-  while @help_step > 1 and @surplus[@dropout_node()] == 0 {
-    @help_step /= 2
-    for link in copy @links_at[@dropout_node()] {
-      if @links[link].cost.help == 0 { continue }
+  needed = @help_links.sum(link => Int(@links[link].most - @links[link].times))
+  while not @tariff.is_exact() and @surplus[@dropout_node()] == 0 {
+    @tariff.refine(needed)
+    for link in copy @help_links {
       excuse = Step { from: @ends(link).0, link }
       while @slack(excuse) is some(slack) and slack < free { @flip(excuse) }
     }
@@ -254,8 +255,7 @@ inline fn Network.slack(self, step: Step) -> Cost? {
 fn Network.cost_after(self, link: Link, times: Int) -> Cost {
   if link.pair.reviewer == @nobody() { return link.cost.plus(Cost { lost: times }) }
   if link.cost.help == 0 { return link.cost }
-  helped_before = -link.cost.help - times - 1
-  Cost { help: -i32(1 + helped_before - helped_before % @help_step) }
+  Cost { help: -i32(@tariff.cost(-link.cost.help - times)) }
 }
 
 fn Network.unlisted_slack(self, pair: Pair) -> Cost {

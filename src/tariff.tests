@@ -1,0 +1,37 @@
+fn tariff_for(offers: [(Int, Int)]) -> Tariff {
+  var tariff = Tariff {}
+  for (finished, most) in offers { tariff.add_offer(finished, most) }
+  tariff
+}
+
+fn first_costs(tariff: Tariff, count: Size) -> List<Int> {
+  List.filled_by(count, at => tariff.cost(at + 1))
+}
+
+test "costs are flat at first, then exact around the guess, and then in ever smaller steps" {
+  var tariff = tariff_for([(0, 8), (0, 8)])
+  expect first_costs(tariff, 8) == [1, 1, 1, 1, 1, 1, 1, 1]
+  tariff.refine(5)
+  expect first_costs(tariff, 8) == [1, 1, 3, 4, 4, 4, 4, 4]
+  tariff.refine(5)
+  expect first_costs(tariff, 8) == [1, 1, 3, 4, 5, 5, 5, 5]
+}
+
+test "the guess allows for limits, and for help that's finished" {
+  tariff = tariff_for([(0, 1), (6, 10), (0, 10)])
+  expect [0, 2, 3, 7, 8, 9, 10].map(needed => tariff.highest_level_below(needed))
+    == [0, 0, 1, 5, 6, 6, 7]
+}
+
+test "refining lowers no cost, keeps them in order and ends with the exact ones" {
+  (finished, most, needed) = (each(0, 3), each(1..20), each(0..20))
+  var tariff = tariff_for([(0, 2), (finished, most)])
+  while not tariff.is_exact() {
+    before = first_costs(tariff, finished + most)
+    tariff.refine(needed)
+    after = first_costs(tariff, finished + most)
+    expect after.is_sorted() and every at, cost in after { cost >= before[at] }
+  }
+
+  expect first_costs(tariff, finished + most) == List.filled_by(finished + most, at => at + 1)
+}
