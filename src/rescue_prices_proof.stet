@@ -1,6 +1,7 @@
-// Why prices rule out every better rescue. It's the duality of prices_proof.stet, used in two ways.
+// Why prices rule out every better rescue. It's the duality of prices_proof.stet, used three times.
 // The prices' first part shows that no other rescue leaves fewer reviews missing, up to any level.
-// All the parts together then show that one that serves the authors alike loses no less.
+// Flattened prices show that one that serves the authors alike has no fewer cancellations, or as
+// many and no less help. All the parts together then settle the unevenness and the repeats.
 
 part of rescue_prices
 
@@ -124,11 +125,11 @@ proof fn Contest.prices_suit(self, name: Text) {
   spec as_author = parts(aim => @as_author(aim, name))
 
   claim if @more_given(name) > 0 {
-    as_reviewer >= (0, 0, -Int(given(@ours, name) >= share), 0, 0)
+    as_reviewer >= (0, 0, -max(given(@ours, name) + 1 - share, 0), 0, 0)
   }
 
   claim if @more_given(name) < 0 {
-    as_reviewer <= (0, 0, -Int(given(@ours, name) > share), 0, 0)
+    as_reviewer <= (0, 0, -max(given(@ours, name) - share, 0), 0, 0)
   }
 
   claim if @more_given(name) != 0 and not @situation.helpers.has(name) {
@@ -295,6 +296,28 @@ proof fn weight_is_convex(low: Int, high: Int, level: Int) {
   }
 }
 
+// What the search charges a helper: 1 for their first review of help, 2 for the second, and so on.
+spec fn charge(help: Int) -> Int {
+  claim if help >= 0 { 2 * result == help * help + help }
+
+  if help <= 0 { 0 } else { charge(help - 1) + help }
+}
+
+// Each further review costs more than the one before. These counts are beyond the reviewer's share.
+proof fn charge_is_convex(low: Int, high: Int) {
+  require low <= high
+  decreases high - low
+  claim (high - low) * max(low + 1, 0)
+    <= charge(max(high, 0)) - charge(max(low, 0))
+    <= (high - low) * max(high, 0)
+
+  if low < high { charge_is_convex(low, high - 1) }
+}
+
+spec fn Contest.more_help_by(self, name: Text) -> Int {
+  @situation.help_by(@other, name) - @situation.help_by(@ours, name)
+}
+
 spec fn Contest.more_weight(self, name: Text, level: Int) -> Int {
   if @situation.stays(name) {
     weight(received(@other, name), level) - weight(received(@ours, name), level)
@@ -327,7 +350,7 @@ spec fn Contest.author_cost(self, aim: Aim, name: Text) -> Int {
 
 spec fn Contest.reviewer_cost(self, aim: Aim, name: Text) -> Int {
   if aim == :help {
-    @situation.help_by(@other, name) - @situation.help_by(@ours, name)
+    charge(@situation.help_by(@other, name)) - charge(@situation.help_by(@ours, name))
   } else {
     0
   }
@@ -367,9 +390,10 @@ proof fn Contest.reviewer_gains_nothing(self, name: Text) {
   (ours, other) = (given(@ours, name), given(@other, name))
   share = @situation.helpers.share(@situation.round, name)
   if ours != other {
+    charge_is_convex(min(ours, other) - share, max(ours, other) - share)
     scale(
       parts(aim => @as_reviewer(aim, name)),
-      (0, 0, -Int(ours - Int(other < ours) >= share), 0, 0),
+      (0, 0, -max(ours + Int(other > ours) - share, 0), 0, 0),
       other - ours,
     )
   }
@@ -446,11 +470,158 @@ proof fn Contest.costs_no_more(self) {
   @cost_differs_by_slack(:spare)
 }
 
+// Flattened prices are those of a rescue in which all help costs 1, and repeats cost nothing. They
+// keep the first two parts, and of the third only whether it's negative.
+spec fn flat(price: Int) -> Int { -Int(price < 0) }
+
+spec fn Contest.flat_slack(self, review: Review) -> Int {
+  flat(@as_author(:help, review.author)) - flat(@as_reviewer(:help, review.reviewer))
+}
+
+spec fn Contest.flat_author_slack(self, name: Text) -> Int {
+  -flat(@as_author(:help, name)) * @more_received(name)
+}
+
+spec fn Contest.flat_reviewer_slack(self, name: Text) -> Int {
+  @more_help_by(name) + flat(@as_reviewer(:help, name)) * @more_given(name)
+}
+
+proof fn first_gains_add_up<T: Exact>(
+  items: [T],
+  lost: fn(T) -> Int,
+  canceled: fn(T) -> Int,
+  help: fn(T) -> Int,
+) {
+  claim if (every item in items { (lost(item), canceled(item), help(item)) >= (0, 0, 0) }) {
+    (items.sum(lost), items.sum(canceled), items.sum(help)) >= (0, 0, 0)
+  }
+
+  claim if (every item in items { (lost(item), canceled(item), help(item)) <= (0, 0, 0) }) {
+    (items.sum(lost), items.sum(canceled), items.sum(help)) <= (0, 0, 0)
+  }
+
+  if items.size > 0 {
+    first_gains_add_up(items[..items.size - 1], lost, canceled, help)
+  }
+}
+
+proof fn Contest.flat_reviews_gain_nothing(self) {
+  require @is_fair()
+  claim (
+    @more(review => @market.slack(:lost, review)),
+    @more(review => @market.slack(:canceled, review)),
+    @more(review => @flat_slack(review)),
+  ) >= (0, 0, 0)
+
+  @differences_have_signs()
+  first_gains_add_up(
+    without(@ours, @other),
+    review => @market.slack(:lost, review),
+    review => @market.slack(:canceled, review),
+    review => @flat_slack(review),
+  )
+  first_gains_add_up(
+    without(@other, @ours),
+    review => @market.slack(:lost, review),
+    review => @market.slack(:canceled, review),
+    review => @flat_slack(review),
+  )
+}
+
+proof fn Contest.flat_author_gains_nothing(self, name: Text) {
+  require @is_fair(), @names().has(name)
+  claim (@author_slack(:lost, name), @author_slack(:canceled, name), @flat_author_slack(name))
+    >= (0, 0, 0)
+
+  @author_gains_nothing(name)
+}
+
+proof fn Contest.flat_reviewer_gains_nothing(self, name: Text) {
+  require @is_fair(), @names().has(name)
+  claim (@reviewer_slack(:lost, name), @reviewer_slack(:canceled, name), @flat_reviewer_slack(name))
+    >= (0, 0, 0)
+
+  @prices_suit(name)
+}
+
+proof fn Contest.help_differs_by_flat_slack(self) {
+  require @is_fair()
+  claim @situation.help(@other) - @situation.help(@ours)
+    == @more(review => @flat_slack(review))
+      + @names().sum(name => @flat_author_slack(name))
+      + @names().sum(name => @flat_reviewer_slack(name))
+
+  @prices_add_up(name => flat(@as_reviewer(:help, name)), name => flat(@as_author(:help, name)))
+  prove @more(review => @flat_slack(review))
+    == @names().sum(name => flat(@as_author(:help, name)) * @more_received(name))
+      - @names().sum(name => flat(@as_reviewer(:help, name)) * @more_given(name))
+  prove @names().sum(name => @more_help_by(name))
+    == @situation.help(@other) - @situation.help(@ours)
+  prove @names().sum(name => @flat_author_slack(name))
+    == -@names().sum(name => flat(@as_author(:help, name)) * @more_received(name))
+  sum_splits(
+    @names(),
+    name => @situation.help_by(@other, name),
+    name => @situation.help_by(@ours, name),
+    name => @more_help_by(name),
+  )
+  sum_splits(
+    @names(),
+    name => @flat_reviewer_slack(name),
+    name => @more_help_by(name),
+    name => flat(@as_reviewer(:help, name)) * @more_given(name),
+  )
+  sum_splits(
+    @names(),
+    _ => 0,
+    name => @flat_author_slack(name),
+    name => flat(@as_author(:help, name)) * @more_received(name),
+  )
+}
+
+proof fn Contest.helps_no_more(self) {
+  require @is_fair()
+  claim (@more_cost(:lost), @more_cost(:canceled), @situation.help(@other) - @situation.help(@ours))
+    >= (0, 0, 0)
+
+  @flat_reviews_gain_nothing()
+  prove every name in @names() {
+    (@author_slack(:lost, name), @author_slack(:canceled, name), @flat_author_slack(name))
+      >= (0, 0, 0)
+  } by {
+    @flat_author_gains_nothing(name)
+  }
+
+  prove every name in @names() {
+    (@reviewer_slack(:lost, name), @reviewer_slack(:canceled, name), @flat_reviewer_slack(name))
+      >= (0, 0, 0)
+  } by {
+    @flat_reviewer_gains_nothing(name)
+  }
+
+  first_gains_add_up(
+    @names(),
+    name => @author_slack(:lost, name),
+    name => @author_slack(:canceled, name),
+    name => @flat_author_slack(name),
+  )
+  first_gains_add_up(
+    @names(),
+    name => @reviewer_slack(:lost, name),
+    name => @reviewer_slack(:canceled, name),
+    name => @flat_reviewer_slack(name),
+  )
+  @cost_differs_by_slack(:lost)
+  @cost_differs_by_slack(:canceled)
+  @help_differs_by_flat_slack()
+}
+
 proof fn Contest.loses_no_more(self) {
   require @is_fair(), @names().sum(name => @more_weight(name, @situation.round.reviews_each)) == 0
   claim @situation.loss(@ours) <= @situation.loss(@other)
 
   @costs_no_more()
+  @helps_no_more()
   @more_lost()
   @more_canceled()
   @more_help()
@@ -477,16 +648,30 @@ proof fn Contest.more_canceled(self) {
 
 proof fn Contest.more_help(self) {
   require @is_fair()
-  claim @more_cost(:help) == @situation.help(@other) - @situation.help(@ours)
+  claim 2 * @more_cost(:help)
+    == @situation.help(@other)
+      - @situation.help(@ours)
+      + @situation.unevenness(@other)
+      - @situation.unevenness(@ours)
 
   prove @more(review => @market.cost(:help, review)) == 0
 
+  charges_add_up(@names(), name => @situation.help_by(@ours, name))
+  charges_add_up(@names(), name => @situation.help_by(@other, name))
   sum_splits(
     @names(),
-    name => @situation.help_by(@other, name),
-    name => @situation.help_by(@ours, name),
+    name => charge(@situation.help_by(@other, name)),
+    name => charge(@situation.help_by(@ours, name)),
     name => @reviewer_cost(:help, name),
   )
+}
+
+proof fn charges_add_up(names: [Text], help: fn(Text) -> Int) {
+  require every name in names { help(name) >= 0 }
+  claim 2 * names.sum(name => charge(help(name)))
+    == names.sum(help) + names.sum(name => help(name) * help(name))
+
+  if names.size > 0 { charges_add_up(names[..names.size - 1], help) }
 }
 
 proof fn Contest.more_repeats(self) {
