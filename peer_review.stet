@@ -171,6 +171,14 @@ pub fn rescue(round: Round, progress: Progress, helpers: Helpers = Helpers {}) -
     }
   }
 
+  // Nobody is given new help that puts them two ahead of a helper who could have taken it.
+  claim if succeeds {
+    every review in result.added { situation.is_fair_to_ask(review, result.reviews) }
+  }
+
+  // However uneven the help is, nobody's work is called off while every author is served.
+  claim if succeeds and situation.is_complete(progress.assigned) { result.canceled.is_empty() }
+
   // No author who stays goes short without being named.
   claim if succeeds {
     every name in round.members {
@@ -195,7 +203,11 @@ pub fn rescue(round: Round, progress: Progress, helpers: Helpers = Helpers {}) -
   }
 
   proof rescue_prices.justified_is_best(situation, crew.round, prices, reviews)
-  outcome.report(crew, progress, reviews, load)
+  proof rescue_prices.justified_is_fair(situation, crew.round, prices, reviews)
+  rescued = outcome.report(crew, progress, reviews, load)
+  proof rescued.keeps_complete_assignment(situation)
+  proof rescued.adds_fairly(situation)
+  rescued
 }
 
 fn complete(round: Round, roster: Roster, progress: Progress) -> List<Review> fails Shortage {

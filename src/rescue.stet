@@ -116,6 +116,25 @@ pub proof fn Rescue.changes_nothing(self, earlier: Situation, later: Situation) 
   prove every review in @added { @reviews.has(review) and not first.has(review) }
 }
 
+pub proof fn Rescue.keeps_complete_assignment(self, situation: Situation) {
+  require situation.allows(@reviews),
+    situation.is_best_served_by(@reviews),
+    @follows(situation.progress)
+  claim if situation.is_complete(situation.progress.assigned) { @canceled.is_empty() }
+
+  if situation.is_complete(situation.progress.assigned) {
+    situation.keeps_complete_assignment(@reviews)
+    prove every review in @canceled {
+      situation.progress.assigned.has(review) and not @reviews.has(review)
+    }
+  }
+}
+
+pub proof fn Rescue.adds_fairly(self, situation: Situation) {
+  require situation.asks_fairly(@reviews), @follows(situation.progress)
+  claim every review in @added { situation.is_fair_to_ask(review, @reviews) }
+}
+
 proof fn Rescue.counts_by_the_rules(
   self,
   crew: Crew,

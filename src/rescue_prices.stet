@@ -8,7 +8,7 @@ part rescue_prices_proof
 
 import ./cost { Cost }
 import ./cost_table { CostTable, could_be_asked }
-import ./counting { distinct, sum_differs, sum_differs_by_key, sum_splits, without }
+import ./counting { count_within, distinct, sum_differs, sum_differs_by_key, sum_splits, without }
 import ./crew { Crew, widens }
 import ./helpers { Helpers }
 import ./prices { Aim, Market, Prices }

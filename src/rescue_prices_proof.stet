@@ -23,6 +23,28 @@ pub proof fn justified_is_best(
   }
 }
 
+// A new review has no more slack than one that a helper could give instead. So its reviewer's price
+// is no lower than the helper's, and prices fall as help rises.
+pub proof fn justified_is_fair(
+  situation: Situation,
+  widened: Round,
+  prices: Prices,
+  reviews: [Review],
+) {
+  require situation.has_no_mistake(), widens(widened, situation.round, situation.helpers)
+  require situation.allows(reviews), justify(prices, situation, widened, reviews)
+  claim situation.asks_fairly(reviews)
+
+  prove every review in reviews {
+    situation.progress.assigned.has(review)
+      or situation.progress.finished.has(review)
+      or situation.is_fair_to_ask(review, reviews)
+  } by {
+    market = Market { round: widened, progress: situation.progress, prices }
+    Contest { situation, market, ours: reviews, other: reviews }.asks_fairly(review)
+  }
+}
+
 spec data Contest { situation: Situation, market: Market, ours: [Review], other: [Review] }
 
 spec fn Contest.is_fair(self) -> Bool {
@@ -112,6 +134,45 @@ proof fn Contest.has_sign(self, review: Review) {
       and @names().find(review.author) is some(author) {
     pair = Pair { reviewer, author }
     prove pair.is_in(@market.round) and pair.review(@market.round) == review
+  }
+}
+
+proof fn Contest.asks_fairly(self, review: Review) {
+  require @is_fair(), @ours.has(review)
+  claim if not @market.progress.assigned.has(review) and not @market.progress.finished.has(review) {
+    @situation.is_fair_to_ask(review, @ours)
+  } by {
+    prove every name: Text {
+      if @situation.has_room(@ours, name) and @situation.could_review(@ours, name, review.author) {
+        @situation.help_by(@ours, review.reviewer) <= @situation.help_by(@ours, name) + 1
+      }
+    } by {
+      @is_at_most_one_ahead(review, name)
+    }
+  }
+}
+
+proof fn Contest.is_at_most_one_ahead(self, review: Review, name: Text) {
+  require @is_fair(), @ours.has(review)
+  require not @market.progress.assigned.has(review), not @market.progress.finished.has(review)
+  require @situation.has_room(@ours, name), @situation.could_review(@ours, name, review.author)
+  claim @situation.help_by(@ours, review.reviewer) <= @situation.help_by(@ours, name) + 1
+
+  @has_sign(review)
+  @has_sign(Review { reviewer: name, author: review.author })
+  finished = distinct(@market.progress.finished)
+  count_within(finished + [review], @ours, each => each.reviewer == review.reviewer)
+  prove given(finished, review.reviewer) < given(@ours, review.reviewer)
+  @reviewer_price_suits(review.reviewer)
+  @reviewer_price_suits(name)
+}
+
+proof fn Contest.reviewer_price_suits(self, name: Text) {
+  require @is_fair(), @names().has(name), not @market.progress.dropouts.has(name)
+  claim is_reviewer_price(@situation, @ours, name, parts(aim => @as_reviewer(aim, name)))
+
+  if @names().find(name) is some(person) {
+    prove parts(aim => @as_reviewer(aim, name)) == @market.prices.as_reviewer[person].parts()
   }
 }
 

@@ -51,6 +51,38 @@ pub spec fn Situation.help_by(self, reviews: [Review], name: Text) -> Int {
   if @helpers.has(name) { max(given(reviews, name) - @helpers.share(@round, name), 0) } else { 0 }
 }
 
+pub spec fn Situation.is_complete(self, reviews: [Review]) -> Bool {
+  @allows(reviews) and every name in @round.members { @short_by(reviews, name) == 0 }
+}
+
+pub spec fn Situation.asks_fairly(self, reviews: [Review]) -> Bool {
+  every review in reviews {
+    @progress.assigned.has(review)
+      or @progress.finished.has(review)
+      or @is_fair_to_ask(review, reviews)
+  }
+}
+
+// Whether its reviewer is at most one ahead of each helper who could have been asked instead.
+pub spec fn Situation.is_fair_to_ask(self, review: Review, reviews: [Review]) -> Bool {
+  every name: Text {
+    if @has_room(reviews, name) and @could_review(reviews, name, review.author) {
+      @help_by(reviews, review.reviewer) <= @help_by(reviews, name) + 1
+    }
+  }
+}
+
+pub spec fn Situation.has_room(self, reviews: [Review], name: Text) -> Bool {
+  @helpers.has(name)
+    and not @progress.dropouts.has(name)
+    and given(reviews, name) < @helpers.limit(@round, name)
+}
+
+pub spec fn Situation.could_review(self, reviews: [Review], reviewer: Text, author: Text) -> Bool {
+  @helpers.permit(@round, Review { reviewer, author })
+    and not reviews.has(Review { reviewer, author })
+}
+
 pub spec fn Situation.is_best_served_by(self, reviews: [Review]) -> Bool {
   every other: List<Review> {
     if @allows(other) { @is_as_good(reviews, other) }
@@ -132,6 +164,22 @@ pub proof fn Situation.keeps_numbers(self, reviews: [Review], name: Text) {
   if (every review in reviews { review.author != name or finished.has(review) }) {
     count_within(reviews, finished, review => review.author == name)
   }
+}
+
+// An assignment that leaves nobody short serves the authors as well as any, and cancels nothing.
+pub proof fn Situation.keeps_complete_assignment(self, best: List<Review>) {
+  spec assigned = @progress.assigned
+
+  require @allows(best), @is_best_served_by(best), @is_complete(assigned)
+
+  claim every review in assigned { best.has(review) }
+
+  @beats(best, assigned)
+  prove @missing(assigned, @round.reviews_each) == 0
+  prove every name in @everyone() { @short_by(best, name) == 0 }
+  prove @serves_alike(best, assigned, @round.reviews_each)
+  prove @progress.cancellations(assigned) == 0
+  @keeps_assigned(best)
 }
 
 // Whether the later one has these reviews as assigned, and is otherwise the same.
