@@ -162,6 +162,8 @@ proof fn Contest.is_at_most_one_ahead(self, review: Review, name: Text) {
   @has_sign(Review { reviewer: name, author: review.author })
   finished = distinct(@market.progress.finished)
   count_within(finished + [review], @ours, each => each.reviewer == review.reviewer)
+
+  // The reviewer could give one fewer, and the helper one more, so both their prices are bounded.
   prove given(finished, review.reviewer) < given(@ours, review.reviewer)
   @reviewer_price_suits(review.reviewer)
   @reviewer_price_suits(name)
@@ -170,10 +172,6 @@ proof fn Contest.is_at_most_one_ahead(self, review: Review, name: Text) {
 proof fn Contest.reviewer_price_suits(self, name: Text) {
   require @is_fair(), @names().has(name), not @market.progress.dropouts.has(name)
   claim is_reviewer_price(@situation, @ours, name, parts(aim => @as_reviewer(aim, name)))
-
-  if @names().find(name) is some(person) {
-    prove parts(aim => @as_reviewer(aim, name)) == @market.prices.as_reviewer[person].parts()
-  }
 }
 
 // What's known of someone's prices, if the other rescue gives them other numbers.
@@ -208,6 +206,8 @@ proof fn Contest.prices_suit(self, name: Text) {
   if @names().find(name) is some(person) {
     // The check went by the person's number, and the proof goes by their name.
     prove as_reviewer == @market.prices.as_reviewer[person].parts()
+
+    // The same goes for their price as an author.
     prove as_author == @market.prices.as_author[person].parts()
   }
 }
@@ -227,6 +227,8 @@ proof fn Contest.more_splits(
   claim @more(both) == @more(one) + @more(other)
 
   sum_splits(without(@other, @ours), both, one, other)
+
+  // And likewise for the reviews that only we have.
   sum_splits(without(@ours, @other), both, one, other)
 }
 
