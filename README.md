@@ -112,7 +112,8 @@ A rescue has no extras. Every finished review counts for both its reviewer and i
 it's spare, or by or of a dropout. No unfinished review takes its reviewer over their limit, or its
 author over the requested number. Within that, as many authors as possible get one review, then as
 many as possible get two, and so on. It then cancels as few reviews as it can, then uses as little
-help, and then repeats as little. So it will use a helper to save a cancellation.
+help, then shares that help as evenly, and then repeats as little. So it will use a helper to save a
+cancellation.
 
 | Field of `Rescue` | Meaning |
 |-|-|
@@ -128,6 +129,21 @@ then the stand-ins'. Like a repair, a rescue that's given its own answer changes
 Once a round has used helpers, keep calling `rescue`, and keep listing them, even those who have
 dropped out. `repair` knows nothing of helpers, so it refuses a stand-in's name, and may cancel a
 volunteer's help.
+
+### How help is shared
+A helper *has room* if they haven't dropped out and are under their limit. Nobody is given new help
+that puts them two ahead of a helper who has room and could take it. So six reviews go to three
+stand-ins as 2, 2 and 2, or as 1, 2 and 3 if two of them have limits of 1 and 2.
+- Help is counted as `help` reports it, for volunteers and stand-ins alike. It's compared by
+  numbers, and not by shares of a limit. What's finished or was assigned before counts too.
+- Sharing never costs a cancellation, and never raises the total help. So work that's under way
+  stays where it is, and a helper who joins late gets the new work first.
+- Sharing comes before repeats, so a helper may get a past pairing to spare a busier one.
+- A helper can't take a review of themselves, of someone they already review or of someone they have
+  a conflict with. No author is left short over that, so another helper may end up further ahead.
+
+Within those rules, the help is as even as it can be, which means that the squares of the helpers'
+numbers have the least sum.
 
 ## Failures
 - `Shortage { members, needed, available }` means that no assignment exists. These members have to
@@ -175,7 +191,12 @@ Whenever `rescue` returns:
 - No unfinished review is by or of a dropout, or takes its reviewer over their limit or its author
   over the requested number, with all that's finished counted.
 - No other reviews that keep those rules leave the authors who stay short of fewer in all, or are
-  better by the four aims in their order.
+  better by the five aims in their order. So no review is canceled, and no help is asked for, that
+  could be saved by sharing the help less evenly.
+- Nobody who's given a new review ends up with two or more reviews of help beyond a helper who has
+  room, may review that author and doesn't already.
+- If the assigned reviews keep the first three rules and leave nobody short, none is canceled,
+  however uneven the help is.
 - Given its own answer, with nothing else changed, it succeeds and adds and cancels nothing.
 
 These are **proved**, and don't rest on a check:
@@ -205,8 +226,10 @@ test/large.stet runs rounds of 100,000 members with three reviews each. An assig
 takes at most about 1 to 3 seconds, depending on the machine, and the whole run peaks at about
 500 MB. A repair with tens of thousands of spare reviews, and much still unfinished, can take about
 10 seconds. test/large_rescues.stet adds 10,000 dropouts, 1,000 volunteers and 50 stand-ins, and a
-rescue takes about 2 to 5 seconds. test/limits.stet limits the time and memory of rounds with
-overlapping teams, and with mentors who are in thousands of them.
+rescue takes about 2 to 5 seconds. Sharing the help can make that 5 to 15 seconds, if the stand-ins
+give nearly all the reviews, or each has conflicts or past pairings with much of the class.
+test/limits.stet limits the time and memory of rounds with overlapping teams, and with mentors who
+are in thousands of them.
 
 A large round is much slower if many large teams overlap so that hardly any pair is allowed. With
 100,000 members divided into thirds in 15 unrelated ways, a call takes about half a minute, and with
