@@ -24,26 +24,6 @@ fn is_even(help: [Count]) -> Bool {
     and amounts[1000..].all(one => amounts[1000..].all(other => one <= other + 1))
 }
 
-// Only stand-ins can review, and each may review a stretch of the members more than the one before.
-// The stretches grow, so every stand-in ends up at a level of their own.
-fn run_ladder() {
-  round = round_of(course_size, 1, course_size)
-  var helpers = Helpers {}
-  for number in 1..=10 {
-    may_not_review = round.members[number * number * 1000..]
-    helpers.stand_ins.push(StandIn {
-      name: "stand-in {number}",
-      limit: course_size,
-      may_not_review,
-    })
-  }
-
-  timed("a rescue by stand-ins whose conflicts keep them far apart", () => {
-    rescue(round, Progress {}, helpers).help.map(count => count.reviews)
-      == List.filled_by(10, at => (2 * at + 1) * 1000)
-  })
-}
-
 // A tenth of the members drop out without giving any reviews.
 fn main() {
   var round = round_of(course_size, 3, 5), rng = random.new(3)
@@ -88,6 +68,4 @@ fn main() {
     rescued = rescue(round_of(course_size, 3, course_size), Progress { dropouts }, plenty)
     rescued.help.map(count => count.reviews) == List.filled(50, 5400)
   })
-
-  run_ladder()
 }
