@@ -151,7 +151,8 @@ numbers have the least sum.
   prints as "Ada, Ben, Cho, Dev must give 8 reviews, but can give at most 4".
 - `InputError` means that a member is listed twice, that a name isn't a member's, or that a
   finished review is of oneself, a teammate, a forbidden partner or someone on the stand-in's list.
-  Volunteers and the names on a stand-in's list have to be members.
+  Volunteers and the names on a stand-in's list have to be members. Names in `earlier` aren't
+  checked.
 - `HelperError` is a mistake in the input that only a rescue can have: a helper is listed twice, a
   stand-in is a member, or the progress has a review of a stand-in.
 
@@ -161,7 +162,11 @@ instead of being returned. To show that an answer is the best, the search also g
 prices, which src/prices.stet and src/rescue_prices.stet check. Those checks are proved, for rounds
 of any size.
 
-So whenever `assign` or `repair` returns reviews:
+A *repeat* below is a review that's in `earlier`, with the same reviewer and the same author. If Ada
+reviewed Ben, then Ben reviewing Ada is fresh. An earlier review with a misspelled name is ignored
+without an error, so that pairing may be given again.
+
+Whenever `assign` or `repair` returns reviews:
 - Everyone who stays gives and receives exactly the requested number, not counting extras.
 - No review, counted or extra, is of oneself, a teammate or a forbidden partner, or is there twice.
 - Every finished review between members who stay is counted unless it's spare, and every other
@@ -169,19 +174,17 @@ So whenever `assign` or `repair` returns reviews:
 - No unfinished review by or of a dropout remains.
 - No assignment has fewer repeats than the one from `assign`. If a wholly fresh one exists, nobody
   gets a past pairing.
-- No other repair has fewer extras, or as many extras and fewer cancellations, or as many of both
-  and fewer repeats, or as many of all three and fewer additions. A review between two dropouts is
-  left out of that count of extras.
+- A repair has the fewest extras, then the fewest cancellations, then the fewest repeats, and then
+  the fewest additions. A review between two dropouts is left out of that count of extras.
 - A repair that's given its own answer, with nothing else changed, succeeds and adds and cancels
   nothing.
 
-And whenever it fails with a `Shortage`:
+Whenever either fails with a `Shortage`:
 - No assignment keeps the first four of those rules.
 - It names members who stay, each once. `needed` is what they have to give, and `available` is less.
-- They can't give more than `available`, even if the others give only the finished reviews that
-  have to be counted. That holds for any counted reviews that keep the second, third and fourth
-  rules, have nobody who stays receiving too many, and include no more reviews of dropouts than by
-  them.
+- They can't give more than `available` counted reviews, even if they get the first pick of the
+  authors who still need one. Reviews of dropouts can count only up to the number that dropouts
+  gave.
 
 Whenever `rescue` returns:
 - It has every finished review, and no review twice. None that's finished is canceled or asked for
@@ -190,25 +193,27 @@ Whenever `rescue` returns:
   list.
 - No unfinished review is by or of a dropout, or takes its reviewer over their limit or its author
   over the requested number, with all that's finished counted.
-- No other reviews that keep those rules leave the authors who stay short of fewer in all, or are
-  better by the five aims in their order. So no review is canceled, and no help is asked for, that
-  could be saved by sharing the help less evenly.
-- Nobody who's given a new review ends up with two or more reviews of help beyond a helper who has
-  room, may review that author and doesn't already.
-- If the assigned reviews keep the first three rules and leave nobody short, none is canceled,
-  however uneven the help is.
+- Within those three rules, the authors who stay lack as few reviews as possible. As many as
+  possible have one review, then as many as possible have two, and so on.
+- It then has the fewest cancellations, then the least help, then the most even help, and then the
+  fewest repeats. So evening out the help never costs a cancellation, or more help.
+- Nobody is given new help that puts them two ahead of a helper who has room and could take that
+  review. They may end up far ahead of one who has a conflict with its author, is its author or
+  reviews them already.
+- If `assigned` keeps the first three rules and leaves nobody short, nothing is canceled, however
+  uneven the help is.
 - Given its own answer, with nothing else changed, it succeeds and adds and cancels nothing.
 
 These are **proved**, and don't rest on a check:
 - `extra`, `added` and `canceled` have just the reviews that differ from the progress, each once.
 - `assign` fails with an `InputError` exactly when a member is listed twice, or a team or a
-  forbidden pair names a stranger.
-- `repair` does so exactly when `assign` would, or the progress names a stranger, or a finished
+  forbidden pair names a non-member.
+- `repair` does so exactly when `assign` would, or the progress names a non-member, or a finished
   review has a conflict. So finishing too many is never refused as a mistake.
 - A rescue's `short`, `excused` and `help` name just the right people, in order and with the right
   numbers.
-- `rescue` fails exactly when its input has one of the mistakes under Failures, where the progress
-  may name a stand-in as a reviewer or a dropout.
+- `rescue` fails exactly when its input has a mistake that Failures lists for an `InputError` or a
+  `HelperError`. A stand-in's name as a reviewer or a dropout isn't a mistake.
 
 The proofs stop at calls that end without a panic. The rest is **only tested**:
 - That the search always ends, with an answer that passes its checks. Rounds of up to 7 members are
