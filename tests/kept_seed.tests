@@ -1,0 +1,93 @@
+// Checks that a secret seed that's kept from round to round is as safe as a new one.
+
+import peer_review { Review, Round, assign }
+import random { Rng }
+
+fn secret(edit rng: Rng) -> Int { rng.below(1 << 60) }
+
+fn class_of(size: Size, reviews_each: Size) -> Round {
+  Round { members: List.filled_by(size, number => "m{number}"), reviews_each }
+}
+
+fn in_teams(class: Round, team_size: Size) -> Round {
+  Round { ..class, teams: class.members.chunks(team_size).map(team => copy team) }
+}
+
+// Rounds with one seed, each of which has just the one before as its earlier reviews.
+fn in_a_row(class: Round, seed: Int, count: Size) -> List<List<Review>> {
+  var round = Round { ..class, seed }, rounds = List<List<Review>>()
+  for _ in 0..count {
+    round.earlier = assign(round)
+    rounds.push(round.earlier)
+  }
+
+  rounds
+}
+
+fn in_common(reviews: [Review], others: [Review]) -> Int {
+  known = Set.of(others)
+  reviews.count(review => known.has(review))
+}
+
+fn returned(reviews: [Review]) -> List<Review> {
+  reviews.map(review => Review { reviewer: review.author, author: review.reviewer })
+}
+
+fn authors_of(reviews: [Review], reviewer: Str) -> List<Text> {
+  reviews.filter(review => review.reviewer == reviewer).map(review => review.author)
+}
+
+test "a second round in teams of three is like no other seed's" {
+  set_time_limit(120s)
+  class = in_teams(class_of(300, 3), 3)
+  guess = in_a_row(class, 0, 2)[1]
+  var rng = random.new(1), times = Map<Review, Int>(), guessed = 0, mutual = 0
+  for _ in 0..1000 {
+    rounds = in_a_row(class, secret(edit rng), 2)
+    expect in_common(rounds[1], rounds[0]) == 0
+    for review in rounds[1] { times.increment(review) }
+    guessed += in_common(rounds[1], guess)
+    mutual += in_common(rounds[1], returned(rounds[1]))
+  }
+
+  expect times.all((_, count) => count <= 100)
+  expect guessed < 900_000 / 20 and mutual < 900_000 / 20
+}
+
+test "without teams, the first two members seldom get the same authors in a second round" {
+  set_time_limit(120s)
+  var rng = random.new(2), alike = 0
+  for _ in 0..1000 {
+    second = in_a_row(class_of(300, 3), secret(edit rng), 2)[1]
+    alike += Int(authors_of(second, "m0") == authors_of(second, "m1"))
+  }
+
+  expect alike < 50
+}
+
+test "rounds that know only the one before don't take turns, or follow another seed's" {
+  set_time_limit(120s)
+  class = in_teams(class_of(300, 3), 3)
+  guesses = in_a_row(class, 0, 5)
+  var rng = random.new(3), guessed = [0; 5], again = [0; 5]
+  for _ in 0..300 {
+    rounds = in_a_row(class, secret(edit rng), 5)
+    for at, reviews in rounds {
+      guessed[at] += in_common(reviews, guesses[at])
+      if at >= 2 { again[at] += in_common(reviews, rounds[at - 2]) }
+    }
+  }
+
+  expect guessed.all(count => count < 270_000 / 20) and again.all(count => count < 270_000 / 20)
+}
+
+test "in a gift exchange, one member's second draw doesn't give away the next member's" {
+  var rng = random.new(4), guessed = 0
+  for _ in 0..1000 {
+    years = in_a_row(class_of(20, 1), secret(edit rng), 2)
+    recipient = authors_of(years[1], "m0")[0]
+    guessed += Int(authors_of(years[1], "m1") == authors_of(years[0], recipient))
+  }
+
+  expect guessed < 150
+}
