@@ -91,3 +91,73 @@ test "in a gift exchange, one member's second draw doesn't give away the next me
 
   expect guessed < 150
 }
+
+// What a caller passes as the earlier reviews.
+type Memory = all_rounds | last_round | nothing
+
+// What else differs from week to week.
+type Change = nothing | latecomer | new_teams | new_conflict | more_reviews | other_half
+
+// In `other_half`, members review within their half of the class one week and across it the next,
+// so that the last round's reviews have all become conflicts.
+fn change_class(edit round: Round, change: Change, week: Int) {
+  size = round.members.size
+  match change {
+    :nothing => {}
+    :latecomer => round.members.push("late {week}")
+    :new_teams => round = in_teams(round, 2 + week)
+    :new_conflict => round.forbidden.push((round.members[week], round.members[size - 1]))
+    :more_reviews => round.reviews_each = 1 + week
+    :other_half => {
+      (left, right) = (copy round.members[..size / 2], copy round.members[size / 2..])
+      round.teams = if week % 2 == 0 { [left, right] } else { [] }
+      round.forbidden = if week % 2 == 0 {
+        []
+      } else {
+        left.flat_map(one => right.map(other => (one, other)))
+      }
+    }
+  }
+}
+
+fn course(class: Round, seed: Int, memory: Memory, change: Change) -> List<List<Review>> {
+  var round = Round { ..class, seed }, rounds = List<List<Review>>()
+  for week in 0..4 {
+    change_class(edit round, change, week)
+    reviews = assign(round)
+    match memory {
+      :all_rounds => round.earlier += reviews
+      :last_round => round.earlier = reviews
+      :nothing => {}
+    }
+
+    rounds.push(reviews)
+  }
+
+  rounds
+}
+
+// Has each member review those whom their authors reviewed.
+fn passed_on(reviews: [Review]) -> List<Review> {
+  reviews.flat_map(review => {
+    authors_of(reviews, review.author).map(author => Review { ..review, author })
+  })
+}
+
+test "whatever changes between rounds, no guess from the earlier ones or another seed does well" {
+  set_time_limit(120s)
+  (memory, change) = (each(Memory.all), each(Change.all))
+
+  // These would pass the very same round twice, which has to get the same answer.
+  if memory is :nothing and change is :nothing | :other_half { return }
+
+  var rng = random.new(each(1..=3))
+  class = in_teams(class_of(2 * rng.between(100, 150), rng.between(1, 3)), rng.between(1, 5))
+  rounds = course(class, secret(edit rng), memory, change)
+  for week, guess in course(class, 0, memory, change) {
+    past = rounds[..week].flat_map(known => [known, returned(known), passed_on(known)])
+    for tried in past + [guess, returned(rounds[week])] {
+      expect in_common(rounds[week], tried) < rounds[week].size / 5
+    }
+  }
+}
