@@ -1,13 +1,11 @@
 # Notes
 
 ## Open questions
-- What if a helper has room, but can't take the review? They may have a conflict with its author, be
-  its author, or review them already. The ticket "Share the help evenly" makes no exception for
-  that. But if only Tam may review six authors and Uma has room, keeping him within one of her would
-  leave five of them short, against rule 11, or give her conflicts, against rule 10. Those rules
-  win, so Tam gives all six, and rule 13 counts only a helper who could take the review. The help is
-  then as even as the conflicts allow. That decides even in the rare case where a less even answer
-  would keep the ticket's words, by canceling somebody else's review of an author who has too many.
+- What if a kept seed meets the very same round twice? With only the last round as the earlier
+  reviews, a group of a few has so few assignments that one soon comes up again. The round after it
+  is then the one that followed it before, against rule 8. But the same input has to get the same
+  answer, and the package remembers nothing, so that wins. README.md tells a small group to pass all
+  the earlier rounds, which can't come up twice.
 
 ## Rules that must always hold
 1. In a new round or a repair, I give exactly the requested number of reviews, and I receive exactly
@@ -21,8 +19,8 @@
 6. A new round gives nobody a past pairing again if a wholly fresh assignment exists.
 7. A repair counts all the finished work that it can, and cancels no more of the reviews that are
    under way than that takes.
-8. While the seed is secret, nobody can foretell a review in a new round, unless every best
-   assignment has it.
+8. While the seed is secret, knowing the earlier rounds doesn't let anybody foretell a review in a
+   new round, unless every best assignment has it, even if the seed is never changed.
 9. My finished review of someone who stays always counts while I stay, unless I gave too many or its
    author received too many.
 10. A rescue never asks me for more than my limit, with all that I've finished counted, and never

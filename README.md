@@ -41,12 +41,17 @@ Returns a list of `Review { reviewer, author }`, in the order of the members.
 | `teams` | Lists of members who may not review each other. They may overlap. |
 | `forbidden` | Pairs in which neither may review the other. |
 | `earlier` | The reviews of all earlier rounds. They're repeated as little as possible, and one that was given twice counts double. |
-| `seed` | Shuffles the members. The same round always gets the same answer, so for a surprise, pass a random seed and keep it to yourself. It chooses among the best assignments, but they needn't be equally likely. |
+| `seed` | Shuffles the members. The same round always gets the same answer, so for a surprise, pass a large random seed and keep it to yourself. It chooses among the best assignments, but they needn't be equally likely. |
 
 It seats the members around a circle, and has each review the next few, leaving out conflicts and
 repeats. It then fills the gaps along alternating chains: Ada takes over Ben's review of Eva, so Ben
 is free to review Cho, who was one short. If repeats can't be avoided, it draws once more among the
 assignments that have the fewest.
+
+You may keep one secret seed for every round. It's hashed with the rest of the round, so any change,
+such as new `earlier` reviews, draws as a new seed would. Only a round that's just like one before
+gets that one's answer again. In a group of a few, that soon happens by chance if `earlier` has only
+the last round, so there, pass all the rounds.
 
 ## repair(round, progress)
 Pass the same round, with the dropouts still among its members. `Progress` has the latest
@@ -224,7 +229,8 @@ The proofs stop at calls that end without a panic. The rest is **only tested**:
   a maximum flow. Which group is named, when several are short, is tested only by example.
 - Which mistake an `InputError` or a `HelperError` reports, and the wording of the failures.
 - The order of the reviews and of a shortage's members.
-- That the seed can change any review from `assign`, unless every best assignment has it.
+- That the seed can change any review from `assign`, unless every best assignment has it, and that
+  the earlier rounds don't give away the next when the seed is kept.
 - That a finished review between two dropouts is extra, and not counted.
 
 test/large.stet runs rounds of 100,000 members with three reviews each. An assignment or a repair

@@ -192,7 +192,7 @@ pub fn rescue(round: Round, progress: Progress, helpers: Helpers = Helpers {}) -
   crew.validate(progress)
   costs = CostTable.with_all_settled(crew.round, crew.roster, progress)
   done = Workload.of_distinct(progress.finished)
-  (reviews, prices) = search.propose_rescue(crew, costs, done)
+  (reviews, prices) = search.propose_rescue(round, crew, costs, done)
   load = Workload.of(reviews)
   if not check.rescues(crew, progress, reviews, load) {
     panic("the search found a rescue that breaks a rule")

@@ -28,6 +28,7 @@ fn main() {
     reviews_each: 2,
     teams: [["Ada", "Ben"], ["Cho", "Dev"]],
     forbidden: [("Eva", "Fay")],
+    seed: 1,  // For a surprise, pass a random one and keep it secret. It will do for every week.
   }
 
   first_week = assign(round)

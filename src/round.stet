@@ -14,7 +14,8 @@ pub data Round {
   forbidden: List<(Text, Text)> = [],
   // The reviews of all earlier rounds, to avoid where possible. Those of non-members are ignored.
   earlier: List<Review> = [],
-  // Seats the members around the circle. The same round always gets the same answer.
+  // Seats the members around the circle. The same round always gets the same answer, and a round
+  // that differs gets a new circle, so the seed may be kept from one round to the next.
   seed: Int = 0,
 }
 

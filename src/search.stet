@@ -1,7 +1,6 @@
 // Turns a round and its costs into a network, and the balanced network back into reviews.
 // Nothing here is proved, so its answers are checked before a caller sees them.
 
-import random
 import ./cost { Cost }
 import ./cost_table { CostTable }
 import ./crew { Crew }
@@ -9,6 +8,7 @@ import ./network { Network }
 import ./prices { Prices }
 import ./roster { Pair, Roster }
 import ./round { Review, Round }
+import ./seeding
 import ./workload { Workload }
 
 pub type Proposal =
@@ -26,7 +26,7 @@ pub fn propose(round: Round, roster: Roster, costs: CostTable) -> Proposal {
     return :stuck([round.members[member]])
   }
 
-  var rng = random.new(round.seed)
+  var rng = seeding.generator(round, roster, :assignment)
   rng.shuffle(edit circle)
 
   var network = Network.new(roster, circle, round.reviews_each)
@@ -46,8 +46,13 @@ pub fn propose(round: Round, roster: Roster, costs: CostTable) -> Proposal {
 }
 
 // The same for a rescue, where `done` counts the finished reviews.
-pub fn propose_rescue(crew: Crew, costs: CostTable, done: Workload) -> (List<Review>, Prices) {
-  var circle = costs.staying(), rng = random.new(crew.round.seed)
+pub fn propose_rescue(
+  round: Round,
+  crew: Crew,
+  costs: CostTable,
+  done: Workload,
+) -> (List<Review>, Prices) {
+  var circle = costs.staying(), rng = seeding.generator(round, crew.roster, :rescue)
   rng.shuffle(edit circle)
 
   var network = Network.new(crew.roster, circle, 0)

@@ -1,0 +1,49 @@
+// Makes a round's random numbers from its seed and from all that it says.
+//
+// A caller may keep one seed for a whole course. If the numbers came from the seed alone, every
+// round would have the same circle, which the first would give away. The hash is one-way, since a
+// generator's state can be worked out from its numbers, and mustn't lead back to the seed.
+
+import random { Rng }
+import sha256 { Hmac }
+import ./roster { Roster }
+import ./round { Round }
+
+// The two have unrelated numbers, so that a rescue doesn't follow the circle that it's mending.
+pub type Purpose = assignment | rescue
+
+// The roster may have stand-ins after the round's members.
+pub fn generator(round: Round, roster: Roster, purpose: Purpose) -> Rng {
+  var hash = Hmac.new("{round.seed}")
+  add_number(edit hash, round.reviews_each)
+  add_names(edit hash, round.members)
+  add_number(edit hash, round.teams.size)
+  for team in round.teams { add_names(edit hash, team) }
+  add_number(edit hash, round.forbidden.size)
+  for (one, other) in round.forbidden {
+    add_name(edit hash, one)
+    add_name(edit hash, other)
+  }
+
+  // A review that has since become a conflict still tells one round from another.
+  for review in round.earlier {
+    if roster.pair(review) is some(pair) and pair.author < round.members.size {
+      add_number(edit hash, pair.reviewer * round.members.size + pair.author)
+    }
+  }
+
+  random.stream(hash.digest().to_send().load_le64(0), Int(purpose))
+}
+
+fn add_names(edit hash: Hmac, names: [Text]) {
+  add_number(edit hash, names.size)
+  for name in names { add_name(edit hash, name) }
+}
+
+// No text has this byte, so it shows where the name ends.
+fn add_name(edit hash: Hmac, name: Str) {
+  hash.add(name)
+  hash.add([0xff])
+}
+
+fn add_number(edit hash: Hmac, number: Int) { hash.add(u64(number).le_bytes()) }
