@@ -1,8 +1,11 @@
 // Checks that where the rules leave a choice of who goes short, the seed makes it.
 
-import peer_review { Helpers, Progress, Review, Round, StandIn, assign, rescue }
-import random
+import peer_review { Count, Helpers, Progress, Round, StandIn, assign, rescue }
+import random { Rng }
 import /src/shorthand { names, reviews }
+import ./model
+import ./rescue_model { Case }
+import ./samples
 
 fn tam(limit: Size) -> Helpers { Helpers { stand_ins: [StandIn { name: "t", limit }] } }
 
@@ -38,4 +41,81 @@ test "in a class of 30 with scarce help, each team is left short about as often"
   }
 
   for at, count in went_short { expect 12 * stayed[at] <= 100 * count <= 20 * stayed[at] }
+}
+
+// A round with conflicts, a past, helpers, and work that's finished, under way or over a limit.
+fn random_case(edit rng: Rng, size: Size, reviews_each: Size) -> Case {
+  round = samples.random_round(edit rng, size, reviews_each)
+  var case = Case { helpers: samples.random_helpers(edit rng, round), progress: Progress {}, round }
+  allowed = case.options()
+  case.progress = model.tidied(Progress {
+    assigned: samples.draw(edit rng, allowed, size * reviews_each),
+    finished: samples.draw(edit rng, allowed, size * reviews_each),
+    dropouts: samples.draw(edit rng, case.round.members, size / 3),
+  })
+
+  case
+}
+
+fn Case.short_with(self, seed: Int) -> List<Count> {
+  rescue(Round { ..@round, seed }, @progress, @helpers).short
+}
+
+test "whoever goes short in some best answer does so for some seed" {
+  var rng = random.new(each(1..=3)), with_a_choice = 0
+  for _ in 0..300 {
+    (size, reviews_each) = (rng.between(3, 5), rng.between(1, 2))
+    case = random_case(edit rng, size, reviews_each)
+    if case.options().size > 14 { continue }
+    expected = Set.of(case.best_answers().map(best => best.short))
+    var seen = Set<List<Count>>()
+    for seed in 0..500 {
+      if seen.size < expected.size { seen.add(case.short_with(seed)) }
+    }
+
+    expect seen == expected
+    with_a_choice += Int(expected.size > 1)
+  }
+
+  expect with_a_choice > 20
+}
+
+// The same case, with each of its lists in the opposite order.
+fn Case.backward(self) -> Case {
+  var case = copy self
+  case.round.members.reverse()
+  case.round.teams = @round.teams.reversed().map(team => team.reversed())
+  case.round.forbidden.reverse()
+  case.round.earlier.reverse()
+  case.progress.assigned.reverse()
+  case.progress.finished.reverse()
+  case.helpers.volunteers.reverse()
+  case.helpers.stand_ins.reverse()
+  case
+}
+
+// How many reviews each member lacks in all, over so many seeds.
+fn Case.lacking(self, seeds: Size) -> Map<Text, Int> {
+  var lacking = Map.of(@round.members, name => (name, 0))
+  for seed in 0..seeds {
+    for short in @short_with(seed) { lacking[short.name] += short.reviews }
+  }
+
+  lacking
+}
+
+// Two counts of 400 fair draws differ by about 14, and by 70 less than once in a million times.
+test "nobody's place in any list makes them likelier to go short" {
+  set_time_limit(120s)
+  var rng = random.new(1), with_a_choice = 0
+  for _ in 0..300 {
+    (size, reviews_each) = (rng.between(4, 12), rng.between(1, 3))
+    case = random_case(edit rng, size, reviews_each)
+    if case.short_with(0).is_empty() { continue }
+    (forward, backward) = (case.lacking(400), case.backward().lacking(400))
+    for name, count in forward { expect (count - backward[name]).abs() < 70 }
+    with_a_choice += Int(forward.any((_, count) => count % 400 != 0))
+  }
+
+  expect with_a_choice > 20
 }

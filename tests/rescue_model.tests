@@ -80,6 +80,17 @@ fn Case.least_harm_from(self, chosen: [Review], options: [Review]) -> List<Int> 
   if with_next < without { with_next } else { without }
 }
 
+// Every rescue that does the least harm.
+pub fn Case.best_answers(self) -> List<Rescue> {
+  var all: List<List<Review>> = [@progress.finished]
+  for next in @options() {
+    all += all.filter(chosen => @has_room(chosen, next)).map(chosen => chosen + [next])
+  }
+
+  least = @least_harm()
+  all.filter(chosen => @harm(chosen) == least).filter_map(chosen => @answer(chosen))
+}
+
 // The whole answer that has these reviews, or none if they break a rule.
 pub fn Case.answer(self, reviews: [Review]) -> Rescue? {
   (pairs, options, staying) = (@pairs(), @options(), model.staying(@round, @progress))
