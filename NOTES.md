@@ -31,6 +31,8 @@
 13. I'm given no new help that puts me two ahead of a helper who has room and could take it, unless
     that saves a cancellation or lowers the total help.
 14. Nobody's review is canceled, and no more help is asked for, just to even out the help.
+15. My place in the list of members, or my team's in the list of teams, makes me no likelier to be
+    left short.
 
 ## Other rules
 - A past pairing has a direction. If I reviewed you, your reviewing me is still fresh.
@@ -64,4 +66,5 @@
   the helper has since dropped out. A member who didn't volunteer is never listed as helping.
 - If a rescue has to cancel one of several reviews anyway, it picks the one that leaves the help
   most even, even if that keeps a repeat.
+- Being left short in an earlier round doesn't spare anyone in this one. The lots are drawn afresh.
 - A rescue doesn't try to share excuses evenly among the members.

@@ -118,7 +118,8 @@ it's spare, or by or of a dropout. No unfinished review takes its reviewer over 
 author over the requested number. Within that, as many authors as possible get one review, then as
 many as possible get two, and so on. It then cancels as few reviews as it can, then uses as little
 help, then shares that help as evenly, and then repeats as little. So it will use a helper to save a
-cancellation.
+cancellation. If that still leaves a choice of who goes short, the seed draws lots, and nobody's
+place in any list counts.
 
 | Field of `Rescue` | Meaning |
 |-|-|
@@ -231,6 +232,7 @@ The proofs stop at calls that end without a panic. The rest is **only tested**:
 - The order of the reviews and of a shortage's members.
 - That the seed can change any review from `assign`, unless every best assignment has it, and that
   the earlier rounds don't give away the next when the seed is kept.
+- That the seed decides who goes short where there's a choice, and the order of the lists doesn't.
 - That a finished review between two dropouts is extra, and not counted.
 
 test/large.stet runs rounds of 100,000 members with three reviews each. An assignment or a repair

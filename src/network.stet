@@ -11,6 +11,9 @@
 // ever negative, and chains use only links that have none. When no such chain is left, prices go up
 // until another link has none. The last prices are what prices.stet checks the answer by.
 //
+// Wherever the search has a choice, it goes by an order that was drawn at random, and never by the
+// members' numbers. Otherwise the same members would always be served last.
+//
 // Dropouts share one node, for both roles. So any of their finished reviews may be chosen, as long
 // as they give as many in all as they receive. Otherwise the others' numbers couldn't add up.
 //
@@ -50,11 +53,13 @@ pub type Network {
   prices: List<Cost>,
   // The positions of the links that excuse a helper from help.
   help_links: List<Size> = [],
+  // And of those that leave an author short.
+  shortfall_links: List<Size> = [],
   tariff: Tariff = Tariff(),
 }
 
 pub type Outcome =
-  | balanced(List<Pair>)
+  | balanced
   // These reviewers can't all give their reviews.
   | stuck(List<Size>)
 
@@ -72,12 +77,12 @@ type Sweep {
 }
 
 // The circle has the members who stay, in the order in which they sit.
-pub fn Network.new(roster: Roster, circle: [Size], reviews_each: Size) -> Network {
+pub fn Network.new(roster: Roster, circle: [Size], reviews_each: Size, edit rng: Rng) -> Network {
   node_count = 2 * roster.size() + 1
   var network = Network {
     roster,
     circle,
-    by_team: roster.grouped_by_team(circle),
+    by_team: roster.shuffled_by_team(circle, edit rng),
     seated: List.filled(roster.size() + 1, false),
     links_at: List.filled(node_count, List<Size>()),
     surplus: List.filled(node_count, 0),
@@ -134,7 +139,8 @@ pub fn Network.offer_help(edit self, reviewer: Size, most: Int, finished: Int) {
 // Lets an author receive up to this many fewer. Each loses one more than the one before it.
 pub fn Network.offer_shortfall(edit self, author: Size, most: Int, first: Cost) {
   if most == 0 { return }
-  _ = @add_link(Link { pair: Pair { reviewer: @nobody(), author }, cost: first, most: u32(most) })
+  pair = Pair { reviewer: @nobody(), author }
+  @shortfall_links.push(@add_link(Link { pair, cost: first, most: u32(most) }))
 }
 
 // Has each member review the one who sits this many places on, if both can take it at no cost.
@@ -149,24 +155,23 @@ pub fn Network.choose_shift(edit self, shift: Size) {
 }
 
 pub fn Network.balance(edit self) -> Outcome {
-  while @surplus.any(count => count > 0) {
-    depths = @measure_depths()
-    if @reaches_deficit(depths) {
-      @sweep(depths)
-    } else if @least_slack_out(depths) is some(slack) {
-      for node, depth in depths {
-        if depth is not none { @prices[node] = @prices[node].plus(slack) }
-      }
-    } else {
-      return :stuck(@circle.filter(member => depths[@reviewer_node(member)] is not none))
+  while @reroute() is some(depths) {
+    slack = @least_slack_out(depths)
+      else return :stuck(@circle.filter(member => depths[@reviewer_node(member)] is not none))
+    for node, depth in depths {
+      if depth is not none { @prices[node] = @prices[node].plus(slack) }
     }
   }
 
+  :balanced
+}
+
+pub fn Network.reviews(self) -> List<Pair> {
   chosen = @links.filter(link => {
     link.times > 0 and link.pair.reviewer != @nobody() and link.pair.author != @nobody()
   })
 
-  :balanced(@settled + chosen.map(link => link.pair))
+  @settled + chosen.map(link => link.pair)
 }
 
 // Refines the tariff of a balanced network until some help costs more than its helper's price, and
@@ -196,7 +201,35 @@ pub fn Network.reopen_ties(edit self, edit rng: Rng) {
     if @slack(Step { from: @ends(link).1, link }) == free { @choose(link, -1) }
   }
 
+  @shuffle_links(edit rng)
+}
+
+// Has chains try the links in a random order, and not in the order in which they were offered.
+pub fn Network.shuffle_links(edit self, edit rng: Rng) {
   for edit links in @links_at { rng.shuffle(edit links) }
+}
+
+// Draws lots for who goes short in a balanced rescue, since chains favor the authors who are
+// nearest. As many are drawn as went short, from those who could go either way at these prices.
+// Each takes the place of one who wasn't drawn, if a chain allows it. The network can't be balanced
+// again after this.
+pub fn Network.redraw_shortfalls(edit self, edit rng: Rng) {
+  var tied = List<(Size, Bool)>()
+  for link in copy @shortfall_links {
+    (nobody, author) = @ends(link)
+    is_short = @slack(Step { from: author, link }) == free
+    if is_short or @slack(Step { from: nobody, link }) == free {
+      tied.push((author, is_short))
+
+      // Otherwise a chain could undo the draw by this link.
+      @links[link] = Link { ..@links[link], times: 0, most: 0 }
+    }
+  }
+
+  rng.shuffle(edit tied)
+  drawn = tied.count(((_, is_short)) => is_short)
+  for at, (author, is_short) in tied { @surplus[author] += Int(at < drawn) - Int(is_short) }
+  _ = @reroute()
 }
 
 // Each member's prices, measured from that of the dropouts.
@@ -310,6 +343,17 @@ fn Network.follow_unlisted(self, node: Size, edit pool: Pool, edit cursor: Size)
   if @unlisted_slack(pair) == free { pair } else { none }
 }
 
+// Flips every chain that has no slack. If a surplus is left, it returns how far that reaches.
+fn Network.reroute(edit self) -> Depths? {
+  while @surplus.any(count => count > 0) {
+    depths = @measure_depths()
+    if not @reaches_deficit(depths) { return depths }
+    @sweep(depths)
+  }
+
+  none
+}
+
 fn Network.measure_depths(self) -> Depths {
   var depths = Depths.filled(@surplus.size, none), queue = Deque<(Size, Size)>()
   for node, count in @surplus {
@@ -385,7 +429,10 @@ fn Network.sweep(edit self, depths: Depths) {
     is_dead_end: List.filled(depths.size, false),
   }
 
-  for start in 0..depths.size {
+  starts = @circle.map(member => @reviewer_node(member))
+    + @circle.map(member => @author_node(member))
+    + [@dropout_node()]
+  for start in starts {
     while @surplus[start] > 0 and @find_chain(edit sweep, start) is some(chain) {
       for step in chain { @flip(step) }
     }

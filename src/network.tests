@@ -1,3 +1,4 @@
+import random
 import ./round { Round }
 import ./shorthand { names }
 
@@ -5,13 +6,13 @@ const three = Round { members: names("abc"), reviews_each: 0 }
 
 // The reviews of a balanced network, in the members' order.
 fn balanced(edit network: Network) -> List<(Size, Size)> {
-  :balanced(pairs) = network.balance() else panic("the network is stuck")
-  pairs.map(pair => (pair.reviewer, pair.author)).sorted()
+  expect network.balance() == :balanced
+  network.reviews().map(pair => (pair.reviewer, pair.author)).sorted()
 }
 
 test "a reviewer is excused from what no author takes" {
   (roster, circle) = (Roster.of(three), [Size(0), 1, 2])
-  var network = Network.new(roster, circle, 0)
+  var rng = random.new(0), network = Network.new(roster, circle, 0, edit rng)
   network.raise_numbers(0, 3, 0)
   network.offer_excuse(0, 3)
   network.raise_numbers(1, 0, 1)
@@ -20,7 +21,7 @@ test "a reviewer is excused from what no author takes" {
 
 test "the reviewer whose excuse is worth more gives nothing" {
   (roster, circle) = (Roster.of(three), [Size(0), 1, 2])
-  var network = Network.new(roster, circle, 0)
+  var rng = random.new(0), network = Network.new(roster, circle, 0, edit rng)
   helper = each(0, 1)
   for reviewer in 0..2 { network.raise_numbers(reviewer, 2, 0) }
   network.offer_help(helper, 2, 0)
@@ -31,7 +32,7 @@ test "the reviewer whose excuse is worth more gives nothing" {
 
 test "one review goes to the author who would lack the most, even if another is under way" {
   (roster, circle) = (Roster.of(three), [Size(0), 1, 2])
-  var network = Network.new(roster, circle, 0)
+  var rng = random.new(0), network = Network.new(roster, circle, 0, edit rng)
   network.raise_numbers(0, 1, 0)
   for author in 1..=2 {
     network.raise_numbers(author, 0, author)

@@ -1,5 +1,6 @@
 // Numbers a round's members by their positions, and answers quickly who may review whom.
 
+import random { Rng }
 import ./round { InputError, Review, Round, has_no_repeats }
 
 // A review, by the numbers of its members.
@@ -72,6 +73,21 @@ pub fn Roster.grouped_by_team(self, members: [Size]) -> List<Size> {
   claim is_permutation(result, members)
 
   members.sorted_by(member => @teams_of[member].map(team => (-@team_sizes[team], team)).sorted())
+}
+
+// The same, but the teams come in a random order, and so do the members of each.
+pub fn Roster.shuffled_by_team(self, members: [Size], edit rng: Rng) -> List<Size> {
+  lots = List.filled_by(@team_sizes.size, _ => rng.next())
+  var keyed = members.map(member => {
+    largest_first = @teams(member).sorted_by(team => (-@team_sizes[team], lots[team]))
+    key = largest_first.map(team => lots[team]) + [rng.next()]
+
+    // The first lot settles most comparisons, without a look at the list.
+    (key[0], key, member)
+  })
+
+  keyed.sort()
+  keyed.map(((_, _, member)) => member)
 }
 
 pub fn Roster.allows(self, reviewer: Size, author: Size) -> Bool {

@@ -1,6 +1,7 @@
 // Turns a round and its costs into a network, and the balanced network back into reviews.
 // Nothing here is proved, so its answers are checked before a caller sees them.
 
+import random { Rng }
 import ./cost { Cost }
 import ./cost_table { CostTable }
 import ./crew { Crew }
@@ -29,18 +30,18 @@ pub fn propose(round: Round, roster: Roster, costs: CostTable) -> Proposal {
   var rng = seeding.generator(round, roster, :assignment)
   rng.shuffle(edit circle)
 
-  var network = Network.new(roster, circle, round.reviews_each)
-  make_first_choice(edit network, costs, round.reviews_each)
+  var network = Network.new(roster, circle, round.reviews_each, edit rng)
+  make_first_choice(edit network, costs, round.reviews_each, edit rng)
   var outcome = network.balance()
 
   // Shifts leave out repeats, so the seed has had no say in which ones were chosen.
-  if outcome is :balanced(_) and network.has_repeats() {
+  if outcome is :balanced and network.has_repeats() {
     network.reopen_ties(edit rng)
     outcome = network.balance()
   }
 
   match outcome {
-    :balanced(pairs) => :reviews(named(round, pairs), network.member_prices())
+    :balanced => :reviews(named(round, network.reviews()), network.member_prices())
     :stuck(reviewers) => :stuck(reviewers.map(member => round.members[member]))
   }
 }
@@ -55,13 +56,14 @@ pub fn propose_rescue(
   var circle = costs.staying(), rng = seeding.generator(round, crew.roster, :rescue)
   rng.shuffle(edit circle)
 
-  var network = Network.new(crew.roster, circle, 0)
+  var network = Network.new(crew.roster, circle, 0, edit rng)
   for person in circle { give_leeway(edit network, crew, done, person) }
-  make_first_choice(edit network, costs, crew.round.reviews_each)
+  make_first_choice(edit network, costs, crew.round.reviews_each, edit rng)
   var outcome = network.balance()
   while network.refine_help() { outcome = network.balance() }
-  :balanced(pairs) = outcome else panic("anyone can be excused or left short")
-  (named(crew.round, pairs), network.member_prices())
+  if outcome is :stuck(_) { panic("anyone can be excused or left short") }
+  network.redraw_shortfalls(edit rng)
+  (named(crew.round, network.reviews()), network.member_prices())
 }
 
 // Asks someone for all that they could give and receive, and lets them off any of it at its cost.
@@ -82,9 +84,10 @@ fn give_leeway(edit network: Network, crew: Crew, done: Workload, person: Size) 
   network.offer_shortfall(person, wanted, Cost { lost: lacking - wanted + 1 })
 }
 
-fn make_first_choice(edit network: Network, costs: CostTable, reviews_each: Size) {
+fn make_first_choice(edit network: Network, costs: CostTable, reviews_each: Size, edit rng: Rng) {
   for pair in costs.settled { network.settle(pair) }
   for pair, cost in costs.listed { network.offer(pair, cost) }
+  network.shuffle_links(edit rng)
   for shift in 1..min(reviews_each + 1, network.circle.size) { network.choose_shift(shift) }
 }
 

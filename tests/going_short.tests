@@ -43,10 +43,12 @@ test "in a class of 30 with scarce help, each team is left short about as often"
   for at, count in went_short { expect 12 * stayed[at] <= 100 * count <= 20 * stayed[at] }
 }
 
-// A round with conflicts, a past, helpers, and work that's finished, under way or over a limit.
+// A round with conflicts, a past, helpers, and work that's finished, under way or over a limit. One
+// team has at least half of the members, so that reviewers are often scarce.
 fn random_case(edit rng: Rng, size: Size, reviews_each: Size) -> Case {
   round = samples.random_round(edit rng, size, reviews_each)
   var case = Case { helpers: samples.random_helpers(edit rng, round), progress: Progress {}, round }
+  case.round.teams.push(rng.sample(case.round.members, rng.between(size / 2, size)))
   allowed = case.options()
   case.progress = model.tidied(Progress {
     assigned: samples.draw(edit rng, allowed, size * reviews_each),
@@ -62,11 +64,11 @@ fn Case.short_with(self, seed: Int) -> List<Count> {
 }
 
 test "whoever goes short in some best answer does so for some seed" {
-  var rng = random.new(each(1..=3)), with_a_choice = 0
-  for _ in 0..300 {
-    (size, reviews_each) = (rng.between(3, 5), rng.between(1, 2))
+  var rng = random.new(1), with_a_choice = 0
+  for _ in 0..2000 {
+    (size, reviews_each) = (rng.between(3, 7), rng.between(1, 2))
     case = random_case(edit rng, size, reviews_each)
-    if case.options().size > 14 { continue }
+    if case.options().size > 12 { continue }
     expected = Set.of(case.best_answers().map(best => best.short))
     var seen = Set<List<Count>>()
     for seed in 0..500 {
@@ -111,10 +113,14 @@ test "nobody's place in any list makes them likelier to go short" {
   for _ in 0..300 {
     (size, reviews_each) = (rng.between(4, 12), rng.between(1, 3))
     case = random_case(edit rng, size, reviews_each)
-    if case.short_with(0).is_empty() { continue }
-    (forward, backward) = (case.lacking(400), case.backward().lacking(400))
+
+    // Most cases leave no choice, which a few seeds show.
+    usual = Set.of(case.short_with(0))
+    cases = [case, case.backward()]
+    if cases.all(one => every seed in 0..10 { Set.of(one.short_with(seed)) == usual }) { continue }
+    (forward, backward) = (cases[0].lacking(400), cases[1].lacking(400))
     for name, count in forward { expect (count - backward[name]).abs() < 70 }
-    with_a_choice += Int(forward.any((_, count) => count % 400 != 0))
+    with_a_choice += 1
   }
 
   expect with_a_choice > 20
