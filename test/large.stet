@@ -3,6 +3,7 @@
 
 import peer_review { Progress, Review, Round, Shortage, assign, repair }
 import random
+import tasks { Limits }
 
 pub const course_size = 100_000
 
@@ -21,6 +22,16 @@ pub fn timed<E>(title: Str, work: fn() -> Bool fails E) fails E {
   if not work() { panic("a large round got the wrong answer") }
   Console.print("{(Clock.monotonic() - start).ms()} ms: {title}")
 }
+
+// How long some ordinary work takes, so that a limit can suit the machine.
+pub fn time_of<E>(title: Str, work: fn() -> Bool fails E) -> Duration fails E {
+  start = Clock.monotonic()
+  timed(title, work)
+  Clock.monotonic() - start
+}
+
+// For `tasks.isolated`, which then fails if its work takes longer.
+pub fn at_most(time: Duration) -> Limits { Limits { cpu: :total(time) } }
 
 fn is_short_of(round: Round, size: Size) -> Bool {
   _ = assign(round) catch Shortage(shortage) { return shortage.members.size == size }
