@@ -1,8 +1,8 @@
 // Checks that finished work doesn't slow the repair of a round in which nearly every pair is
 // forbidden.
 
-import peer_review { Progress, Round, assign, repair }
-import random
+import peer_review { Progress, Round, Shortage, assign, repair, rescue }
+import random { Rng }
 import tasks
 import ./large { at_most, time_of, timed }
 
@@ -55,4 +55,37 @@ fn run_line() {
   })
 }
 
-fn main() { run_line() }
+// The members are in any order, and may review those whose group is next to theirs, or is theirs.
+// The groups make a line or a ring.
+fn random_neighbors(edit rng: Rng) -> Round {
+  (size, group_size, is_ring) = (2000, rng.between(4, 12), rng.chance(0.5))
+  var groups = List.filled_by(size, number => number / group_size)
+  rng.shuffle(edit groups)
+  neighbors(size, (one, other) => {
+    distance = (groups[one] - groups[other]).abs()
+    distance <= 1 or (is_ring and distance == (size - 1) / group_size)
+  })
+}
+
+// Anything that's done with a round should take about as long as it does to read its conflicts.
+fn run_random(edit rng: Rng) {
+  round = random_neighbors(edit rng)
+  idle = Round { ..round, reviews_each: 0 }
+  limits = at_most(time_of("2,000 in groups, with no reviews", () => assign(idle).is_empty()) * 10)
+  assigned = tasks.isolated(limits: limits, () => assign(round))
+  finished = rng.sample(assigned, rng.below(assigned.size / 2))
+  progress = Progress { assigned, finished, dropouts: rng.sample(round.members, rng.below(200)) }
+  tasks.isolated(limits: limits, () => {
+    timed("  a repair", () => gives_three_each(round, progress) catch Shortage(_) { true })
+  })
+
+  tasks.isolated(limits: limits, () => {
+    timed("  a rescue", () => rescue(round, progress).reviews.size >= finished.size)
+  })
+}
+
+fn main() {
+  var rng = random.new(2)
+  for _ in 0..6 { run_random(edit rng) }
+  run_line()
+}
