@@ -1,6 +1,7 @@
 // Numbers a round's members by their positions, and answers quickly who may review whom.
 
 import random { Rng }
+import ./forbidden { Forbidden }
 import ./round { InputError, Review, Round, has_no_repeats }
 
 // A review, by the numbers of its members.
@@ -19,7 +20,7 @@ pub type Roster {
   // For each member, the positions of their teams in the round.
   teams_of: List<List<Size>>,
   team_sizes: List<Size>,
-  forbidden: Set<(Size, Size)>,
+  forbidden: Forbidden,
 }
   claim every teams in @teams_of { teams.is_sorted() }
 
@@ -101,8 +102,7 @@ pub fn Roster.allows(self, reviewer: Size, author: Size) -> Bool {
   reviewer != author
     and not @fewer_teams(reviewer, author)
       .any(team => @is_in_team(reviewer, team) and @is_in_team(author, team))
-    and not @forbidden.has((reviewer, author))
-    and not @forbidden.has((author, reviewer))
+    and not @forbidden.has(reviewer, author)
 }
 
 // The same by name. It's false unless both are members.
@@ -147,18 +147,18 @@ fn index_teams(round: Round, numbers: Map<Text, Size>) -> List<List<Size>> fails
   teams_of
 }
 
-fn index_forbidden(round: Round, numbers: Map<Text, Size>) -> Set<(Size, Size)> fails InputError {
+fn index_forbidden(round: Round, numbers: Map<Text, Size>) -> Forbidden fails InputError {
   proved require is_numbering(numbers, round.members)
   claim succeeds == round.has_known_pairs()
   claim if succeeds { is_pair_index(result, round.members, round.forbidden) }
 
-  var pairs = Set<(Size, Size)>()
+  var pairs = Forbidden(round.members.size)
   for at, (one, other) in round.forbidden {
     invariant is_pair_index(pairs, round.members, round.forbidden[..at])
 
     first = numbers.get(one) else fail :unknown_member(one)
     second = numbers.get(other) else fail :unknown_member(other)
-    pairs.add((first, second))
+    pairs.add(first, second)
   }
 
   pairs
@@ -184,8 +184,10 @@ spec fn is_team_index(teams_of: [List<Size>], members: [Text], teams: [[Text]]) 
   }
 }
 
-spec fn is_pair_index(pairs: Set<(Size, Size)>, members: [Text], named: [(Text, Text)]) -> Bool {
+spec fn is_pair_index(pairs: Forbidden, members: [Text], named: [(Text, Text)]) -> Bool {
   every first, one in members {
-    every second, other in members { pairs.has((first, second)) == named.has((one, other)) }
+    every second, other in members {
+      pairs.has(first, second) == (named.has((one, other)) or named.has((other, one)))
+    }
   }
 }
