@@ -46,6 +46,9 @@ pub type Network {
   links: List<Link> = [],
   // The pairs that are settled or linked. Any other is free, and is linked once a Pool yields it.
   listed: Set<Pair> = Set(),
+  // The members who have a link for every review that they could give. They never search a Pool, so
+  // their pairs needn't be listed.
+  is_fully_linked: List<Bool>,
   // For each node, the positions of the links at it.
   links_at: List<List<Size>>,
   // For each node, how many more chains have to start there, or if it's negative, to end there.
@@ -84,6 +87,7 @@ pub fn Network.new(roster: Roster, circle: [Size], reviews_each: Size, edit rng:
     circle,
     by_team: roster.shuffled_by_team(circle, edit rng),
     seated: List.filled(roster.size() + 1, false),
+    is_fully_linked: List.filled(roster.size(), false),
     links_at: List.filled(node_count, List<Size>()),
     surplus: List.filled(node_count, 0),
     prices: List.filled(node_count, free),
@@ -151,6 +155,29 @@ pub fn Network.choose_shift(edit self, shift: Size) {
     if has_room and @roster.allows(reviewer, pair.author) and not @listed.has(pair) {
       @choose(@add_review(pair, free), 1)
     }
+  }
+}
+
+// A Pool passes over teammates quickly, but over forbidden or linked authors one at a time, in
+// every sweep. So where those are at least three quarters of the rest, this links the few that are
+// left.
+pub fn Network.link_scarce_choices(edit self) {
+  outsiders = @roster.count_outsiders(@by_team)
+  reviewers = @circle.filter(member => {
+    passed_over = @roster.forbidden_count(member) + @links_at[@reviewer_node(member)].size
+    4 * passed_over >= 3 * outsiders[member]
+  })
+
+  if reviewers.is_empty() { return }
+  var pool = @pool(@by_team)
+  for reviewer in reviewers {
+    var cursor: Size = 0
+    while @seek_unlisted(@reviewer_node(reviewer), edit pool, edit cursor) is some(pair) {
+      _ = @add_link(Link { pair, cost: free })
+      cursor += 1
+    }
+
+    @is_fully_linked[reviewer] = true
   }
 }
 
@@ -330,6 +357,7 @@ fn Network.pool(self, authors: [Size]) -> Pool {
 // The next author in the pool whom this node may review, and has no link to.
 fn Network.seek_unlisted(self, node: Size, edit pool: Pool, edit cursor: Size) -> Pair? {
   reviewer = try @reviewer_at(node)
+  if @is_fully_linked[reviewer] { return none }
   author = try pool.seek(edit cursor, @roster, reviewer, author => {
     not @listed.has(Pair { reviewer, author })
   })

@@ -69,6 +69,18 @@ pub fn Roster.fewer_teams(self, one: Size, other: Size) -> [Size] {
   if @teams(one).size <= @teams(other).size { @teams(one) } else { @teams(other) }
 }
 
+pub fn Roster.forbidden_count(self, member: Size) -> Int { @forbidden.count_for(member) }
+
+// For each member, how many of these authors are outside whichever of their teams has the most.
+pub fn Roster.count_outsiders(self, authors: [Size]) -> List<Int> {
+  var inside = List.filled(@team_sizes.size, 0)
+  for author in authors {
+    for team in @teams(author) { inside[team] += 1 }
+  }
+
+  @teams_of.map(teams => authors.size - (teams.map(team => inside[team]).max() else 0))
+}
+
 // Puts teammates next to each other. Where teams overlap, the largest stay together.
 pub fn Roster.grouped_by_team(self, members: [Size]) -> List<Size> {
   claim is_permutation(result, members)

@@ -28,3 +28,9 @@ test "a repeated or misspelled name is refused" {
   expect Roster.of(Round { ..round, forbidden: [("Ann", "bo")] }) fails :unknown_member("Ann")
   expect Roster.of(Round { ..round, forbidden: [("bo", "Ann")] }) fails :unknown_member("Ann")
 }
+
+test "outsiders are counted among the given authors, and not among all the members" {
+  teams: List<List<Text>> = [["ann", "bo", "cy"], ["cy", "di"]]
+  roster = Roster.of(Round { members: people, reviews_each: 1, teams })
+  expect roster.count_outsiders([2, 3]) == [1, 1, 0, 0]
+}
