@@ -39,4 +39,4 @@ pub fn Forbidden.add(edit self, one: Size, other: Size) {
 // How many of the pairs a member is in.
 pub fn Forbidden.count_for(self, member: Size) -> Int { @partner_counts[member] }
 
-fn bit_for(member: Size) -> u64 { u64(1) << (member % 64) }
+pub fn bit_for(number: Size) -> u64 { u64(1) << (number % 64) }

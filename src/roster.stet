@@ -1,7 +1,7 @@
 // Numbers a round's members by their positions, and answers quickly who may review whom.
 
 import random { Rng }
-import ./forbidden { Forbidden }
+import ./forbidden { Forbidden, bit_for }
 import ./round { InputError, Review, Round, has_no_repeats }
 
 // A review, by the numbers of its members.
@@ -19,18 +19,25 @@ pub type Roster {
   numbers: Map<Text, Size>,
   // For each member, the positions of their teams in the round.
   teams_of: List<List<Size>>,
+  // For each member, a bit for each of their teams, though many teams share one. That shows of most
+  // pairs that they aren't teammates, without reading two lists that are far apart in memory.
+  team_bits: List<u64>,
   team_sizes: List<Size>,
   forbidden: Forbidden,
 }
   claim every teams in @teams_of { teams.is_sorted() }
+  claim @team_bits.size == @teams_of.size
+  claim every member, teams in @teams_of { has_bits(@team_bits[member], teams) }
 
 pub fn Roster.of(round: Round) -> Roster fails InputError {
   claim succeeds == round.is_well_formed()
   claim if succeeds { result.describes(round) }
 
   numbers = number_members(round.members)
+  teams_of = index_teams(round, numbers)
   Roster {
-    teams_of: index_teams(round, numbers),
+    team_bits: teams_of.map(teams => bits_of(teams)),
+    teams_of,
     team_sizes: round.teams.map(team => team.size),
     forbidden: index_forbidden(round, numbers),
     numbers,
@@ -112,14 +119,38 @@ pub fn Roster.allows(self, reviewer: Size, author: Size) -> Bool {
   }
 
   reviewer != author
-    and not @fewer_teams(reviewer, author)
-      .any(team => @is_in_team(reviewer, team) and @is_in_team(author, team))
+    and not @share_a_team(reviewer, author)
     and not @forbidden.has(reviewer, author)
 }
 
 // The same by name. It's false unless both are members.
 pub fn Roster.permits(self, reviewer: Str, author: Str) -> Bool {
   @find(reviewer) is some(one) and @find(author) is some(other) and @allows(one, other)
+}
+
+fn Roster.share_a_team(self, one: Size, other: Size) -> Bool {
+  require one < @size() and other < @size()
+  claim result == @are_teammates(one, other)
+
+  (@team_bits[one] & @team_bits[other]) != 0
+    and @fewer_teams(one, other).any(team => @is_in_team(one, team) and @is_in_team(other, team))
+}
+
+fn bits_of(teams: [Size]) -> u64 {
+  claim has_bits(result, teams)
+
+  var bits = u64(0)
+  for at, team in teams {
+    invariant has_bits(bits, teams[..at])
+
+    bits |= bit_for(team)
+  }
+
+  bits
+}
+
+spec fn has_bits(bits: u64, teams: [Size]) -> Bool {
+  every team in teams { (bits & bit_for(team)) != 0 }
 }
 
 fn number_members(members: [Text]) -> Map<Text, Size> fails InputError {
