@@ -14,6 +14,8 @@ pub type CostTable {
   pub readonly settled: Set<Pair>,
   // An open review that isn't listed is free.
   pub readonly listed: Map<Pair, Cost>,
+  // Every earlier review whose names are known, even if it's now a conflict.
+  pub readonly earlier: List<Pair> = [],
 }
 
 // Whether an assignment may either count this review or not.
@@ -75,7 +77,8 @@ pub fn CostTable.of(
 
   dropouts = Set.of(progress.dropouts)
   stays = round.members.map(name => not dropouts.has(name))
-  var costs = unfinished_costs(round, roster, progress, stays), settled = Set<Pair>()
+  var earlier = List<Pair>(), settled = Set<Pair>()
+  var costs = unfinished_costs(round, roster, progress, stays, edit earlier)
   for at, review in progress.finished {
     invariant every pair: Pair {
       if pair.is_in(round) {
@@ -110,7 +113,7 @@ pub fn CostTable.of(
     }
   }
 
-  CostTable { stays, settled, listed: costs }
+  CostTable { stays, settled, listed: costs, earlier }
 }
 
 // The table for a rescue, in which every finished review counts.
@@ -120,7 +123,8 @@ pub fn CostTable.with_all_settled(round: Round, roster: Roster, progress: Progre
 
   dropouts = Set.of(progress.dropouts)
   stays = round.members.map(name => not dropouts.has(name))
-  var costs = unfinished_costs(round, roster, progress, stays), settled = Set<Pair>()
+  var earlier = List<Pair>(), settled = Set<Pair>()
+  var costs = unfinished_costs(round, roster, progress, stays, edit earlier)
   for review in progress.finished {
     invariant CostTable { stays, settled, listed: costs }.describes_unfinished(round, progress)
 
@@ -129,7 +133,7 @@ pub fn CostTable.with_all_settled(round: Round, roster: Roster, progress: Progre
     settled.add(pair)
   }
 
-  CostTable { stays, settled, listed: costs }
+  CostTable { stays, settled, listed: costs, earlier }
 }
 
 // The numbers of the members who stay, in order.
@@ -141,12 +145,14 @@ pub fn CostTable.staying(self) -> List<Size> {
   List.filled_by(@stays.size, member => Size(member)).filter(member => @stays[member])
 }
 
-// The costs as they would be if no review were finished.
+// The costs as they would be if no review were finished. Looking up names is slow, so it also keeps
+// the numbers of the earlier reviews.
 fn unfinished_costs(
   round: Round,
   roster: Roster,
   progress: Progress,
   stays: [Bool],
+  edit earlier: List<Pair>,
 ) -> Map<Pair, Cost> {
   proved require roster.describes(round) and stays.size == round.members.size
   claim has_costs(result, round, stays, round.earlier, progress.assigned)
@@ -155,9 +161,9 @@ fn unfinished_costs(
   for at, review in round.earlier {
     invariant has_costs(costs, round, stays, round.earlier[..at], [])
 
-    if roster.pair(review) is some(pair) and is_allowed(roster, stays, pair) {
-      costs.get_or_insert(pair, free).repeats += 1
-    }
+    pair = roster.pair(review) else continue
+    earlier.push(pair)
+    if is_allowed(roster, stays, pair) { costs.get_or_insert(pair, free).repeats += 1 }
   }
 
   for at, review in progress.assigned {

@@ -27,7 +27,7 @@ pub fn propose(round: Round, roster: Roster, costs: CostTable) -> Proposal {
     return :stuck([round.members[member]])
   }
 
-  var rng = seeding.generator(round, roster, :assignment)
+  var rng = seeding.generator(round, costs, :assignment)
   rng.shuffle(edit circle)
 
   var network = Network.new(roster, circle, round.reviews_each, edit rng)
@@ -53,7 +53,7 @@ pub fn propose_rescue(
   costs: CostTable,
   done: Workload,
 ) -> (List<Review>, Prices) {
-  var circle = costs.staying(), rng = seeding.generator(round, crew.roster, :rescue)
+  var circle = costs.staying(), rng = seeding.generator(round, costs, :rescue)
   rng.shuffle(edit circle)
 
   var network = Network.new(crew.roster, circle, 0, edit rng)

@@ -6,14 +6,14 @@
 
 import random { Rng }
 import sha256 { Hmac }
-import ./roster { Roster }
+import ./cost_table { CostTable }
 import ./round { Round }
 
 // The two have unrelated numbers, so that a rescue doesn't follow the circle that it's mending.
 pub type Purpose = assignment | rescue
 
-// The roster may have stand-ins after the round's members.
-pub fn generator(round: Round, roster: Roster, purpose: Purpose) -> Rng {
+// The table may have stand-ins after the round's members.
+pub fn generator(round: Round, costs: CostTable, purpose: Purpose) -> Rng {
   var hash = Hmac.new("{round.seed}")
   add_number(edit hash, round.reviews_each)
   add_names(edit hash, round.members)
@@ -26,8 +26,8 @@ pub fn generator(round: Round, roster: Roster, purpose: Purpose) -> Rng {
   }
 
   // A review that has since become a conflict still tells one round from another.
-  for review in round.earlier {
-    if roster.pair(review) is some(pair) and pair.author < round.members.size {
+  for pair in costs.earlier {
+    if pair.author < round.members.size {
       add_number(edit hash, pair.reviewer * round.members.size + pair.author)
     }
   }

@@ -1,9 +1,12 @@
+import ./progress { Progress }
+import ./roster { Roster }
 import ./shorthand { names, reviews }
 
 const plain = Round { members: names("abc"), reviews_each: 1 }
 
 fn first_number(round: Round, purpose: Purpose = :assignment) -> u64 {
-  var rng = generator(round, Roster.of(round), purpose)
+  var rng =
+    generator(round, CostTable.with_all_settled(round, Roster.of(round), Progress {}), purpose)
   rng.next()
 }
 
@@ -16,6 +19,7 @@ test "rounds that differ in any one way get different numbers" {
     Round { ..plain, teams: [names("ab")] },
     Round { ..plain, teams: [names("a"), names("b")] },
     Round { ..plain, forbidden: [("a", "b")] },
+    Round { ..plain, forbidden: [("a", "b")], earlier: reviews("ab") },
     Round { ..plain, earlier: reviews("ab") },
     Round { ..plain, earlier: reviews("ba") },
     Round { ..plain, earlier: reviews("ab ab") },
