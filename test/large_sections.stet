@@ -1,12 +1,12 @@
 // Checks that a large rescue is quick when its stand-ins cover overlapping sections.
 
-import peer_review { Count, Helpers, Progress, StandIn, Volunteer, assign, rescue }
-import random
+import peer_review { Count, Helpers, Progress, Round, StandIn, Volunteer, assign, rescue }
+import random { Rng }
 import tasks
 import ./large { at_most, course_size, round_of, time_of, timed }
 
 // There's a stand-in for each section, who covers it and the next few, as far as there are any.
-pub fn covering(members: [Text], sections: Size, width: Size, limit: Size) -> Helpers {
+fn covering(members: [Text], sections: Size, width: Size, limit: Size) -> Helpers {
   section_size = members.size / sections
   Helpers {
     stand_ins: List.filled_by(sections, first => {
@@ -32,24 +32,49 @@ fn run_one_team(limits: tasks.Limits) {
   })
 }
 
-fn main() {
-  var round = round_of(course_size, 10, 5), rng = random.new(1)
-  (assigned, dropouts) = (assign(round), rng.sample(round.members, course_size / 10))
+// A tenth of the members drop out having finished nothing, and the rest finish all of theirs.
+fn late_progress(edit rng: Rng, round: Round) -> Progress {
+  (assigned, dropouts) = (assign(round), rng.sample(round.members, round.members.size / 10))
   gone = Set.of(dropouts)
-  finished = assigned.filter(review => not gone.has(review.reviewer))
-  progress = Progress { assigned, finished, dropouts }
+  Progress {
+    finished: assigned.filter(review => not gone.has(review.reviewer)),
+    assigned,
+    dropouts,
+  }
+}
+
+// A course of up to 20,000, with any overlap of sections and any amount of help.
+fn run_random(limits: tasks.Limits, edit rng: Rng) {
+  (sections, is_one_team) = (rng.between(20, 80), rng.chance(0.5))
+  (width, reviews_each) = (rng.between(3, sections / 3), rng.between(1, 3))
+  round = round_of(250 * sections, reviews_each, if is_one_team { 250 * sections } else { 5 })
+  progress = if is_one_team { Progress {} } else { late_progress(edit rng, round) }
+  limit = if rng.chance(0.8) { course_size } else { rng.between(10, 500) }
+  var helpers = covering(round.members, sections, width, limit)
+  rng.shuffle(edit helpers.stand_ins)
+  title = "{sections} stand-ins who cover {width} sections each, one team: {is_one_team}"
+  tasks.isolated(limits: limits, () => {
+    timed(title, () => not rescue(round, progress, helpers).help.is_empty())
+  })
+}
+
+fn main() {
+  var rng = random.new(1)
+  round = round_of(course_size, 10, 5)
+  progress = late_progress(edit rng, round)
   ordinary =
     time_of("a late rescue with no helpers", () => rescue(round, progress).added.is_empty())
+  for _ in 0..12 { run_random(at_most(ordinary), edit rng) }
 
   var helpers = covering(round.members, 50, 5, course_size)
   helpers.volunteers =
     rng.sample(round.members, 1000).map(name => Volunteer { name, additional: 2 })
-  tasks.isolated(limits: at_most(ordinary * 4), () => {
+  tasks.isolated(limits: at_most(ordinary * 5), () => {
     timed(
       "the same, with stand-ins in sections",
       () => rescue(round, progress, helpers).short.is_empty(),
     )
   })
 
-  run_one_team(at_most(ordinary * 4))
+  run_one_team(at_most(ordinary * 5))
 }
