@@ -32,13 +32,17 @@ import ./tariff { Tariff }
 // can be dropped. Only one to or from nobody can be chosen more than once.
 type Link { pair: Pair, cost: Cost, times: u32 = 0, most: u32 = 1 }
 
+// A link's position, and the node at its other end. That node rules out most links, which saves
+// reading them.
+type Exit { link: u32, to: u32 }
+
 // One move of a chain, which leaves a node by a link.
 type Step { from: Size, link: Size }
 
 pub type Network {
   roster: read Roster,
   pub readonly circle: [Size],
-  // The same members, in the order that suits a Pool.
+  // Those of them who may still be given a review, in the order that suits a Pool.
   by_team: List<Size>,
   seated: List<Bool>,
   // The pairs that are chosen for good, which need no links.
@@ -49,8 +53,10 @@ pub type Network {
   // The members who have a link for every review that they could give. They never search a Pool, so
   // their pairs needn't be listed.
   is_fully_linked: List<Bool>,
-  // For each node, the positions of the links at it.
-  links_at: List<List<Size>>,
+  // False if that's everyone.
+  needs_pools: Bool = true,
+  // For each node, the links at it.
+  links_at: List<List<Exit>>,
   // For each node, how many more chains have to start there, or if it's negative, to end there.
   surplus: List<Int>,
   prices: List<Cost>,
@@ -67,7 +73,7 @@ pub type Outcome =
   | stuck(List<Size>)
 
 // How many links each node is from the nearest surplus, or none if no chain reaches it.
-type Depths = List<Size?>
+type Depths = List<u32?>
 
 // How far a sweep has got at each node.
 type Sweep {
@@ -88,7 +94,7 @@ pub fn Network.new(roster: Roster, circle: [Size], reviews_each: Size, edit rng:
     by_team: roster.shuffled_by_team(circle, edit rng),
     seated: List.filled(roster.size() + 1, false),
     is_fully_linked: List.filled(roster.size(), false),
-    links_at: List.filled(node_count, List<Size>()),
+    links_at: List.filled(node_count, List<Exit>()),
     surplus: List.filled(node_count, 0),
     prices: List.filled(node_count, free),
   }
@@ -158,6 +164,15 @@ pub fn Network.choose_shift(edit self, shift: Size) {
   }
 }
 
+// Leaves out of every Pool the authors whose reviews are all settled, such as stand-ins, who need
+// none. No chain could go on from them.
+pub fn Network.leave_out_served_authors(edit self) {
+  @by_team = @by_team.filter(author => {
+    node = @author_node(author)
+    @surplus[node] != 0 or @links_at[node].any(exit => @links[exit.link].times > 0)
+  })
+}
+
 // A Pool passes over teammates quickly, but over forbidden or linked authors one at a time, in
 // every sweep. So where those are at least three quarters of the rest, this links the few that are
 // left.
@@ -179,6 +194,8 @@ pub fn Network.link_scarce_choices(edit self) {
 
     @is_fully_linked[reviewer] = true
   }
+
+  @needs_pools = reviewers.size < @circle.size
 }
 
 pub fn Network.balance(edit self) -> Outcome {
@@ -259,16 +276,26 @@ pub fn Network.redraw_shortfalls(edit self, edit rng: Rng) {
   _ = @reroute()
 }
 
-// Each member's prices, measured from that of the dropouts.
+// Each member's prices, measured from that of the dropouts. An author who was left out gets the
+// highest, so that no review of them has a negative slack.
 pub fn Network.member_prices(self) -> Prices {
   base = @prices[@dropout_node()]
-  Prices {
-    as_reviewer: List.filled_by(
-      @roster.size(),
-      member => @prices[@reviewer_node(member)].minus(base),
-    ),
-    as_author: List.filled_by(@roster.size(), member => @prices[@author_node(member)].minus(base)),
+  highest = (@prices.max() else base).minus(base)
+  var prices = Prices {
+    as_reviewer: List.filled(@roster.size(), free),
+    as_author: List.filled(@roster.size(), free),
   }
+
+  for member in @circle {
+    prices.as_reviewer[member] = @prices[@reviewer_node(member)].minus(base)
+    prices.as_author[member] = highest
+  }
+
+  for author in @by_team {
+    prices.as_author[author] = @prices[@author_node(author)].minus(base)
+  }
+
+  prices
 }
 
 fn Network.nobody(self) -> Size { @roster.size() }
@@ -331,8 +358,8 @@ fn Network.add_link(edit self, added: Link) -> Size {
   link = @links.size
   @links.push(added)
   (reviewer, author) = @ends(link)
-  @links_at[reviewer].push(link)
-  @links_at[author].push(link)
+  @links_at[reviewer].push(Exit { link: u32(link), to: u32(author) })
+  @links_at[author].push(Exit { link: u32(link), to: u32(reviewer) })
   link
 }
 
@@ -351,6 +378,7 @@ fn Network.flip(edit self, step: Step) {
 
 // The lowest price comes first, so each reviewer finds authors in order of slack.
 fn Network.pool(self, authors: [Size]) -> Pool {
+  if not @needs_pools { return Pool.of(@roster, []) }
   Pool.of(@roster, authors.sorted_by(author => @prices[@author_node(author)]))
 }
 
@@ -390,11 +418,9 @@ fn Network.measure_depths(self) -> Depths {
 
   var unreached = @pool(@by_team)
   while queue.pop_front() is some((node, depth)) {
-    for link in @links_at[node] {
-      step = Step { from: node, link }
-      next = @destination(step)
-      if depths[next] is none and @slack(step) == free {
-        reach(edit depths, edit queue, next, depth + 1)
+    for exit in @links_at[node] {
+      if depths[exit.to] is none and @slack(Step { from: node, link: exit.link }) == free {
+        reach(edit depths, edit queue, exit.to, depth + 1)
       }
     }
 
@@ -410,7 +436,7 @@ fn Network.measure_depths(self) -> Depths {
 
 fn reach(edit depths: Depths, edit queue: Deque<(Size, Size)>, node: Size, depth: Size) {
   if depths[node] is none {
-    depths[node] = depth
+    depths[node] = u32(depth)
     queue.push_back((node, depth))
   }
 }
@@ -444,7 +470,8 @@ fn lower(edit least: Cost?, slack: Cost) { least = min(least else slack, slack) 
 
 // Flips chains whose every link leads one deeper, until there are no more.
 fn Network.sweep(edit self, depths: Depths) {
-  var layers = List.filled(depths.size + 1, List<Size>())
+  deepest = depths.filter_map(depth => depth).max() else 0
+  var layers = List.filled(deepest + 2, List<Size>())
   for author in @by_team {
     if depths[@author_node(author)] is some(depth) { layers[depth].push(author) }
   }
@@ -486,12 +513,9 @@ fn Network.find_chain(edit self, edit sweep: Sweep, start: Size) -> List<Step>? 
 
 // A link from this node to one at the given depth that isn't known to be a dead end.
 fn Network.next_link(edit self, edit sweep: Sweep, node: Size, depth: Size) -> Size? {
-  while @links_at[node].get(sweep.link_cursors[node]) is some(link) {
-    step = Step { from: node, link }
-    next = @destination(step)
-    if sweep.depths[next] == depth and not sweep.is_dead_end[next] and @slack(step) == free {
-      return link
-    }
+  while @links_at[node].get(sweep.link_cursors[node]) is some(exit) {
+    is_deeper = sweep.depths[exit.to] == u32(depth) and not sweep.is_dead_end[exit.to]
+    if is_deeper and @slack(Step { from: node, link: exit.link }) == free { return exit.link }
 
     sweep.link_cursors[node] += 1
   }

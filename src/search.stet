@@ -89,6 +89,7 @@ fn make_first_choice(edit network: Network, costs: CostTable, reviews_each: Size
   for pair, cost in costs.listed { network.offer(pair, cost) }
   network.shuffle_links(edit rng)
   for shift in 1..min(reviews_each + 1, network.circle.size) { network.choose_shift(shift) }
+  network.leave_out_served_authors()
   network.link_scarce_choices()
 }
 
