@@ -400,11 +400,17 @@ fn Network.follow_unlisted(self, node: Size, edit pool: Pool, edit cursor: Size)
 }
 
 // Flips every chain that has no slack. If a surplus is left, it returns how far that reaches.
+//
+// Depths lead each deficit only to its nearest surplus. If many small ones lie along a line, each
+// sweep would use up just one. So a search that goes on also sweeps from the other end.
 fn Network.reroute(edit self) -> Depths? {
-  while @surplus.any(count => count > 0) {
+  var sweeps = 0
+  while @has_surplus() {
     depths = @measure_depths()
     if not @reaches_deficit(depths) { return depths }
     @sweep(depths)
+    sweeps += 1
+    if sweeps > 1 and @has_surplus() { @sweep(@measure_depths_backward()) }
   }
 
   none
@@ -433,6 +439,32 @@ fn Network.measure_depths(self) -> Depths {
 
   depths
 }
+
+// Depths that lead each surplus to its nearest deficit, by the links that there are so far.
+fn Network.measure_depths_backward(self) -> Depths {
+  var distances = Depths.filled(@surplus.size, none), queue = Deque<(Size, Size)>(), farthest = 0
+  for node, count in @surplus {
+    if count < 0 { reach(edit distances, edit queue, node, 0) }
+  }
+
+  // A surplus of nobody's belongs to every reviewer who is excused, however far away they are.
+  is_spread = @surplus[@dropout_node()] > 0
+  while queue.pop_front() is some((node, distance)) {
+    farthest = distance
+    if is_spread and node == @dropout_node() { continue }
+    for exit in @links_at[node] {
+      if distances[exit.to] is none and @slack(Step { from: exit.to, link: exit.link }) == free {
+        reach(edit distances, edit queue, exit.to, distance + 1)
+      }
+    }
+  }
+
+  var depths = distances.map(found => found.map(distance => u32(farthest + 1 - distance)))
+  if is_spread { depths[@dropout_node()] = 0 }
+  depths
+}
+
+fn Network.has_surplus(self) -> Bool { @surplus.any(count => count > 0) }
 
 fn reach(edit depths: Depths, edit queue: Deque<(Size, Size)>, node: Size, depth: Size) {
   if depths[node] is none {
@@ -468,7 +500,7 @@ fn Network.least_slack_out(self, depths: Depths) -> Cost? {
 
 fn lower(edit least: Cost?, slack: Cost) { least = min(least else slack, slack) }
 
-// Flips chains whose every link leads one deeper, until there are no more.
+// Flips chains whose every link leads deeper, until there are no more.
 fn Network.sweep(edit self, depths: Depths) {
   deepest = depths.filter_map(depth => depth).max() else 0
   var layers = List.filled(deepest + 2, List<Size>())
@@ -498,7 +530,7 @@ fn Network.sweep(edit self, depths: Depths) {
 fn Network.find_chain(edit self, edit sweep: Sweep, start: Size) -> List<Step>? {
   var chain = List<Step>(), node = start
   while @surplus[node] >= 0 {
-    if @next_link(edit sweep, node, chain.size + 1) is some(link) {
+    if @next_link(edit sweep, node) is some(link) {
       step = Step { from: node, link }
       chain.push(step)
       node = @destination(step)
@@ -511,16 +543,18 @@ fn Network.find_chain(edit self, edit sweep: Sweep, start: Size) -> List<Step>? 
   chain
 }
 
-// A link from this node to one at the given depth that isn't known to be a dead end.
-fn Network.next_link(edit self, edit sweep: Sweep, node: Size, depth: Size) -> Size? {
+// A link from this node to a deeper one that isn't known to be a dead end.
+fn Network.next_link(edit self, edit sweep: Sweep, node: Size) -> Size? {
+  depth = try sweep.depths[node]
   while @links_at[node].get(sweep.link_cursors[node]) is some(exit) {
-    is_deeper = sweep.depths[exit.to] == u32(depth) and not sweep.is_dead_end[exit.to]
+    is_deeper =
+      sweep.depths[exit.to] is some(next) and next > depth and not sweep.is_dead_end[exit.to]
     if is_deeper and @slack(Step { from: node, link: exit.link }) == free { return exit.link }
 
     sweep.link_cursors[node] += 1
   }
 
-  edit pool = sweep.pools[depth]
+  edit pool = sweep.pools[depth + 1]
   edit cursor = sweep.pool_cursors[node]
   while @follow_unlisted(node, edit pool, edit cursor) is some(pair) {
     if not sweep.is_dead_end[@author_node(pair.author)] { return @add_review(pair, free) }
