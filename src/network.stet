@@ -222,9 +222,9 @@ pub fn Network.reviews(self) -> List<Pair> {
 // excuses them from that help. The prices then hold again, so the network can be balanced anew.
 // Returns false if the tariff became exact with nothing to excuse.
 pub fn Network.refine_help(edit self) -> Bool {
-  needed = @help_links.sum(link => Int(@links[link].most - @links[link].times))
+  taken = @help_links.map(link => Int(@links[link].most - @links[link].times))
   while not @tariff.is_exact() and @surplus[@dropout_node()] == 0 {
-    @tariff.refine(needed)
+    @tariff.refine(taken)
     for link in copy @help_links {
       excuse = Step { from: @ends(link).0, link }
       while @slack(excuse) is some(slack) and slack < free { @flip(excuse) }

@@ -11,9 +11,9 @@ pub type Tariff {
   offers: List<Offer> = [],
   // How many reviews in a row cost the same. It's a power of two.
   step: Int = 1,
-  // A guess at how much help each helper will give. The two reviews after that have their exact
-  // costs whatever the step, so if the guess is right, halving the step moves no review.
-  level: Int? = none,
+  // Rising guesses at how much help each helper will give. The two reviews after each have their
+  // exact costs whatever the step, so if a guess is right, halving the step moves no review.
+  levels: List<Int> = [],
 }
 
 pub fn Tariff.new() -> Tariff { Tariff {} }
@@ -26,22 +26,36 @@ pub fn Tariff.add_offer(edit self, finished: Int, most: Int) {
 // What a helper's nth review of help costs, counting from 1.
 pub fn Tariff.cost(self, nth: Int) -> Int {
   coarse = nth - (nth - 1) % @step
-  if @level is some(level) and nth > level { max(coarse, min(nth, level + 2)) } else { coarse }
+  level = @levels.last_where(level => level < nth) else return coarse
+  max(coarse, min(nth, level + 2))
 }
 
 pub fn Tariff.is_exact(self) -> Bool { @step == 1 }
 
-// `needed` is how much unfinished help there is to share.
-pub fn Tariff.refine(edit self, needed: Int) {
+// `taken` is how much of each offer is in use. A guess is too low if conflicts keep some helpers
+// from reaching it, so the next one leaves them out. Once that makes no difference, the step is
+// halved.
+pub fn Tariff.refine(edit self, taken: [Int]) {
   require not @is_exact()
 
-  if @level is none { @level = @highest_level_below(needed) } else { @step /= 2 }
+  last = @levels.last() else 0
+  var offers = List<Offer>(), needed = 0
+  for at, offer in @offers {
+    if offer.finished + taken[at] >= last {
+      offers.push(offer)
+      needed += taken[at]
+    }
+  }
+
+  level = highest_level_below(offers, needed)
+  if @levels.is_empty() or level > last + 1 { @levels.push(level) } else { @step /= 2 }
 }
 
 // The highest level that the helpers could all reach, within their limits, and leave some help
 // over.
-fn Tariff.highest_level_below(self, needed: Int) -> Int {
-  List.filled_by(@step, at => at + 1).partition_point(level => {
-    @offers.sum(offer => (level - offer.finished).clamp(0, offer.most)) < needed
+fn highest_level_below(offers: [Offer], needed: Int) -> Int {
+  highest = offers.map(offer => offer.finished + offer.most).max() else 0
+  List.filled_by(highest, at => at + 1).partition_point(level => {
+    offers.sum(offer => (level - offer.finished).clamp(0, offer.most)) < needed
   })
 }

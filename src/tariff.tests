@@ -11,24 +11,31 @@ fn first_costs(tariff: Tariff, count: Size) -> List<Int> {
 test "costs are flat at first, then exact around the guess, and then in ever smaller steps" {
   var tariff = tariff_for([(0, 8), (0, 8)])
   expect first_costs(tariff, 8) == [1, 1, 1, 1, 1, 1, 1, 1]
-  tariff.refine(5)
+  tariff.refine([5, 0])
   expect first_costs(tariff, 8) == [1, 1, 3, 4, 4, 4, 4, 4]
-  tariff.refine(5)
+  tariff.refine([3, 2])
   expect first_costs(tariff, 8) == [1, 1, 3, 4, 5, 5, 5, 5]
 }
 
 test "the guess allows for limits, and for help that's finished" {
   tariff = tariff_for([(0, 1), (6, 10), (0, 10)])
-  expect [0, 2, 3, 7, 8, 9, 10].map(needed => tariff.highest_level_below(needed))
+  expect [0, 2, 3, 7, 8, 9, 10].map(needed => highest_level_below(tariff.offers, needed))
     == [0, 0, 1, 5, 6, 6, 7]
 }
 
+test "a second guess leaves out a helper who couldn't reach the first" {
+  var tariff = tariff_for([(0, 16), (0, 16), (0, 16)])
+  for _ in 0..3 { tariff.refine([1, 10, 10]) }
+  expect tariff.levels == [6, 9] and tariff.step == 8
+}
+
 test "refining lowers no cost, keeps them in order and ends with the exact ones" {
-  (finished, most, needed) = (each(0, 3), each(1..20), each(0..20))
+  (finished, most) = (each(0, 3), each(1..20))
+  taken = [each(0..=2), each(0..=most)]
   var tariff = tariff_for([(0, 2), (finished, most)])
   while not tariff.is_exact() {
     before = first_costs(tariff, finished + most)
-    tariff.refine(needed)
+    tariff.refine(taken)
     after = first_costs(tariff, finished + most)
     expect after.is_sorted() and every at, cost in after { cost >= before[at] }
   }
