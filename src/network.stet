@@ -19,7 +19,7 @@
 //
 // In a rescue, the numbers needn't be exact. That same node then also stands for nobody: a reviewer
 // is excused by reviewing nobody, and an author goes short by being reviewed by nobody.
-// Help is charged for by a Tariff, and the network is balanced again as that's refined.
+// Help and shortfalls each have a Tariff, and the network is balanced again as those are refined.
 
 import random { Rng }
 import ./cost { Cost, free }
@@ -62,9 +62,10 @@ pub type Network {
   prices: List<Cost>,
   // The positions of the links that excuse a helper from help.
   help_links: List<Size> = [],
+  help_tariff: Tariff = Tariff(),
   // And of those that leave an author short.
   shortfall_links: List<Size> = [],
-  tariff: Tariff = Tariff(),
+  shortfall_tariff: Tariff = Tariff.exact_at_first(),
 }
 
 pub type Outcome =
@@ -143,7 +144,7 @@ pub fn Network.offer_help(edit self, reviewer: Size, most: Int, finished: Int) {
   link = @add_link(Link { pair: Pair { reviewer, author: @nobody() }, cost, most: u32(most) })
   @choose(link, most)
   @help_links.push(link)
-  @tariff.add_offer(finished, most)
+  @help_tariff.add_offer(finished, most)
 }
 
 // Lets an author receive up to this many fewer. Each loses one more than the one before it.
@@ -151,6 +152,7 @@ pub fn Network.offer_shortfall(edit self, author: Size, most: Int, first: Cost) 
   if most == 0 { return }
   pair = Pair { reviewer: @nobody(), author }
   @shortfall_links.push(@add_link(Link { pair, cost: first, most: u32(most) }))
+  @shortfall_tariff.add_offer(0, most)
 }
 
 // Has each member review the one who sits this many places on, if both can take it at no cost.
@@ -218,17 +220,18 @@ pub fn Network.reviews(self) -> List<Pair> {
   @settled + chosen.map(link => link.pair)
 }
 
-// Refines the tariff of a balanced network until some help costs more than its helper's price, and
-// excuses them from that help. The prices then hold again, so the network can be balanced anew.
-// Returns false if the tariff became exact with nothing to excuse.
-pub fn Network.refine_help(edit self) -> Bool {
-  taken = @help_links.map(link => Int(@links[link].most - @links[link].times))
-  while not @tariff.is_exact() and @surplus[@dropout_node()] == 0 {
-    @tariff.refine(taken)
-    for link in copy @help_links {
-      excuse = Step { from: @ends(link).0, link }
-      while @slack(excuse) is some(slack) and slack < free { @flip(excuse) }
-    }
+// Refines the tariffs of a balanced network, that of the shortfalls first, until something costs
+// more than its price, and gives that back to nobody. The prices then hold again, so the network
+// can be balanced anew. Returns false if the tariffs became exact with nothing to give back.
+pub fn Network.refine_tariffs(edit self) -> Bool {
+  while not @shortfall_tariff.is_exact() and @surplus[@dropout_node()] == 0 {
+    @shortfall_tariff.refine(@shortfall_links.map(link => Int(@links[link].times)))
+    for link in copy @shortfall_links { @flip_while_cheaper(Step { from: @ends(link).1, link }) }
+  }
+
+  while not @help_tariff.is_exact() and @surplus[@dropout_node()] == 0 {
+    @help_tariff.refine(@help_links.map(link => Int(@links[link].most - @links[link].times)))
+    for link in copy @help_links { @flip_while_cheaper(Step { from: @ends(link).0, link }) }
   }
 
   @surplus[@dropout_node()] > 0
@@ -340,9 +343,12 @@ inline fn Network.slack(self, step: Step) -> Cost? {
 
 // What it costs to choose a link that's chosen this many times already.
 fn Network.cost_after(self, link: Link, times: Int) -> Cost {
-  if link.pair.reviewer == @nobody() { return link.cost.plus(Cost { lost: times }) }
+  if link.pair.reviewer == @nobody() {
+    return link.cost.plus(Cost { lost: @shortfall_tariff.cost(times + 1) - 1 })
+  }
+
   if link.cost.help == 0 { return link.cost }
-  Cost { help: -i32(@tariff.cost(-link.cost.help - times)) }
+  Cost { help: -i32(@help_tariff.cost(-link.cost.help - times)) }
 }
 
 fn Network.unlisted_slack(self, pair: Pair) -> Cost {
@@ -374,6 +380,10 @@ fn Network.choose(edit self, link: Size, times: Int) {
 // Chooses a link on leaving a reviewer, and drops it on leaving an author.
 fn Network.flip(edit self, step: Step) {
   @choose(step.link, if step.from == @ends(step.link).0 { 1 } else { -1 })
+}
+
+fn Network.flip_while_cheaper(edit self, step: Step) {
+  while @slack(step) is some(slack) and slack < free { @flip(step) }
 }
 
 // The lowest price comes first, so each reviewer finds authors in order of slack.

@@ -60,7 +60,7 @@ pub fn propose_rescue(
   for person in circle { give_leeway(edit network, crew, done, person) }
   make_first_choice(edit network, costs, crew.round.reviews_each, edit rng)
   var outcome = network.balance()
-  while network.refine_help() { outcome = network.balance() }
+  while network.refine_tariffs() { outcome = network.balance() }
   if outcome is :stuck(_) { panic("anyone can be excused or left short") }
   network.redraw_shortfalls(edit rng)
   (named(crew.round, network.reviews()), network.member_prices())
@@ -76,7 +76,7 @@ fn give_leeway(edit network: Network, crew: Crew, done: Workload, person: Size) 
   plenty = crew.roster.size()
   owed = (share - given).clamp(0, plenty)
   offered = (crew.limit(name) - max(share, given)).clamp(0, plenty)
-  wanted = min(lacking, plenty)
+  wanted = max(min(share, plenty) - received, 0)
 
   network.raise_numbers(person, given + owed + offered, received + wanted)
   network.offer_excuse(person, owed)

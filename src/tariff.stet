@@ -3,6 +3,9 @@
 // With exact costs, prices would have to go up once for each review that the busiest helper gives.
 // So all help costs the same at first, and then goes up in steps, which are halved until they're
 // exact. Refining a tariff never lowers a cost.
+//
+// Shortfalls have a tariff for the same reason. There, a helper is an author, and their help is the
+// reviews that they go without.
 
 // A helper has finished this much help, and may give up to `most` more.
 type Offer { finished: Int, most: Int }
@@ -17,6 +20,10 @@ pub type Tariff {
 }
 
 pub fn Tariff.new() -> Tariff { Tariff {} }
+
+// The first four reviews have their exact costs, so if nobody goes beyond those, refining moves
+// none.
+pub fn Tariff.exact_at_first() -> Tariff { Tariff { levels: [0, 2] } }
 
 pub fn Tariff.add_offer(edit self, finished: Int, most: Int) {
   @offers.push(Offer { finished, most })

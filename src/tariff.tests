@@ -17,6 +17,12 @@ test "costs are flat at first, then exact around the guess, and then in ever sma
   expect first_costs(tariff, 8) == [1, 1, 3, 4, 5, 5, 5, 5]
 }
 
+test "a tariff may have its first costs exact from the start" {
+  var tariff = Tariff.exact_at_first()
+  tariff.add_offer(0, 8)
+  expect first_costs(tariff, 8) == [1, 2, 3, 4, 4, 4, 4, 4]
+}
+
 test "the guess allows for limits, and for help that's finished" {
   tariff = tariff_for([(0, 1), (6, 10), (0, 10)])
   expect [0, 2, 3, 7, 8, 9, 10].map(needed => highest_level_below(tariff.offers, needed))

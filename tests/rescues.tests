@@ -162,3 +162,14 @@ test "a rescue copes with progress that no assignment led to" (seed: Int) {
   case.progress = untidy_progress(edit rng, case)
   _ = check(case, harm_of_best_flow)
 }
+
+// The search charges for more than four missing reviews in coarse steps at first.
+test "authors may be short by many reviews, and by different numbers" (seed: Int) {
+  var rng = random.new(seed)
+  (size, reviews_each) = (rng.between(5, 16), rng.between(6, 10))
+  var case = random_case(edit rng, size, reviews_each)
+  case.round.teams.push(rng.sample(case.round.members, rng.between(size / 2, size)))
+  case.progress = untidy_progress(edit rng, case)
+  case.progress.finished = rng.sample(case.progress.finished, rng.below(2 * size))
+  _ = check(case, harm_of_best_flow)
+}
