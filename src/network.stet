@@ -42,7 +42,7 @@ type Step { from: Size, link: Size }
 pub type Network {
   roster: read Roster,
   pub readonly circle: [Size],
-  // Those of them who may still be given a review, in the order that suits a Pool.
+  // The circle's authors who may still be given a review, in the order that suits a Pool.
   by_team: List<Size>,
   seated: List<Bool>,
   // The pairs that are chosen for good, which need no links.
@@ -426,14 +426,19 @@ fn Network.reroute(edit self) -> Depths? {
   none
 }
 
+// It stops once it has reached every deficit, since no chain needs to go deeper.
 fn Network.measure_depths(self) -> Depths {
   var depths = Depths.filled(@surplus.size, none), queue = Deque<(Size, Size)>()
+  var deficits = List<Size>()
   for node, count in @surplus {
     if count > 0 { reach(edit depths, edit queue, node, 0) }
+    if count < 0 { deficits.push(node) }
   }
 
   var unreached = @pool(@by_team)
   while queue.pop_front() is some((node, depth)) {
+    while deficits.last() is some(last) and depths[last] is not none { _ = deficits.pop() }
+    if deficits.is_empty() { break }
     for exit in @links_at[node] {
       if depths[exit.to] is none and @slack(Step { from: node, link: exit.link }) == free {
         reach(edit depths, edit queue, exit.to, depth + 1)
