@@ -53,6 +53,9 @@ such as new `earlier` reviews, draws as a new seed would. Only a round that's ju
 gets that one's answer again. In a group of a few, that soon happens by chance if `earlier` has only
 the last round, so there, pass all the rounds.
 
+In a round with few conflicts, the circle may show, however secret the seed is: of any two authors
+whom you review, one usually reviews the other. That matters if reviews are meant to be anonymous.
+
 ## repair(round, progress)
 Pass the same round, with the dropouts still among its members. `Progress` has the latest
 `assigned` reviews, all that are `finished`, and all the `dropouts` so far. The result has:
@@ -76,7 +79,9 @@ counted or stand as an extra, and the rest of these are always counted.
 
 A repair counts as many finished reviews as it can, then cancels as few others as it can, then
 repeats as little as it can, and then adds as few as it can. Given its own answer, with nothing else
-changed, it adds and cancels nothing, so it's safe to run every night.
+changed, it adds and cancels nothing, so it's safe to run every night. But once more work is
+finished, even just as it was assigned, a repair may cancel a review and ask for another, if that
+saves an extra.
 
 ## rescue(round, progress, helpers)
 Use `repair` while everyone should still give and receive exactly the same number, which usually
@@ -237,12 +242,19 @@ The proofs stop at calls that end without a panic. The rest is **only tested**:
 
 test/large.stet runs rounds of 100,000 members with three reviews each. An assignment or a repair
 takes at most about 1 to 3 seconds, depending on the machine, and the whole run peaks at about
-500 MB. A repair with tens of thousands of spare reviews, and much still unfinished, can take about
+550 MB. A repair with tens of thousands of spare reviews, and much still unfinished, can take about
 10 seconds. test/large_rescues.stet adds 10,000 dropouts, 1,000 volunteers and 50 stand-ins, and a
 rescue takes about 2 to 5 seconds. Sharing the help can make that 5 to 15 seconds, if the stand-ins
 give nearly all the reviews, or each has conflicts or past pairings with much of the class.
-test/limits.stet limits the time and memory of rounds with overlapping teams, and with mentors who
-are in thousands of them.
+
+These scripts fail if a call takes several times as long as an ordinary one:
+- test/limits.stet has overlapping teams, and mentors who are in thousands of them. It limits memory
+  too.
+- test/large_sections.stet has 50 stand-ins who cover overlapping sections of 100,000 members, which
+  takes 5 to 10 seconds.
+- test/large_shortfalls.stet has up to 1,000 members who are short by hundreds, and
+  test/large_neighbors.stet up to 4,000 who may only review their neighbors. Each call takes a
+  second or two.
 
 A large round is much slower if many large teams overlap so that hardly any pair is allowed. With
 100,000 members divided into thirds in 15 unrelated ways, a call takes about half a minute, and with
