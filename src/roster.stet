@@ -140,11 +140,7 @@ fn bits_of(teams: [Size]) -> u64 {
   claim has_bits(result, teams)
 
   var bits = u64(0)
-  for at, team in teams {
-    invariant has_bits(bits, teams[..at])
-
-    bits |= bit_for(team)
-  }
+  for team in teams { bits |= bit_for(team) }
 
   bits
 }

@@ -46,7 +46,7 @@ pub fn propose(round: Round, roster: Roster, costs: CostTable) -> Proposal {
   }
 }
 
-// The same for a rescue, where `done` counts the finished reviews.
+// The same for a rescue. `round` is as the caller gave it, and `done` counts the finished reviews.
 pub fn propose_rescue(
   round: Round,
   crew: Crew,
