@@ -176,13 +176,12 @@ pub fn Network.leave_out_served_authors(edit self) {
 }
 
 // A Pool passes over teammates quickly, but over forbidden or linked authors one at a time, in
-// every sweep. So where those are at least three quarters of the rest, this links the few that are
-// left.
+// every sweep. So where those are at least two thirds of the rest, this links the remainder.
 pub fn Network.link_scarce_choices(edit self) {
   outsiders = @roster.count_outsiders(@by_team)
   reviewers = @circle.filter(member => {
     passed_over = @roster.forbidden_count(member) + @links_at[@reviewer_node(member)].size
-    4 * passed_over >= 3 * outsiders[member]
+    3 * passed_over >= 2 * outsiders[member]
   })
 
   if reviewers.is_empty() { return }
