@@ -84,6 +84,18 @@ test "no members or no reviews make an empty assignment" {
   expect assign(Round { members: names(each("a", "ab")), reviews_each: 0 }) == []
 }
 
+test "a name twice in a team, an empty team and a pair of one member aren't refused" {
+  round = Round {
+    members: names("abcd"),
+    reviews_each: 2,
+    teams: [names("aab"), []],
+    forbidden: [("c", "c")],
+    seed: each(0..20),
+  }
+
+  expect assign(round) == reviews("ac ad bc bd ca cb da db")
+}
+
 test "failures explain themselves" {
   expect "{Shortage { members: names("ab"), needed: 2, available: 1 }}"
     == "a, b must give 2 reviews, but can give at most 1"
@@ -265,4 +277,69 @@ test "a repair that's given its own answer asks for nothing more" {
   repaired = repair(Round { ..four, seed: each(0..20) }, after(done, done, "d"))
   expect repaired.counted.size == 3 and repaired.extra.size == 4
   expect repaired.added.is_empty() and repaired.canceled.is_empty()
+}
+
+test "a finished review between two dropouts is extra" {
+  round = Round { members: names("abcde"), reviews_each: 1, seed: each(0..20) }
+  expect repair(round, after("ab bc cd de ea", "de", "de")) == Repair {
+    counted: reviews("ab bc ca"),
+    extra: reviews("de"),
+    added: reviews("ca"),
+    canceled: reviews("cd ea"),
+  }
+}
+
+test "if there are too few members for the number, a shortage names the first who stays" {
+  round = Round { members: names("abc"), reviews_each: 3, seed: each(0..20) }
+  expect repair(round, after("", "", "a")) fails Shortage {
+    members: ["b"],
+    needed: 3,
+    available: 1,
+  }
+}
+
+test "finishing a review as it was assigned can make a repair cancel another, to save an extra" {
+  round = Round { members: names("abcdef"), reviews_each: 2, seed: each(0..20) }
+  done = "ad ae ba bf ca cb db dc eb ec fc"
+  before = repair(round, after("{done} bd de", done, "f"))
+  expect before.added.is_empty() and before.canceled.is_empty()
+  expect before.extra == reviews("bf db fc")
+
+  later = repair(round, after("{done} bd de", "{done} de", "f"))
+  expect later.canceled == reviews("bd")
+  expect (later.added, later.extra) == (reviews("ed"), reviews("dc eb"))
+    or (later.added, later.extra) == (reviews("cd"), reviews("cb dc"))
+}
+
+test "a repair cancels a volunteer's help, and refuses a stand-in's" {
+  round = Round { members: names("abcde"), reviews_each: 1, seed: each(0..20) }
+  done = "ab bc cd de"
+  expect repair(round, after("{done} ca", done, "e")) == Repair {
+    counted: reviews("ab bc cd da"),
+    extra: reviews("de"),
+    added: reviews("da"),
+    canceled: reviews("ca"),
+  }
+
+  expect repair(round, after("{done} ta", done, "e")) fails :unknown_member("t")
+}
+
+// Callers may have stored a seed, so this pins which of the best answers it picks.
+test "a seed picks the assignment and the repair that it always has" {
+  round = Round {
+    members: ["Ada", "Ben", "Cho", "Dev", "Eva", "Fay"],
+    reviews_each: 2,
+    teams: [["Ada", "Ben"], ["Cho", "Dev"]],
+    forbidden: [("Eva", "Fay")],
+  }
+
+  assigned = assign(round)
+  expect initials(assigned) == "AC AD BD BE CA CF DE DF EB EC FA FB"
+  repaired = repair(round, Progress { assigned, finished: assigned[..2], dropouts: ["Fay"] })
+  expect repaired.extra.is_empty()
+  expect initials(repaired.added) == "CB DA" and initials(repaired.canceled) == "CF DF FA FB"
+}
+
+fn initials(listed: [Review]) -> Text {
+  listed.map(review => "{review.reviewer[..1]}{review.author[..1]}").join(" ")
 }

@@ -101,6 +101,18 @@ test "a review that a repair made extra counts toward its reviewer's limit" {
     == answer("ad bc ca db", canceled: "ab")
 }
 
+test "a rescue takes in a latecomer and a new conflict" {
+  round = Round {
+    members: names("abcd"),
+    reviews_each: 1,
+    forbidden: [("a", "c")],
+    seed: each(0..20),
+  }
+
+  expect rescue(round, after("ab bc ca", "", ""))
+    == answer("ab bc cd da", added: "cd da", canceled: "ca")
+}
+
 test "a mistake about a helper is refused by name" {
   round = five(each(0..20))
   expect rescue(round, late, volunteers("cc")) fails HelperError.duplicate_helper("c")
