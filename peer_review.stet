@@ -106,7 +106,7 @@ pub fn repair(round: Round, progress: Progress) -> Repair fails Shortage | Input
 
   // Nobody reviews themselves, a teammate, a forbidden partner or anyone twice, even as an extra.
   claim if succeeds {
-    rules.has_no_repeats(result.all()) and every review in result.all() { round.permits(review) }
+    rules.has_no_duplicates(result.all()) and every review in result.all() { round.permits(review) }
   }
 
   // Nobody's work is called off or set aside while the assignment is still good.

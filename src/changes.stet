@@ -2,7 +2,7 @@
 
 import ./counting { distinct, same_size }
 import ./progress { Progress }
-import ./round { Review, Round, has_no_repeats }
+import ./round { Review, Round, has_no_duplicates }
 
 pub data Repair {
   // The new assignment, including finished reviews. Everyone who stays has their exact numbers.
@@ -20,7 +20,7 @@ pub data Repair {
 pub fn Repair.all(self) -> List<Review> { @counted + @extra }
 
 pub fn compare(progress: Progress, take counted: List<Review>) -> Repair {
-  proved require has_no_repeats(counted)
+  proved require has_no_duplicates(counted)
   claim result.counted == old counted and result.follows(progress)
 
   assigned = Set.of(progress.assigned)
@@ -35,8 +35,8 @@ pub fn compare(progress: Progress, take counted: List<Review>) -> Repair {
 }
 
 fn select(reviews: [Review], is_wanted: pure fn(Review) -> Bool) -> List<Review> {
-  proved require has_no_repeats(reviews)
-  claim has_no_repeats(result)
+  proved require has_no_duplicates(reviews)
+  claim has_no_duplicates(result)
   claim every review: Review {
     result.has(review) == (reviews.has(review) and is_wanted(review))
   }
@@ -47,9 +47,9 @@ fn select(reviews: [Review], is_wanted: pure fn(Review) -> Bool) -> List<Review>
 // Whether the other three lists say just how the counted reviews differ from the progress,
 // and say each thing once.
 pub spec fn Repair.follows(self, progress: Progress) -> Bool {
-  has_no_repeats(@extra)
-    and has_no_repeats(@added)
-    and has_no_repeats(@canceled)
+  has_no_duplicates(@extra)
+    and has_no_duplicates(@added)
+    and has_no_duplicates(@canceled)
     and @has_differences_from(progress)
 }
 
@@ -147,7 +147,7 @@ pub spec fn Repair.leads_to(self, progress: Progress, later: Progress) -> Bool {
 }
 
 proof fn Repair.loses_what_it_reports(self, round: Round, progress: Progress) {
-  require @follows(progress), has_no_repeats(@counted)
+  require @follows(progress), has_no_duplicates(@counted)
   claim @loss(round, progress) == progress.loss(round, @counted)
 
   same_size(

@@ -5,7 +5,7 @@ import ./crew { Crew }
 import ./helpers { Helpers }
 import ./progress { Progress, involves }
 import ./roster { Roster }
-import ./round { Review, Round, has_no_repeats }
+import ./round { Review, Round, has_no_duplicates }
 import ./situation { Situation }
 import ./workload { Workload }
 
@@ -46,18 +46,18 @@ pub fn rescues(crew: Crew, progress: Progress, reviews: [Review], load: Workload
     and progress.finished.all(review => kept.has(review))
     and reviews.all(
       review => finished.has(review)
-        or (not involves(review, dropouts) and has_room(crew, load, review))
+        or (not involves(review, dropouts) and may_ask(crew, load, review))
     )
 }
 
-fn has_room(crew: Crew, load: Workload, review: Review) -> Bool {
+fn may_ask(crew: Crew, load: Workload, review: Review) -> Bool {
   crew.permits(review)
     and load.given(review.reviewer) <= crew.limit(review.reviewer)
     and load.received(review.author) <= crew.round.reviews_each
 }
 
 fn are_distinct(reviews: [Review]) -> Bool {
-  claim result == has_no_repeats(reviews)
+  claim result == has_no_duplicates(reviews)
 
   var seen = Set<Review>()
   for at, review in reviews {

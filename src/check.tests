@@ -65,7 +65,7 @@ test "a rescue with a conflict, a stranger or a review of a stand-in is caught" 
   expect not passes_as_rescue(each("ad", "ta", "aa", "xb", "bt"))
 }
 
-test "a rescue that loses a finished review, repeats one or involves a dropout is caught" {
+test "a rescue that loses a finished review, lists one twice or involves a dropout is caught" {
   expect not passes_as_rescue(each("", "ab ab"), Progress { finished: reviews("ab") })
   expect not passes_as_rescue("tb", Progress { dropouts: [each("t", "b")] })
 }

@@ -1,10 +1,10 @@
 // Facts about counting reviews, which several proofs share.
 
-import ./round { Review, has_no_repeats }
+import ./round { Review, has_no_duplicates }
 
 // The same reviews, with each listed once.
 pub spec fn distinct(reviews: [Review]) -> [Review] {
-  claim has_no_repeats(result)
+  claim has_no_duplicates(result)
   claim every review: Review { result.has(review) == reviews.has(review) }
 
   last = reviews.last() else return []
@@ -13,7 +13,7 @@ pub spec fn distinct(reviews: [Review]) -> [Review] {
 }
 
 pub proof fn count_within(part: [Review], whole: [Review], is_counted: fn(Review) -> Bool) {
-  require has_no_repeats(part),
+  require has_no_duplicates(part),
     every review in part {
       if is_counted(review) { whole.has(review) }
     }
@@ -24,7 +24,7 @@ pub proof fn count_within(part: [Review], whole: [Review], is_counted: fn(Review
 }
 
 pub proof fn count_in_any_order(one: [Review], other: [Review], is_counted: fn(Review) -> Bool) {
-  require has_no_repeats(one), has_no_repeats(other)
+  require has_no_duplicates(one), has_no_duplicates(other)
   require every review: Review { one.has(review) == other.has(review) }
   claim one.count(is_counted) == other.count(is_counted)
 
@@ -39,7 +39,7 @@ pub proof fn sum_by_key<K: Exact + Equal>(
   keys: [K],
   weight: fn(K) -> Int,
 ) {
-  require has_no_repeats(keys)
+  require has_no_duplicates(keys)
   claim reviews.sum(review => if keys.has(key(review)) { weight(key(review)) } else { 0 })
     == keys.sum(each => weight(each) * reviews.count(review => key(review) == each))
 
@@ -67,7 +67,7 @@ pub proof fn sum_of_even(
   weight: fn(Text) -> Int,
   times: Int,
 ) {
-  require has_no_repeats(names), every review in reviews { names.has(key(review)) }
+  require has_no_duplicates(names), every review in reviews { names.has(key(review)) }
   require every name in names {
     weight(name) == 0 or reviews.count(review => key(review) == name) == times
   }
@@ -79,7 +79,7 @@ pub proof fn sum_of_even(
 
 // The reviews that two lists share have the same sum in each.
 pub proof fn sum_shared(one: [Review], other: [Review], weight: fn(Review) -> Int) {
-  require has_no_repeats(one), has_no_repeats(other)
+  require has_no_duplicates(one), has_no_duplicates(other)
   claim one.filter(review => other.has(review)).sum(weight)
     == other.filter(review => one.has(review)).sum(weight)
 
@@ -105,7 +105,7 @@ pub proof fn count_changes_by(
 }
 
 pub proof fn same_size<T: Exact + Equal>(one: [T], other: [T]) {
-  require has_no_repeats(one), has_no_repeats(other)
+  require has_no_duplicates(one), has_no_duplicates(other)
   require (every item in one { other.has(item) }), every item in other { one.has(item) }
   claim one.size == other.size
 
@@ -128,7 +128,7 @@ pub spec fn without(reviews: [Review], others: [Review]) -> [Review] {
 }
 
 pub proof fn sum_differs(ours: [Review], other: [Review], weight: fn(Review) -> Int) {
-  require has_no_repeats(ours), has_no_repeats(other)
+  require has_no_duplicates(ours), has_no_duplicates(other)
   claim other.sum(weight) - ours.sum(weight)
     == without(other, ours).sum(weight) - without(ours, other).sum(weight)
 
@@ -145,7 +145,7 @@ pub proof fn sum_differs_by_key(
   weight: fn(Text) -> Int,
   more: fn(Text) -> Int,
 ) {
-  require has_no_repeats(names),
+  require has_no_duplicates(names),
     (every review in ours { names.has(key(review)) }),
     every review in other { names.has(key(review)) }
   require every name in names {

@@ -5,7 +5,7 @@
 import ./helpers { HelperError, Helpers, StandIn }
 import ./progress as under_way { Progress }
 import ./roster { Roster }
-import ./round { InputError, Review, Round, has_no_repeats }
+import ./round { InputError, Review, Round, has_no_duplicates }
 
 pub type Crew {
   // The caller's round, with the stand-ins added after its members.
@@ -72,7 +72,7 @@ fn require_right_names(round: Round, roster: Roster, helpers: Helpers)
 }
 
 fn index_offers(offers: [(Text, Size)]) -> Map<Text, Size> fails HelperError {
-  claim succeeds == has_no_repeats(offers.map(offer => offer.0))
+  claim succeeds == has_no_duplicates(offers.map(offer => offer.0))
   claim if succeeds { is_offer_index(result, offers) }
 
   var index = Map<Text, Size>()
@@ -117,7 +117,7 @@ pub spec fn Crew.describes(self, round: Round, helpers: Helpers) -> Bool {
 // Whether it's the same round with the stand-ins as members, apart from reviews of them.
 pub spec fn widens(widened: Round, round: Round, helpers: Helpers) -> Bool {
   widened.members == helpers.everyone(round)
-    and has_no_repeats(widened.members)
+    and has_no_duplicates(widened.members)
     and widened.earlier == round.earlier
     and widened.reviews_each == round.reviews_each
     and has_same_conflicts(widened, round, helpers)
@@ -138,5 +138,5 @@ spec fn is_offer_index(index: Map<Text, Size>, offers: [(Text, Size)]) -> Bool {
 
 proof fn stand_ins_differ(round: Round, helpers: Helpers) {
   require helpers.fit(round)
-  claim has_no_repeats(helpers.stand_ins.map(stand_in => stand_in.name))
+  claim has_no_duplicates(helpers.stand_ins.map(stand_in => stand_in.name))
 }

@@ -1,7 +1,7 @@
 // Who has offered to help in a rescue. As in round.stet, the rules here are never run.
 
 import ./progress { Progress }
-import ./round { Review, Round, has_no_repeats }
+import ./round { Review, Round, has_no_duplicates }
 
 // A member who'll give up to this many reviews beyond the requested number.
 pub data Volunteer { name: Text, additional: Size }
@@ -37,7 +37,7 @@ HelperError is Shown {
 // Whether each helper is listed once, and the volunteers and those on a stand-in's list are members
 // while the stand-ins aren't.
 pub spec fn Helpers.fit(self, round: Round) -> Bool {
-  has_no_repeats(@offers().map(offer => offer.0)) and @are_named_rightly(round)
+  has_no_duplicates(@offers().map(offer => offer.0)) and @are_named_rightly(round)
 }
 
 pub spec fn Helpers.are_named_rightly(self, round: Round) -> Bool {

@@ -159,8 +159,8 @@ pub fn Network.offer_shortfall(edit self, author: Size, most: Int, first: Cost) 
 pub fn Network.choose_shift(edit self, shift: Size) {
   for seat, reviewer in @circle {
     pair = Pair { reviewer, author: @circle[(seat + shift) % @circle.size] }
-    has_room = @surplus[@reviewer_node(reviewer)] > 0 and @surplus[@author_node(pair.author)] < 0
-    if has_room and @roster.allows(reviewer, pair.author) and not @listed.has(pair) {
+    is_wanted = @surplus[@reviewer_node(reviewer)] > 0 and @surplus[@author_node(pair.author)] < 0
+    if is_wanted and @roster.allows(reviewer, pair.author) and not @listed.has(pair) {
       @choose(@add_review(pair, free), 1)
     }
   }

@@ -14,7 +14,7 @@ import ./counting {
 }
 import ./progress { Progress }
 import ./roster { Pair, Roster }
-import ./round { Review, Round, has_no_repeats }
+import ./round { Review, Round, has_no_duplicates }
 import ./row { Row }
 
 // By the numbers of the members. A dropout has no fixed numbers, so their prices have to be zero.

@@ -9,7 +9,7 @@ pub proof fn justified_is_best(
   prices: Prices,
   reviews: [Review],
 ) {
-  require has_no_repeats(round.members), progress.is_completed_by(round, reviews)
+  require has_no_duplicates(round.members), progress.is_completed_by(round, reviews)
   require prices.justify(round, progress, reviews)
   claim progress.is_best_served_by(round, reviews)
 
@@ -87,7 +87,7 @@ pub spec fn Market.slack_of(self, review: Review) -> (Int, Int, Int, Int, Int) {
 }
 
 spec fn Market.compares(self, ours: [Review], other: [Review]) -> Bool {
-  has_no_repeats(@round.members)
+  has_no_duplicates(@round.members)
     and @progress.is_completed_by(@round, ours)
     and @progress.is_completed_by(@round, other)
     and @prices.justify(@round, @progress, ours)
@@ -176,7 +176,7 @@ spec fn Market.total_price(self, prices: [Cost], aim: Aim) -> Int {
 }
 
 proof fn Market.slack_adds_prices(self, aim: Aim, reviews: [Review]) {
-  require has_no_repeats(@round.members), @progress.is_completed_by(@round, reviews)
+  require has_no_duplicates(@round.members), @progress.is_completed_by(@round, reviews)
   require @prices.are_for(@round, @progress)
   claim @total_slack(aim, reviews)
     == @total_cost(aim, reviews)
@@ -274,7 +274,7 @@ proof fn Market.repeats_cost_is_loss(self, reviews: [Review]) {
 // Each review has two ends, and those who stay have the same number of ends in every assignment. So
 // the reviews that are added are whatever the others leave over.
 proof fn Market.additions_follow_costs(self, reviews: [Review]) {
-  require has_no_repeats(@round.members), @progress.is_completed_by(@round, reviews)
+  require has_no_duplicates(@round.members), @progress.is_completed_by(@round, reviews)
   claim 2 * @progress.additions(reviews)
     == 2 * @round.members.sum(name => @stays(name) * @round.reviews_each)
       - 2 * distinct(@progress.finished).count(review => @progress.is_settled(@round, review))

@@ -2,7 +2,7 @@
 
 import ./counting { count_in_any_order, distinct }
 import ./roster { Roster }
-import ./round { InputError, Review, Round, has_no_repeats }
+import ./round { InputError, Review, Round, has_no_duplicates }
 
 // A review or a name that's listed twice counts once.
 pub data Progress {
@@ -45,8 +45,8 @@ pub fn Progress.spare_reviews(self, round: Round) -> Set<Review> {
   var given = Map<Text, Int>(), received = Map<Text, Int>()
   for at, review in finished {
     invariant every name: Text {
-      (given.get(name) else 0) == @given(finished[..at], name)
-        and (received.get(name) else 0) == @received(finished[..at], name)
+      (given.get(name) else 0) == @given_among_staying(finished[..at], name)
+        and (received.get(name) else 0) == @received_among_staying(finished[..at], name)
     }
 
     if not involves(review, dropouts) {
@@ -86,8 +86,8 @@ pub spec fn Progress.is_spare(self, round: Round, review: Review) -> Bool {
   finished = distinct(@finished)
   @finished.has(review)
     and not @involves_dropout(review)
-    and (@given(finished, review.reviewer) > round.reviews_each
-      or @received(finished, review.author) > round.reviews_each)
+    and (@given_among_staying(finished, review.reviewer) > round.reviews_each
+      or @received_among_staying(finished, review.author) > round.reviews_each)
 }
 
 // Whether it's any other finished review between members who stay. Every repair has to count those.
@@ -96,11 +96,11 @@ pub spec fn Progress.is_settled(self, round: Round, review: Review) -> Bool {
 }
 
 // How many of these reviews a member gives, leaving out those by or of dropouts.
-spec fn Progress.given(self, reviews: [Review], name: Text) -> Int {
+spec fn Progress.given_among_staying(self, reviews: [Review], name: Text) -> Int {
   reviews.count(review => review.reviewer == name and not @involves_dropout(review))
 }
 
-spec fn Progress.received(self, reviews: [Review], name: Text) -> Int {
+spec fn Progress.received_among_staying(self, reviews: [Review], name: Text) -> Int {
   reviews.count(review => review.author == name and not @involves_dropout(review))
 }
 
@@ -111,7 +111,7 @@ pub spec fn Progress.involves_dropout(self, review: Review) -> Bool {
 // Whether these reviews break no rule about who reviews whom, and have all that are settled.
 // A review by or of a dropout may be among them only if it's finished.
 pub spec fn Progress.is_respected_by(self, round: Round, reviews: [Review]) -> Bool {
-  has_no_repeats(reviews)
+  has_no_duplicates(reviews)
     and (every review in reviews { round.permits(review) })
     and (every review in reviews {
       if @involves_dropout(review) { @finished.has(review) }
@@ -127,9 +127,9 @@ pub spec fn Progress.is_completed_by(self, round: Round, reviews: [Review]) -> B
     and every name in round.members { @dropouts.has(name) or round.is_even_for(name, reviews) }
 }
 
-// Whether they could be a try at completing the round, which may fall short. Nobody who stays
+// Whether they're an attempt at completing the round, which may fall short. Nobody who stays
 // receives too many, and each review of a dropout is made up for by one that a dropout gave.
-pub spec fn Progress.has_room_for(self, round: Round, reviews: [Review]) -> Bool {
+pub spec fn Progress.is_attempted_by(self, round: Round, reviews: [Review]) -> Bool {
   @is_respected_by(round, reviews)
     and (every name in round.members {
       @dropouts.has(name) or reviews.count(review => review.author == name) <= round.reviews_each
@@ -187,10 +187,10 @@ pub proof fn Progress.completes_alike(self, other: Progress, round: Round, revie
   claim @is_completed_by(round, reviews) == other.is_completed_by(round, reviews)
 }
 
-// The settled reviews are always a try, so a limit on tries says something.
-pub proof fn has_room_for_finished(round: Round, progress: Progress) {
+// The settled reviews are always an attempt, so a limit on attempts says something.
+pub proof fn settled_is_attempt(round: Round, progress: Progress) {
   require progress.fits(round)
-  claim progress.has_room_for(round, progress.settled(round))
+  claim progress.is_attempted_by(round, progress.settled(round))
 }
 
 pub spec fn Progress.settled(self, round: Round) -> [Review] {
@@ -198,11 +198,13 @@ pub spec fn Progress.settled(self, round: Round) -> [Review] {
 }
 
 proof fn finished_in_any_order(progress: Progress, finished: [Review]) {
-  require has_no_repeats(finished)
+  require has_no_duplicates(finished)
   require every review: Review { finished.has(review) == progress.finished.has(review) }
   claim every name: Text {
-    progress.given(finished, name) == progress.given(distinct(progress.finished), name)
-      and progress.received(finished, name) == progress.received(distinct(progress.finished), name)
+    progress.given_among_staying(finished, name)
+        == progress.given_among_staying(distinct(progress.finished), name)
+      and progress.received_among_staying(finished, name)
+        == progress.received_among_staying(distinct(progress.finished), name)
   } by {
     other = distinct(progress.finished)
     count_in_any_order(

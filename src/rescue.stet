@@ -5,7 +5,7 @@ import ./crew { Crew }
 import ./helpers { Helpers }
 import ./progress { Progress }
 import ./roster { Roster }
-import ./round { Review, Round, has_no_repeats }
+import ./round { Review, Round, has_no_duplicates }
 import ./situation { Situation }
 import ./workload { Workload }
 
@@ -29,7 +29,7 @@ pub data Rescue {
 }
 
 pub fn report(crew: Crew, progress: Progress, reviews: [Review], load: Workload) -> Rescue {
-  proved require has_no_repeats(reviews) and load.counts(reviews)
+  proved require has_no_duplicates(reviews) and load.counts(reviews)
   claim result.reviews == reviews and result.follows(progress)
   claim every round: Round, helpers: Helpers {
     if crew.describes(round, helpers) {
@@ -80,7 +80,7 @@ fn counts(names: [Text], amount: pure fn(Text) -> Int) -> List<Count> {
 // Whether `added` and `canceled` say just how the reviews differ from the progress, and say it
 // once.
 pub spec fn Rescue.follows(self, progress: Progress) -> Bool {
-  has_no_repeats(@added) and has_no_repeats(@canceled) and every review: Review {
+  has_no_duplicates(@added) and has_no_duplicates(@canceled) and every review: Review {
     is_kept = @reviews.has(review)
     was_assigned = progress.assigned.has(review)
     is_finished = progress.finished.has(review)

@@ -14,7 +14,7 @@ import ./helpers { Helpers }
 import ./prices { Aim, Market, Prices }
 import ./progress { Progress }
 import ./roster { Pair }
-import ./round { Review, Round, has_no_repeats }
+import ./round { Review, Round, has_no_duplicates }
 import ./situation { Situation }
 import ./workload { Workload, given, received }
 

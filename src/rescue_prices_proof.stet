@@ -45,9 +45,11 @@ pub proof fn justified_is_fair(
   }
 }
 
+// Our rescue, set against another.
 spec data Contest { situation: Situation, market: Market, ours: [Review], other: [Review] }
 
-spec fn Contest.is_fair(self) -> Bool {
+// Whether both keep the rules, and the prices justify ours.
+spec fn Contest.is_valid(self) -> Bool {
   @situation.has_no_mistake()
     and widens(@market.round, @situation.round, @situation.helpers)
     and @market.progress == @situation.progress
@@ -77,7 +79,7 @@ spec fn parts(amount: fn(Aim) -> Int) -> (Int, Int, Int, Int, Int) {
 }
 
 proof fn Contest.is_won(self) {
-  require @is_fair()
+  require @is_valid()
   claim @situation.is_as_good(@ours, @other)
 
   each = @situation.round.reviews_each
@@ -107,7 +109,7 @@ proof fn Contest.is_won(self) {
 
 // Where the two differ, it's in reviews that could be asked for, and that agree with their slack.
 proof fn Contest.differences_have_signs(self) {
-  require @is_fair()
+  require @is_valid()
   claim every review in without(@ours, @other) {
     could_be_asked(@market.round, @market.progress, review)
       and @market.slack_of(review) <= (0, 0, 0, 0, 0)
@@ -138,7 +140,7 @@ proof fn Contest.has_sign(self, review: Review) {
 }
 
 proof fn Contest.asks_fairly(self, review: Review) {
-  require @is_fair(), @ours.has(review)
+  require @is_valid(), @ours.has(review)
   claim if not @market.progress.assigned.has(review) and not @market.progress.finished.has(review) {
     @situation.is_fair_to_ask(review, @ours)
   } by {
@@ -153,7 +155,7 @@ proof fn Contest.asks_fairly(self, review: Review) {
 }
 
 proof fn Contest.is_at_most_one_ahead(self, review: Review, name: Text) {
-  require @is_fair(), @ours.has(review)
+  require @is_valid(), @ours.has(review)
   require not @market.progress.assigned.has(review), not @market.progress.finished.has(review)
   require @situation.has_room(@ours, name), @situation.could_review(@ours, name, review.author)
   claim @situation.help_by(@ours, review.reviewer) <= @situation.help_by(@ours, name) + 1
@@ -170,13 +172,13 @@ proof fn Contest.is_at_most_one_ahead(self, review: Review, name: Text) {
 }
 
 proof fn Contest.reviewer_price_suits(self, name: Text) {
-  require @is_fair(), @names().has(name), not @market.progress.dropouts.has(name)
+  require @is_valid(), @names().has(name), not @market.progress.dropouts.has(name)
   claim is_reviewer_price(@situation, @ours, name, parts(aim => @as_reviewer(aim, name)))
 }
 
 // What's known of someone's prices, if the other rescue gives them other numbers.
 proof fn Contest.prices_suit(self, name: Text) {
-  require @is_fair(), @names().has(name)
+  require @is_valid(), @names().has(name)
 
   spec each = @situation.round.reviews_each
   spec share = @situation.helpers.share(@situation.round, name)
@@ -234,7 +236,7 @@ proof fn Contest.more_splits(
 
 // Adding up prices review by review is the same as adding them up person by person.
 proof fn Contest.prices_add_up(self, as_reviewer: fn(Text) -> Int, as_author: fn(Text) -> Int) {
-  require @is_fair()
+  require @is_valid()
   claim @more(review => as_author(review.author) - as_reviewer(review.reviewer))
     == @names().sum(name => as_author(name) * @more_received(name))
       - @names().sum(name => as_reviewer(name) * @more_given(name))
@@ -244,7 +246,7 @@ proof fn Contest.prices_add_up(self, as_reviewer: fn(Text) -> Int, as_author: fn
 }
 
 proof fn Contest.authors_add_up(self, price: fn(Text) -> Int) {
-  require @is_fair()
+  require @is_valid()
   claim @more(review => price(review.author))
     == @names().sum(name => price(name) * @more_received(name))
 
@@ -260,7 +262,7 @@ proof fn Contest.authors_add_up(self, price: fn(Text) -> Int) {
 }
 
 proof fn Contest.reviewers_add_up(self, price: fn(Text) -> Int) {
-  require @is_fair()
+  require @is_valid()
   claim @more(review => price(review.reviewer))
     == @names().sum(name => price(name) * @more_given(name))
 
@@ -282,7 +284,7 @@ spec fn Contest.mark(self, price: Int, level: Int) -> Int {
 
 // The marks are prices too, for a rescue whose only aim is to fill this level and those below it.
 proof fn Contest.misses_no_more(self, level: Int) {
-  require @is_fair(), 0 <= level <= @situation.round.reviews_each
+  require @is_valid(), 0 <= level <= @situation.round.reviews_each
   claim @situation.missing(@ours, level) <= @situation.missing(@other, level)
 
   @prices_add_up(
@@ -314,7 +316,7 @@ proof fn Contest.misses_no_more(self, level: Int) {
 }
 
 proof fn Contest.marks_have_signs(self, level: Int) {
-  require @is_fair()
+  require @is_valid()
   claim @more(
     review => @mark(@as_author(:lost, review.author), level)
       - @mark(@as_reviewer(:lost, review.reviewer), level)
@@ -429,7 +431,7 @@ spec fn Contest.reviewer_slack(self, aim: Aim, name: Text) -> Int {
 }
 
 proof fn Contest.author_gains_nothing(self, name: Text) {
-  require @is_fair(), @names().has(name)
+  require @is_valid(), @names().has(name)
   claim parts(aim => @author_slack(aim, name)) >= (0, 0, 0, 0, 0)
 
   @prices_suit(name)
@@ -446,7 +448,7 @@ proof fn Contest.author_gains_nothing(self, name: Text) {
 }
 
 proof fn Contest.reviewer_gains_nothing(self, name: Text) {
-  require @is_fair(), @names().has(name)
+  require @is_valid(), @names().has(name)
   claim parts(aim => @reviewer_slack(aim, name)) >= (0, 0, 0, 0, 0)
 
   @prices_suit(name)
@@ -483,7 +485,7 @@ spec fn Contest.more_cost(self, aim: Aim) -> Int {
 }
 
 proof fn Contest.cost_differs_by_slack(self, aim: Aim) {
-  require @is_fair()
+  require @is_valid()
   claim @more_cost(aim)
     == @more(review => @market.slack(aim, review))
       + @names().sum(name => @author_slack(aim, name))
@@ -510,7 +512,7 @@ proof fn Contest.cost_differs_by_slack(self, aim: Aim) {
 }
 
 proof fn Contest.costs_no_more(self) {
-  require @is_fair()
+  require @is_valid()
   claim parts(aim => @more_cost(aim)) >= (0, 0, 0, 0, 0)
 
   @differences_have_signs()
@@ -569,7 +571,7 @@ proof fn first_gains_add_up<T: Exact>(
 }
 
 proof fn Contest.flat_reviews_gain_nothing(self) {
-  require @is_fair()
+  require @is_valid()
   claim (
     @more(review => @market.slack(:lost, review)),
     @more(review => @market.slack(:canceled, review)),
@@ -592,7 +594,7 @@ proof fn Contest.flat_reviews_gain_nothing(self) {
 }
 
 proof fn Contest.flat_author_gains_nothing(self, name: Text) {
-  require @is_fair(), @names().has(name)
+  require @is_valid(), @names().has(name)
   claim (@author_slack(:lost, name), @author_slack(:canceled, name), @flat_author_slack(name))
     >= (0, 0, 0)
 
@@ -600,7 +602,7 @@ proof fn Contest.flat_author_gains_nothing(self, name: Text) {
 }
 
 proof fn Contest.flat_reviewer_gains_nothing(self, name: Text) {
-  require @is_fair(), @names().has(name)
+  require @is_valid(), @names().has(name)
   claim (@reviewer_slack(:lost, name), @reviewer_slack(:canceled, name), @flat_reviewer_slack(name))
     >= (0, 0, 0)
 
@@ -608,7 +610,7 @@ proof fn Contest.flat_reviewer_gains_nothing(self, name: Text) {
 }
 
 proof fn Contest.help_differs_by_flat_slack(self) {
-  require @is_fair()
+  require @is_valid()
   claim @situation.help(@other) - @situation.help(@ours)
     == @more(review => @flat_slack(review))
       + @names().sum(name => @flat_author_slack(name))
@@ -643,7 +645,7 @@ proof fn Contest.help_differs_by_flat_slack(self) {
 }
 
 proof fn Contest.helps_no_more(self) {
-  require @is_fair()
+  require @is_valid()
   claim (@more_cost(:lost), @more_cost(:canceled), @situation.help(@other) - @situation.help(@ours))
     >= (0, 0, 0)
 
@@ -680,7 +682,7 @@ proof fn Contest.helps_no_more(self) {
 }
 
 proof fn Contest.loses_no_more(self) {
-  require @is_fair(), @names().sum(name => @more_weight(name, @situation.round.reviews_each)) == 0
+  require @is_valid(), @names().sum(name => @more_weight(name, @situation.round.reviews_each)) == 0
   claim @situation.loss(@ours) <= @situation.loss(@other)
 
   @costs_no_more()
@@ -692,7 +694,7 @@ proof fn Contest.loses_no_more(self) {
 }
 
 proof fn Contest.more_lost(self) {
-  require @is_fair()
+  require @is_valid()
   claim @more_cost(:lost) == @names().sum(name => @more_weight(name, @situation.round.reviews_each))
 
   @differences_have_signs()
@@ -700,7 +702,7 @@ proof fn Contest.more_lost(self) {
 }
 
 proof fn Contest.more_canceled(self) {
-  require @is_fair()
+  require @is_valid()
   claim @more_cost(:canceled)
     == @situation.progress.cancellations(@other) - @situation.progress.cancellations(@ours)
 
@@ -710,7 +712,7 @@ proof fn Contest.more_canceled(self) {
 }
 
 proof fn Contest.more_help(self) {
-  require @is_fair()
+  require @is_valid()
   claim 2 * @more_cost(:help)
     == @situation.help(@other)
       - @situation.help(@ours)
@@ -738,7 +740,7 @@ proof fn charges_add_up(names: [Text], help: fn(Text) -> Int) {
 }
 
 proof fn Contest.more_repeats(self) {
-  require @is_fair()
+  require @is_valid()
   claim @more_cost(:repeats) == @situation.round.repeats(@other) - @situation.round.repeats(@ours)
 
   @cost_is_loss(@ours)
@@ -747,7 +749,7 @@ proof fn Contest.more_repeats(self) {
 }
 
 proof fn Contest.cost_is_loss(self, reviews: [Review]) {
-  require @is_fair(), @situation.allows(reviews)
+  require @is_valid(), @situation.allows(reviews)
   claim @situation.progress.cancellations(reviews)
     == @situation.progress.cancellations([]) + @market.total_cost(:canceled, reviews)
   claim @situation.round.repeats(reviews)

@@ -2,7 +2,7 @@
 
 import random { Rng }
 import ./forbidden { Forbidden, bit_for }
-import ./round { InputError, Review, Round, has_no_repeats }
+import ./round { InputError, Review, Round, has_no_duplicates }
 
 // A review, by the numbers of its members.
 pub data Pair { reviewer: Size, author: Size }
@@ -150,7 +150,7 @@ spec fn has_bits(bits: u64, teams: [Size]) -> Bool {
 }
 
 fn number_members(members: [Text]) -> Map<Text, Size> fails InputError {
-  claim succeeds == has_no_repeats(members)
+  claim succeeds == has_no_duplicates(members)
   claim if succeeds { is_numbering(result, members) }
 
   var numbers = Map<Text, Size>()

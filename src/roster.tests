@@ -21,7 +21,7 @@ test "a forbidden pair goes both ways" {
   expect partners(roster, 3) == ["bo", "cy"]
 }
 
-test "a repeated or misspelled name is refused" {
+test "a name that's listed twice or misspelled is refused" {
   round = Round { members: people, reviews_each: 1 }
   expect Roster.of(Round { ..round, members: ["bo", "cy", "bo"] }) fails :duplicate_member("bo")
   expect Roster.of(Round { ..round, teams: [["bo", "Ann"]] }) fails :unknown_member("Ann")

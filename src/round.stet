@@ -39,7 +39,7 @@ InputError is Shown {
 
 // Whether the round lists each member once, and names nobody else in a team or a forbidden pair.
 pub spec fn Round.is_well_formed(self) -> Bool {
-  has_no_repeats(@members) and @has_known_teams() and @has_known_pairs()
+  has_no_duplicates(@members) and @has_known_teams() and @has_known_pairs()
 }
 
 pub spec fn Round.has_known_teams(self) -> Bool {
@@ -53,7 +53,7 @@ pub spec fn Round.has_known_pairs(self) -> Bool {
 }
 
 pub spec fn Round.is_met_by(self, reviews: [Review]) -> Bool {
-  has_no_repeats(reviews)
+  has_no_duplicates(reviews)
     and (every review in reviews { @permits(review) })
     and every name in @members { @is_even_for(name, reviews) }
 }
@@ -82,7 +82,7 @@ pub spec fn Round.allows(self, reviewer: Text, author: Text) -> Bool {
     and every team in @teams { not (team.has(reviewer) and team.has(author)) }
 }
 
-pub spec fn has_no_repeats<T: Exact + Equal>(items: [T]) -> Bool {
+pub spec fn has_no_duplicates<T: Exact + Equal>(items: [T]) -> Bool {
   every j in 0..items.size {
     every i in 0..j { items[i] != items[j] }
   }

@@ -3,9 +3,9 @@
 part shortage_proof
 
 import ./counting { count_within, same_size }
-import ./progress { Progress, has_room_for_finished }
+import ./progress { Progress, settled_is_attempt }
 import ./roster { Roster }
-import ./round { Review, Round, has_no_repeats }
+import ./round { Review, Round, has_no_duplicates }
 import ./row { Row }
 
 // Members who have too few eligible partners between them.
@@ -26,12 +26,12 @@ Shortage is Shown {
 
 // Whether it names members who stay, and no way of choosing reviews lets them give what they owe.
 pub spec fn Shortage.is_true_of(self, round: Round, progress: Progress) -> Bool {
-  has_no_repeats(@members)
+  has_no_duplicates(@members)
     and (every name in @members { round.members.has(name) and not progress.dropouts.has(name) })
     and @needed == @members.size * round.reviews_each
     and 0 <= @available < @needed
     and every reviews: List<Review> {
-      if progress.has_room_for(round, reviews) {
+      if progress.is_attempted_by(round, reviews) {
         reviews.count(review => @members.has(review.reviewer)) <= @available
       }
     }
@@ -86,7 +86,7 @@ pub fn confirm(
   prove inquiry.is_about(round, progress)
   proof capacity_is_not_negative(round, progress, inquiry)
   prove every reviews: List<Review> {
-    if progress.has_room_for(round, reviews) { inquiry.given(reviews) <= available }
+    if progress.is_attempted_by(round, reviews) { inquiry.given_by_group(reviews) <= available }
   } by {
     gives_no_more_than_capacity(round, progress, inquiry, reviews)
   }
@@ -94,7 +94,7 @@ pub fn confirm(
   prove every reviews: List<Review> {
     if progress.is_completed_by(round, reviews) { needed <= available }
   } by {
-    completion_has_room(round, progress, inquiry, reviews)
+    completion_is_attempt(round, progress, inquiry, reviews)
     count_even(round, reviews, inquiry.group)
   }
 
@@ -104,7 +104,7 @@ pub fn confirm(
 }
 
 fn without_spare(finished: [Review], spare: Set<Review>) -> List<Review> {
-  claim has_no_repeats(result)
+  claim has_no_duplicates(result)
   claim every review: Review {
     result.has(review) == (finished.has(review) and not spare.has(review))
   }

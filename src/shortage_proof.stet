@@ -5,9 +5,9 @@
 part of shortage
 
 spec fn Inquiry.is_about(self, round: Round, progress: Progress) -> Bool {
-  has_no_repeats(@group)
-    and has_no_repeats(@staying)
-    and has_no_repeats(@finished)
+  has_no_duplicates(@group)
+    and has_no_duplicates(@staying)
+    and has_no_duplicates(@finished)
     and @dropouts == progress.dropouts
     and (every name in @group { @staying.has(name) })
     and (every name in @staying { round.members.has(name) and not @dropouts.has(name) })
@@ -34,7 +34,7 @@ spec fn Inquiry.from_group(self, reviews: [Review], author: Text) -> Int {
   reviews.count(review => review.author == author and @group.has(review.reviewer))
 }
 
-spec fn Inquiry.given(self, reviews: [Review]) -> Int {
+spec fn Inquiry.given_by_group(self, reviews: [Review]) -> Int {
   reviews.count(review => @group.has(review.reviewer))
 }
 
@@ -44,8 +44,8 @@ proof fn gives_no_more_than_capacity(
   inquiry: Inquiry,
   reviews: [Review],
 ) {
-  require inquiry.is_about(round, progress), progress.has_room_for(round, reviews)
-  claim inquiry.given(reviews) <= inquiry.capacity(round)
+  require inquiry.is_about(round, progress), progress.is_attempted_by(round, reviews)
+  claim inquiry.given_by_group(reviews) <= inquiry.capacity(round)
 
   count_given_by_author(round, progress, inquiry, reviews)
   dropouts_give_what_they_get(round, progress, inquiry, reviews)
@@ -67,17 +67,17 @@ proof fn capacity_is_not_negative(round: Round, progress: Progress, inquiry: Inq
   require inquiry.is_about(round, progress), progress.fits(round)
   claim inquiry.capacity(round) >= 0
 
-  has_room_for_finished(round, progress)
+  settled_is_attempt(round, progress)
   gives_no_more_than_capacity(round, progress, inquiry, progress.settled(round))
 }
 
 // The order in which the group is listed makes no difference.
 proof fn same_group(inquiry: Inquiry, members: [Text]) {
-  require has_no_repeats(inquiry.group), has_no_repeats(members)
+  require has_no_duplicates(inquiry.group), has_no_duplicates(members)
   require every name: Text { members.has(name) == inquiry.group.has(name) }
   claim members.size == inquiry.group.size
   claim every reviews: List<Review> {
-    reviews.count(review => members.has(review.reviewer)) == inquiry.given(reviews)
+    reviews.count(review => members.has(review.reviewer)) == inquiry.given_by_group(reviews)
   }
 
   same_size(members, inquiry.group)
@@ -90,24 +90,24 @@ proof fn count_given_by_author(
   reviews: [Review],
 ) {
   require inquiry.is_about(round, progress), progress.is_respected_by(round, reviews)
-  claim inquiry.given(reviews)
+  claim inquiry.given_by_group(reviews)
     == inquiry.to_dropouts(reviews)
       + inquiry.staying.sum(author => inquiry.from_group(reviews, author))
 
   count_by_author(reviews, inquiry.group, inquiry.staying)
-  prove inquiry.given(reviews)
+  prove inquiry.given_by_group(reviews)
     == inquiry.to_dropouts(reviews) + between(reviews, inquiry.group, inquiry.staying)
 }
 
 // Those who stay give as many reviews as they receive, so the dropouts must too.
-proof fn completion_has_room(
+proof fn completion_is_attempt(
   round: Round,
   progress: Progress,
   inquiry: Inquiry,
   reviews: [Review],
 ) {
   require inquiry.is_about(round, progress), progress.is_completed_by(round, reviews)
-  claim progress.has_room_for(round, reviews)
+  claim progress.is_attempted_by(round, reviews)
 
   count_even(round, reviews, inquiry.staying)
   count_splits(
@@ -130,7 +130,7 @@ proof fn dropouts_give_what_they_get(
   inquiry: Inquiry,
   reviews: [Review],
 ) {
-  require inquiry.is_about(round, progress), progress.has_room_for(round, reviews)
+  require inquiry.is_about(round, progress), progress.is_attempted_by(round, reviews)
   claim inquiry.to_dropouts(reviews)
     <= inquiry.staying.sum(author => inquiry.from_dropouts(reviews, author))
 
@@ -156,7 +156,7 @@ proof fn author_takes_no_more(
   reviews: [Review],
   author: Text,
 ) {
-  require inquiry.is_about(round, progress), progress.has_room_for(round, reviews)
+  require inquiry.is_about(round, progress), progress.is_attempted_by(round, reviews)
   require inquiry.staying.has(author)
   claim inquiry.from_group(reviews, author) <= partners(round, inquiry.group, author)
   claim inquiry.from_dropouts(reviews, author) <= inquiry.from_dropouts(inquiry.finished, author)
@@ -195,7 +195,7 @@ spec fn between(reviews: [Review], reviewers: [Text], authors: [Text]) -> Int {
 }
 
 proof fn count_even(round: Round, reviews: [Review], names: [Text]) {
-  require has_no_repeats(names), every name in names { round.is_even_for(name, reviews) }
+  require has_no_duplicates(names), every name in names { round.is_even_for(name, reviews) }
   claim reviews.count(review => names.has(review.reviewer)) == names.size * round.reviews_each
   claim reviews.count(review => names.has(review.author)) == names.size * round.reviews_each
 
@@ -228,7 +228,7 @@ proof fn count_splits(
 }
 
 proof fn count_by_author(reviews: [Review], reviewers: [Text], authors: [Text]) {
-  require has_no_repeats(authors)
+  require has_no_duplicates(authors)
   claim between(reviews, reviewers, authors) == authors.sum(author => {
     reviews.count(review => review.author == author and reviewers.has(review.reviewer))
   })

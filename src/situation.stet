@@ -4,7 +4,7 @@
 import ./counting { count_within, distinct }
 import ./helpers { Helpers }
 import ./progress { Progress }
-import ./round { Review, Round, has_no_repeats }
+import ./round { Review, Round, has_no_duplicates }
 import ./workload { given, received }
 
 // All that a rescue is given.
@@ -16,7 +16,7 @@ pub spec fn Situation.has_no_mistake(self) -> Bool {
 
 // Whether these are all the finished reviews, and others that may be asked for.
 pub spec fn Situation.allows(self, reviews: [Review]) -> Bool {
-  has_no_repeats(reviews)
+  has_no_duplicates(reviews)
     and (every review in @progress.finished { reviews.has(review) })
     and every review in reviews { @progress.finished.has(review) or @may_ask(review, reviews) }
 }

@@ -49,7 +49,7 @@ pub fn Case.options(self) -> List<Review> {
 }
 
 // Whether this review can join the others, without taking its reviewer or its author over.
-pub fn Case.has_room(self, reviews: [Review], review: Review) -> Bool {
+pub fn Case.can_add(self, reviews: [Review], review: Review) -> Bool {
   given(reviews, review.reviewer) < @limit(review.reviewer)
     and received(reviews, review.author) < @round.reviews_each
 }
@@ -75,7 +75,7 @@ pub fn Case.least_harm(self) -> List<Int> { @least_harm_from(@progress.finished,
 fn Case.least_harm_from(self, chosen: [Review], options: [Review]) -> List<Int> {
   next = options.first() else return @harm(chosen)
   without = @least_harm_from(chosen, options[1..])
-  if not @has_room(chosen, next) { return without }
+  if not @can_add(chosen, next) { return without }
   with_next = @least_harm_from(chosen + [next], options[1..])
   if with_next < without { with_next } else { without }
 }
@@ -84,7 +84,7 @@ fn Case.least_harm_from(self, chosen: [Review], options: [Review]) -> List<Int> 
 pub fn Case.best_answers(self) -> List<Rescue> {
   var all: List<List<Review>> = [@progress.finished]
   for next in @options() {
-    all += all.filter(chosen => @has_room(chosen, next)).map(chosen => chosen + [next])
+    all += all.filter(chosen => @can_add(chosen, next)).map(chosen => chosen + [next])
   }
 
   least = @least_harm()
@@ -96,7 +96,7 @@ pub fn Case.answer(self, reviews: [Review]) -> Rescue? {
   (pairs, options, staying) = (@pairs(), @options(), model.staying(@round, @progress))
   var kept = copy @progress.finished
   for review in reviews.filter(each => not @progress.finished.has(each)) {
-    if kept.has(review) or not options.has(review) or not @has_room(kept, review) { return none }
+    if kept.has(review) or not options.has(review) or not @can_add(kept, review) { return none }
     kept.push(review)
   }
 

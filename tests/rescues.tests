@@ -7,9 +7,9 @@ import ./model
 import ./rescue_model { Case }
 import ./samples
 
-fn check(given: Case, least_harm: fn(Case) -> List<Int>) -> Rescue {
-  case = Case { ..given, progress: model.tidied(given.progress) }
-  rescued = rescue(given.round, given.progress, given.helpers)
+fn check(untidy: Case, least_harm: fn(Case) -> List<Int>) -> Rescue {
+  case = Case { ..untidy, progress: model.tidied(untidy.progress) }
+  rescued = rescue(untidy.round, untidy.progress, untidy.helpers)
   expect case.answer(rescued.reviews) == rescued
   expect case.harm(rescued.reviews) == least_harm(case)
 

@@ -7,13 +7,13 @@ import ./samples
 import ./shortages
 
 // Returns whether there's an assignment.
-fn check(round: Round, given: Progress) -> Bool {
-  progress = model.tidied(given)
+fn check(round: Round, untidy: Progress) -> Bool {
+  progress = model.tidied(untidy)
   choices = model.assignments(round, progress)
   reviews = (if progress == Progress {} {
     assign(round)
   } else {
-    repair(round, given).counted
+    repair(round, untidy).counted
   }) catch Shortage(shortage) {
     expect choices.is_empty()
     shortages.check(round, progress, shortage)
