@@ -15,6 +15,7 @@ import ./src/rescue_prices
 import ./src/roster { Roster }
 import ./src/round as rules
 import ./src/search
+import ./src/seeding
 import ./src/shortage
 import ./src/situation as rescue_rules
 import ./src/workload { Workload, given, received }
@@ -190,9 +191,11 @@ pub fn rescue(round: Round, progress: Progress, helpers: Helpers = Helpers {}) -
 
   crew = Crew.of(round, helpers)
   crew.validate(progress)
-  costs = CostTable.with_all_settled(crew.round, crew.roster, progress)
+  earlier = crew.roster.earlier_pairs(crew.round)
+  costs = CostTable.with_all_settled(crew.round, crew.roster, earlier, progress)
   done = Workload.of_distinct(progress.finished)
-  (reviews, prices) = search.propose_rescue(round, crew, costs, done)
+  var rng = seeding.generator(round, earlier, :rescue)
+  (reviews, prices) = search.propose_rescue(crew, costs, done, edit rng)
   load = Workload.of(reviews)
   if not check.rescues(crew, progress, reviews, load) {
     panic("the search found a rescue that breaks a rule")
@@ -221,8 +224,9 @@ fn complete(round: Round, roster: Roster, progress: Progress) -> List<Review> fa
   }
 
   spare = progress.spare_reviews(round)
-  costs = CostTable.of(round, roster, progress, spare)
-  match take search.propose(round, roster, costs) {
+  earlier = roster.earlier_pairs(round)
+  costs = CostTable.of(round, roster, earlier, progress, spare)
+  match take search.propose(round, roster, earlier, costs) {
     :reviews(reviews, prices) => {
       if not check.completes(round, roster, progress, spare, reviews) {
         panic("the search found an assignment that breaks a rule")

@@ -3,7 +3,7 @@
 
 import ./cost { Cost, free }
 import ./progress { Progress }
-import ./roster { Pair, Roster }
+import ./roster { Pair, Roster, are_pairs_of }
 import ./round { Review, Round }
 
 pub type CostTable {
@@ -14,8 +14,6 @@ pub type CostTable {
   pub readonly settled: Set<Pair>,
   // An open review that isn't listed is free.
   pub readonly listed: Map<Pair, Cost>,
-  // Every earlier review whose names are known, even if it's now a conflict.
-  pub readonly earlier: List<Pair> = [],
 }
 
 // Whether an assignment may either count this review or not.
@@ -66,24 +64,25 @@ pub spec fn could_be_asked(round: Round, progress: Progress, review: Review) -> 
   is_open(round, progress, review) and not progress.finished.has(review)
 }
 
+// The table for an assignment or a repair. `earlier` is the round's earlier reviews, by number.
 pub fn CostTable.of(
   round: Round,
   roster: Roster,
+  earlier: [Pair],
   progress: Progress,
   spare: Set<Review>,
 ) -> CostTable {
-  proved require roster.describes(round) and progress.has_as_spare(round, spare)
+  proved require roster.describes(round) and are_pairs_of(earlier, round.earlier, round)
+  proved require progress.has_as_spare(round, spare)
   claim result.describes(round, progress)
 
-  dropouts = Set.of(progress.dropouts)
-  stays = round.members.map(name => not dropouts.has(name))
-  var earlier = List<Pair>(), settled = Set<Pair>()
-  var costs = unfinished_costs(round, roster, progress, stays, edit earlier)
+  var costs = CostTable.with_none_finished(round, roster, earlier, progress)
   for at, review in progress.finished {
+    invariant marks_staying(costs.stays, round, progress)
     invariant every pair: Pair {
       if pair.is_in(round) {
         is_done = progress.finished[..at].has(pair.review(round))
-        settled.has(pair) == (is_done and progress.is_settled(round, pair.review(round)))
+        costs.settled.has(pair) == (is_done and progress.is_settled(round, pair.review(round)))
       }
     }
 
@@ -91,49 +90,48 @@ pub fn CostTable.of(
       if pair.is_in(round) {
         if progress.finished[..at].has(pair.review(round)) {
           if is_open(round, progress, pair.review(round)) {
-            costs.get(pair) == cost_of(round, progress, pair.review(round))
+            costs.listed.get(pair) == cost_of(round, progress, pair.review(round))
           }
-        } else if is_allowed_in(round, stays, pair) {
+        } else if is_allowed_in(round, costs.stays, pair) {
           is_unfinished_cost(
-            costs.get(pair) else free,
-            round.earlier,
-            progress.assigned,
-            pair.review(round),
+            costs.listed.get(pair) else free,
+            round.earlier.count(other => other == pair.review(round)),
+            progress.assigned.has(pair.review(round)),
           )
         }
       }
     }
 
     pair = roster.pair(review) else continue
-    if stays[pair.reviewer] and stays[pair.author] and not spare.has(review) {
-      _ = costs.swap_remove(pair)
-      settled.add(pair)
-    } else if stays[pair.reviewer] or stays[pair.author] {
-      costs[pair] = Cost { lost: -1, spare: -i32(stays[pair.reviewer] and stays[pair.author]) }
+    both_stay = costs.stays[pair.reviewer] and costs.stays[pair.author]
+    if both_stay and not spare.has(review) {
+      costs.settle(pair)
+    } else if costs.stays[pair.reviewer] or costs.stays[pair.author] {
+      costs.listed[pair] = Cost { lost: -1, spare: -i32(both_stay) }
     }
   }
 
-  CostTable { stays, settled, listed: costs, earlier }
+  costs
 }
 
 // The table for a rescue, in which every finished review counts.
-pub fn CostTable.with_all_settled(round: Round, roster: Roster, progress: Progress) -> CostTable {
-  proved require roster.describes(round)
+pub fn CostTable.with_all_settled(
+  round: Round,
+  roster: Roster,
+  earlier: [Pair],
+  progress: Progress,
+) -> CostTable {
+  proved require roster.describes(round) and are_pairs_of(earlier, round.earlier, round)
   claim result.describes_unfinished(round, progress)
 
-  dropouts = Set.of(progress.dropouts)
-  stays = round.members.map(name => not dropouts.has(name))
-  var earlier = List<Pair>(), settled = Set<Pair>()
-  var costs = unfinished_costs(round, roster, progress, stays, edit earlier)
+  var costs = CostTable.with_none_finished(round, roster, earlier, progress)
   for review in progress.finished {
-    invariant CostTable { stays, settled, listed: costs }.describes_unfinished(round, progress)
+    invariant costs.describes_unfinished(round, progress)
 
-    pair = roster.pair(review) else continue
-    _ = costs.swap_remove(pair)
-    settled.add(pair)
+    if roster.pair(review) is some(pair) { costs.settle(pair) }
   }
 
-  CostTable { stays, settled, listed: costs, earlier }
+  costs
 }
 
 // The numbers of the members who stay, in order.
@@ -145,36 +143,40 @@ pub fn CostTable.staying(self) -> List<Size> {
   List.filled_by(@stays.size, member => Size(member)).filter(member => @stays[member])
 }
 
-// The costs as they would be if no review were finished. Looking up names is slow, so it also keeps
-// the numbers of the earlier reviews.
-fn unfinished_costs(
+// The table as it would be if no review were finished.
+fn CostTable.with_none_finished(
   round: Round,
   roster: Roster,
+  earlier: [Pair],
   progress: Progress,
-  stays: [Bool],
-  edit earlier: List<Pair>,
-) -> Map<Pair, Cost> {
-  proved require roster.describes(round) and stays.size == round.members.size
-  claim has_costs(result, round, stays, round.earlier, progress.assigned)
+) -> CostTable {
+  proved require roster.describes(round) and are_pairs_of(earlier, round.earlier, round)
+  claim marks_staying(result.stays, round, progress) and result.settled.is_empty()
+  claim has_costs(result.listed, round, result.stays, earlier, progress.assigned)
 
-  var costs = Map<Pair, Cost>()
-  for at, review in round.earlier {
-    invariant has_costs(costs, round, stays, round.earlier[..at], [])
+  dropouts = Set.of(progress.dropouts)
+  stays = round.members.map(name => not dropouts.has(name))
+  var listed = Map<Pair, Cost>()
+  for at, pair in earlier {
+    invariant has_costs(listed, round, stays, earlier[..at], [])
 
-    pair = roster.pair(review) else continue
-    earlier.push(pair)
-    if is_allowed(roster, stays, pair) { costs.get_or_insert(pair, free).repeats += 1 }
+    if is_allowed(roster, stays, pair) { listed.get_or_insert(pair, free).repeats += 1 }
   }
 
   for at, review in progress.assigned {
-    invariant has_costs(costs, round, stays, round.earlier, progress.assigned[..at])
+    invariant has_costs(listed, round, stays, earlier, progress.assigned[..at])
 
     if roster.pair(review) is some(pair) and is_allowed(roster, stays, pair) {
-      costs.get_or_insert(pair, free).canceled = -1
+      listed.get_or_insert(pair, free).canceled = -1
     }
   }
 
-  costs
+  CostTable { stays, settled: Set(), listed }
+}
+
+fn CostTable.settle(edit self, pair: Pair) {
+  _ = @listed.swap_remove(pair)
+  @settled.add(pair)
 }
 
 // Whether a review could be asked for now.
@@ -195,25 +197,24 @@ spec fn has_costs(
   costs: Map<Pair, Cost>,
   round: Round,
   stays: [Bool],
-  earlier: [Review],
+  earlier: [Pair],
   assigned: [Review],
 ) -> Bool {
   every pair: Pair {
     if pair.is_in(round) and is_allowed_in(round, stays, pair) {
-      is_unfinished_cost(costs.get(pair) else free, earlier, assigned, pair.review(round))
+      is_unfinished_cost(
+        costs.get(pair) else free,
+        earlier.count(other => other == pair),
+        assigned.has(pair.review(round)),
+      )
     }
   }
 }
 
-spec fn is_unfinished_cost(
-  cost: Cost,
-  earlier: [Review],
-  assigned: [Review],
-  review: Review,
-) -> Bool {
+spec fn is_unfinished_cost(cost: Cost, repeats: Int, is_assigned: Bool) -> Bool {
   cost.lost == 0
     and cost.help == 0
     and cost.spare == 0
-    and cost.canceled == -Int(assigned.has(review))
-    and cost.repeats == earlier.count(other => other == review)
+    and cost.canceled == -Int(is_assigned)
+    and cost.repeats == repeats
 }

@@ -14,7 +14,8 @@ test "the table has the repeats, the work under way and the finished work of dro
     dropouts: names("de"),
   }
 
-  costs = CostTable.of(round, Roster.of(round), progress, progress.spare_reviews(round))
+  (roster, spare) = (Roster.of(round), progress.spare_reviews(round))
+  costs = CostTable.of(round, roster, roster.earlier_pairs(round), progress, spare)
   expect costs.stays == [true, true, true, false, false]
   expect costs.settled.keys() == [Pair { reviewer: 1, author: 2 }]
   expect costs.listed == Map.of_pairs([

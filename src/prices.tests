@@ -1,8 +1,8 @@
 import ./shorthand { names, reviews }
 
 fn passes(prices: Prices, round: Round, pairs: Str, progress: Progress = Progress {}) -> Bool {
-  roster = Roster.of(round)
-  costs = CostTable.of(round, roster, progress, progress.spare_reviews(round))
+  (roster, spare) = (Roster.of(round), progress.spare_reviews(round))
+  costs = CostTable.of(round, roster, roster.earlier_pairs(round), progress, spare)
   prices.confirm(round, roster, progress, costs, reviews(pairs))
 }
 

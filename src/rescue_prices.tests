@@ -12,7 +12,8 @@ fn crew_of(round: Round, limit: Size) -> Crew {
 // prices are those that constrain least.
 fn can_pass(round: Round, pairs: Str, choices: [Cost], limit: Size = 1) -> Bool {
   (crew, progress, chosen) = (crew_of(round, limit), Progress {}, reviews(pairs))
-  costs = CostTable.with_all_settled(crew.round, crew.roster, progress)
+  earlier = crew.roster.earlier_pairs(crew.round)
+  costs = CostTable.with_all_settled(crew.round, crew.roster, earlier, progress)
   (done, load) = (Workload.of([]), Workload.of(chosen))
   any digits in 0..choices.size.pow(4) {
     tried = List.filled_by(4, at => choices[digits / choices.size.pow(at) % choices.size])

@@ -15,6 +15,15 @@ pub spec fn Pair.is_in(self, round: Round) -> Bool {
   @reviewer < round.members.size and @author < round.members.size
 }
 
+// Whether the pairs are just those of the reviews that are between members, each as many times.
+pub spec fn are_pairs_of(pairs: [Pair], reviews: [Review], round: Round) -> Bool {
+  (every pair in pairs { pair.is_in(round) }) and every pair: Pair {
+    if pair.is_in(round) {
+      pairs.count(other => other == pair) == reviews.count(other => other == pair.review(round))
+    }
+  }
+}
+
 pub type Roster {
   numbers: Map<Text, Size>,
   // For each member, the positions of their teams in the round.
@@ -55,6 +64,22 @@ pub fn Roster.require_member(self, name: Str) fails InputError {
 // It's none unless both are members.
 pub fn Roster.pair(self, review: Review) -> Pair? {
   Pair { reviewer: try @find(review.reviewer), author: try @find(review.author) }
+}
+
+// The round's earlier reviews between members, in their order. Looking up so many names is slow, so
+// a call does it once, for both its costs and its random numbers.
+pub fn Roster.earlier_pairs(self, round: Round) -> List<Pair> {
+  proved require @describes(round)
+  claim are_pairs_of(result, round.earlier, round)
+
+  var pairs = List<Pair>()
+  for at, review in round.earlier {
+    invariant are_pairs_of(pairs, round.earlier[..at], round)
+
+    if @pair(review) is some(pair) { pairs.push(pair) }
+  }
+
+  pairs
 }
 
 pub fn Roster.is_in_team(self, member: Size, team: Size) -> Bool {

@@ -19,7 +19,7 @@ pub type Proposal =
   | stuck(List<Text>)
 
 // The table's progress has to have passed `progress.validate`.
-pub fn propose(round: Round, roster: Roster, costs: CostTable) -> Proposal {
+pub fn propose(round: Round, roster: Roster, earlier: [Pair], costs: CostTable) -> Proposal {
   var circle = costs.staying()
 
   // A search would link every pair of members before it found this out.
@@ -27,7 +27,7 @@ pub fn propose(round: Round, roster: Roster, costs: CostTable) -> Proposal {
     return :stuck([round.members[member]])
   }
 
-  var rng = seeding.generator(round, costs, :assignment)
+  var rng = seeding.generator(round, earlier, :assignment)
   rng.shuffle(edit circle)
 
   var network = Network.new(roster, circle, round.reviews_each, edit rng)
@@ -46,14 +46,14 @@ pub fn propose(round: Round, roster: Roster, costs: CostTable) -> Proposal {
   }
 }
 
-// The same for a rescue. `round` is as the caller gave it, and `done` counts the finished reviews.
+// The same for a rescue. `done` counts the finished reviews.
 pub fn propose_rescue(
-  round: Round,
   crew: Crew,
   costs: CostTable,
   done: Workload,
+  edit rng: Rng,
 ) -> (List<Review>, Prices) {
-  var circle = costs.staying(), rng = seeding.generator(round, costs, :rescue)
+  var circle = costs.staying()
   rng.shuffle(edit circle)
 
   var network = Network.new(crew.roster, circle, 0, edit rng)

@@ -6,14 +6,14 @@
 
 import random { Rng }
 import sha256 { Hmac }
-import ./cost_table { CostTable }
+import ./roster { Pair }
 import ./round { Round }
 
 // The two have unrelated numbers, so that a rescue doesn't follow the circle that it's mending.
 pub type Purpose = assignment | rescue
 
-// The table may have stand-ins after the round's members.
-pub fn generator(round: Round, costs: CostTable, purpose: Purpose) -> Rng {
+// `earlier` is the round's earlier reviews, by number. Any stand-ins come after the members.
+pub fn generator(round: Round, earlier: [Pair], purpose: Purpose) -> Rng {
   var hash = Hmac.new("{round.seed}")
   add_number(edit hash, round.reviews_each)
   add_names(edit hash, round.members)
@@ -26,7 +26,7 @@ pub fn generator(round: Round, costs: CostTable, purpose: Purpose) -> Rng {
   }
 
   // A review that has since become a conflict still tells one round from another.
-  for pair in costs.earlier {
+  for pair in earlier {
     if pair.author < round.members.size {
       add_number(edit hash, pair.reviewer * round.members.size + pair.author)
     }

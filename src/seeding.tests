@@ -1,12 +1,10 @@
-import ./progress { Progress }
 import ./roster { Roster }
 import ./shorthand { names, reviews }
 
 const plain = Round { members: names("abc"), reviews_each: 1 }
 
 fn first_number(round: Round, purpose: Purpose = :assignment) -> u64 {
-  var rng =
-    generator(round, CostTable.with_all_settled(round, Roster.of(round), Progress {}), purpose)
+  var rng = generator(round, Roster.of(round).earlier_pairs(round), purpose)
   rng.next()
 }
 
