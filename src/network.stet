@@ -23,14 +23,10 @@
 
 import random { Rng }
 import ./cost { Cost, free }
+import ./link { Link, Tariffs }
 import ./pool { Pool }
 import ./prices { Prices }
 import ./roster { Pair, Roster }
-import ./tariff { Tariff }
-
-// A link leads from its reviewer to its author while it can be chosen, and the other way while it
-// can be dropped. Only one to or from nobody can be chosen more than once.
-type Link { pair: Pair, cost: Cost, times: u32 = 0, most: u32 = 1 }
 
 // A link's position, and the node at its other end. That node rules out most links, which saves
 // reading them.
@@ -62,10 +58,9 @@ pub type Network {
   prices: List<Cost>,
   // The positions of the links that excuse a helper from help.
   help_links: List<Size> = [],
-  help_tariff: Tariff = Tariff(),
   // And of those that leave an author short.
   shortfall_links: List<Size> = [],
-  shortfall_tariff: Tariff = Tariff.exact_at_first(),
+  tariffs: Tariffs = Tariffs(),
 }
 
 pub type Outcome =
@@ -133,26 +128,25 @@ pub fn Network.offer(edit self, pair: Pair, cost: Cost) {
 // Lets a reviewer give up to this many fewer, at no cost.
 pub fn Network.offer_excuse(edit self, reviewer: Size, most: Int) {
   if most == 0 { return }
-  _ = @add_link(Link { pair: Pair { reviewer, author: @nobody() }, cost: free, most: u32(most) })
+  _ = @add_link(Link(Pair { reviewer, author: @nobody() }, :excuse, most))
 }
 
 // The same for help, beyond what the helper has finished. They start out excused from all of it.
 // The first excuse saves what their last review would cost, and each further one saves one less.
 pub fn Network.offer_help(edit self, reviewer: Size, most: Int, finished: Int) {
   if most == 0 { return }
-  cost = Cost { help: -i32(finished + most) }
-  link = @add_link(Link { pair: Pair { reviewer, author: @nobody() }, cost, most: u32(most) })
+  link = @add_link(Link(Pair { reviewer, author: @nobody() }, :spared_help(finished + most), most))
   @choose(link, most)
   @help_links.push(link)
-  @help_tariff.add_offer(finished, most)
+  @tariffs.help.add_account(finished, most)
 }
 
 // Lets an author receive up to this many fewer. Each loses one more than the one before it.
-pub fn Network.offer_shortfall(edit self, author: Size, most: Int, first: Cost) {
+pub fn Network.offer_shortfall(edit self, author: Size, most: Int, unavoidable: Int) {
   if most == 0 { return }
   pair = Pair { reviewer: @nobody(), author }
-  @shortfall_links.push(@add_link(Link { pair, cost: first, most: u32(most) }))
-  @shortfall_tariff.add_offer(0, most)
+  @shortfall_links.push(@add_link(Link(pair, :shortfall(unavoidable), most)))
+  @tariffs.shortfall.add_account(0, most)
 }
 
 // Has each member review the one who sits this many places on, if both can take it at no cost.
@@ -189,7 +183,7 @@ pub fn Network.link_scarce_choices(edit self) {
   for reviewer in reviewers {
     var cursor: Size = 0
     while @seek_unlisted(@reviewer_node(reviewer), edit pool, edit cursor) is some(pair) {
-      _ = @add_link(Link { pair, cost: free })
+      _ = @add_link(Link(pair, :review(free)))
       cursor += 1
     }
 
@@ -212,24 +206,21 @@ pub fn Network.balance(edit self) -> Outcome {
 }
 
 pub fn Network.reviews(self) -> List<Pair> {
-  chosen = @links.filter(link => {
-    link.times > 0 and link.pair.reviewer != @nobody() and link.pair.author != @nobody()
-  })
-
-  @settled + chosen.map(link => link.pair)
+  chosen = @links.filter(link => link.times > 0 and link.kind is :review(_))
+  @settled + chosen.map(link => link.pair())
 }
 
 // Refines the tariffs of a balanced network, that of the shortfalls first, until something costs
 // more than its price, and gives that back to nobody. The prices then hold again, so the network
 // can be balanced anew. Returns false if the tariffs became exact with nothing to give back.
 pub fn Network.refine_tariffs(edit self) -> Bool {
-  while not @shortfall_tariff.is_exact() and @surplus[@dropout_node()] == 0 {
-    @shortfall_tariff.refine(@shortfall_links.map(link => Int(@links[link].times)))
+  while not @tariffs.shortfall.is_exact() and @surplus[@dropout_node()] == 0 {
+    @tariffs.shortfall.refine(@shortfall_links.map(link => Int(@links[link].times)))
     for link in copy @shortfall_links { @flip_while_cheaper(Step { from: @ends(link).1, link }) }
   }
 
-  while not @help_tariff.is_exact() and @surplus[@dropout_node()] == 0 {
-    @help_tariff.refine(@help_links.map(link => Int(@links[link].most - @links[link].times)))
+  while not @tariffs.help.is_exact() and @surplus[@dropout_node()] == 0 {
+    @tariffs.help.refine(@help_links.map(link => Int(@links[link].most - @links[link].times)))
     for link in copy @help_links { @flip_while_cheaper(Step { from: @ends(link).0, link }) }
   }
 
@@ -237,7 +228,7 @@ pub fn Network.refine_tariffs(edit self) -> Bool {
 }
 
 pub fn Network.has_repeats(self) -> Bool {
-  @links.any(link => link.times > 0 and link.cost.repeats > 0)
+  @links.any(link => link.times > 0 and link.kind is :review(cost) and cost.repeats > 0)
 }
 
 // Drops each review of a balanced network that has no slack, and shuffles the order in which chains
@@ -318,7 +309,7 @@ fn Network.reviewer_at(self, node: Size) -> Size? {
 
 // The nodes of a link's reviewer and its author.
 fn Network.ends(self, link: Size) -> (Size, Size) {
-  pair = @links[link].pair
+  pair = @links[link].pair()
   (@reviewer_node(pair.reviewer), @author_node(pair.author))
 }
 
@@ -333,21 +324,11 @@ inline fn Network.slack(self, step: Step) -> Cost? {
   (reviewer, author) = @ends(step.link)
   if step.from == reviewer {
     if link.times == link.most { return none }
-    @prices[author].minus(@prices[reviewer]).plus(@cost_after(link, link.times))
+    @prices[author].minus(@prices[reviewer]).plus(link.cost_after(link.times, @tariffs))
   } else {
     if link.times == 0 { return none }
-    @prices[reviewer].minus(@prices[author]).minus(@cost_after(link, link.times - 1))
+    @prices[reviewer].minus(@prices[author]).minus(link.cost_after(link.times - 1, @tariffs))
   }
-}
-
-// What it costs to choose a link that's chosen this many times already.
-fn Network.cost_after(self, link: Link, times: Int) -> Cost {
-  if link.pair.reviewer == @nobody() {
-    return link.cost.plus(Cost { lost: @shortfall_tariff.cost(times + 1) - 1 })
-  }
-
-  if link.cost.help == 0 { return link.cost }
-  Cost { help: -i32(@help_tariff.cost(-link.cost.help - times)) }
 }
 
 fn Network.unlisted_slack(self, pair: Pair) -> Cost {
@@ -356,7 +337,7 @@ fn Network.unlisted_slack(self, pair: Pair) -> Cost {
 
 fn Network.add_review(edit self, pair: Pair, cost: Cost) -> Size {
   @listed.add(pair)
-  @add_link(Link { pair, cost })
+  @add_link(Link(pair, :review(cost)))
 }
 
 fn Network.add_link(edit self, added: Link) -> Size {

@@ -36,7 +36,7 @@ test "one review goes to the author who would lack the most, even if another is 
   network.raise_numbers(0, 1, 0)
   for author in 1..=2 {
     network.raise_numbers(author, 0, author)
-    network.offer_shortfall(author, author, Cost { lost: 1 })
+    network.offer_shortfall(author, author, 0)
   }
 
   network.offer(Pair { reviewer: 0, author: 1 }, Cost { canceled: -1 })

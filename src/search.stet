@@ -2,7 +2,6 @@
 // Nothing here is proved, so its answers are checked before a caller sees them.
 
 import random { Rng }
-import ./cost { Cost }
 import ./cost_table { CostTable }
 import ./crew { Crew }
 import ./network { Network }
@@ -81,7 +80,7 @@ fn give_leeway(edit network: Network, crew: Crew, done: Workload, person: Size) 
   network.raise_numbers(person, given + owed + offered, received + wanted)
   network.offer_excuse(person, owed)
   network.offer_help(person, offered, max(given - share, 0))
-  network.offer_shortfall(person, wanted, Cost { lost: lacking - wanted + 1 })
+  network.offer_shortfall(person, wanted, lacking - wanted)
 }
 
 fn make_first_choice(edit network: Network, costs: CostTable, reviews_each: Size, edit rng: Rng) {

@@ -1,6 +1,6 @@
-fn tariff_for(offers: [(Int, Int)]) -> Tariff {
-  var tariff = Tariff {}
-  for (finished, most) in offers { tariff.add_offer(finished, most) }
+fn tariff_for(accounts: [(Int, Int)]) -> Tariff {
+  var tariff = Tariff.flat_at_first()
+  for (fixed, most) in accounts { tariff.add_account(fixed, most) }
   tariff
 }
 
@@ -19,32 +19,32 @@ test "costs are flat at first, then exact around the guess, and then in ever sma
 
 test "a tariff may have its first costs exact from the start" {
   var tariff = Tariff.exact_at_first()
-  tariff.add_offer(0, 8)
+  tariff.add_account(0, 8)
   expect first_costs(tariff, 8) == [1, 2, 3, 4, 4, 4, 4, 4]
 }
 
-test "the guess allows for limits, and for help that's finished" {
+test "the guess allows for limits, and for what is fixed" {
   tariff = tariff_for([(0, 1), (6, 10), (0, 10)])
-  expect [0, 2, 3, 7, 8, 9, 10].map(needed => highest_level_below(tariff.offers, needed))
+  expect [0, 2, 3, 7, 8, 9, 10].map(needed => highest_level_below(tariff.accounts, needed))
     == [0, 0, 1, 5, 6, 6, 7]
 }
 
-test "a second guess leaves out a helper who couldn't reach the first" {
+test "a second guess leaves out a count that couldn't reach the first" {
   var tariff = tariff_for([(0, 16), (0, 16), (0, 16)])
   for _ in 0..3 { tariff.refine([1, 10, 10]) }
   expect tariff.levels == [6, 9] and tariff.step == 8
 }
 
 test "refining lowers no cost, keeps them in order and ends with the exact ones" {
-  (finished, most) = (each(0, 3), each(1..20))
-  taken = [each(0..=2), each(0..=most)]
-  var tariff = tariff_for([(0, 2), (finished, most)])
+  (fixed, most) = (each(0, 3), each(1..20))
+  added = [each(0..=2), each(0..=most)]
+  var tariff = tariff_for([(0, 2), (fixed, most)])
   while not tariff.is_exact() {
-    before = first_costs(tariff, finished + most)
-    tariff.refine(taken)
-    after = first_costs(tariff, finished + most)
+    before = first_costs(tariff, fixed + most)
+    tariff.refine(added)
+    after = first_costs(tariff, fixed + most)
     expect after.is_sorted() and every at, cost in after { cost >= before[at] }
   }
 
-  expect first_costs(tariff, finished + most) == List.filled_by(finished + most, at => at + 1)
+  expect first_costs(tariff, fixed + most) == List.filled_by(fixed + most, at => at + 1)
 }
