@@ -1,27 +1,22 @@
-// Evens out a choice of reviews by rerouting it along alternating chains.
+// The reviews that are chosen so far, as a flow network. chains.stet evens them out.
 //
-// Each member has a node as a reviewer and a node as an author. A chain starts at a reviewer who
-// has a review left to give, and alternates between choosing a review and dropping one, until it
-// ends at an author who lacks one. It may also start at an author who has too many, or end at a
-// reviewer who has given too many. Everyone in between keeps their numbers. This is a flow problem,
-// and each sweep follows many shortest chains at once, as in Dinic's algorithm.
+// Each member who stays has a node as a reviewer and a node as an author, and a link joins two
+// nodes. There are too many free reviews to link them all, so those are found in a Pool as needed.
 //
-// Some reviews have a cost, and the total is kept least as in the Hungarian method. Each node has a
-// price. A link's slack is what flipping it costs, plus the rise in price along it. No slack is
-// ever negative, and chains use only links that have none. When no such chain is left, prices go up
-// until another link has none. The last prices are what prices.stet checks the answer by.
+// Everyone who has no seat in the circle shares one more node, the hub, for both roles.
+// - In a repair, that's the dropouts. So any of their finished reviews may be chosen, as long as
+//   they give as many in all as they receive. Otherwise the others' numbers couldn't add up.
+// - In a rescue, it's also nobody, who makes up the difference when the numbers aren't exact. A
+//   reviewer is excused by reviewing nobody, and an author goes short by being reviewed by nobody.
+//
+// Each node has a price. A link's slack is what flipping it costs, plus the rise in price along it.
+// No slack is ever negative. The last prices are what prices.stet checks the answer by.
 //
 // Wherever the search has a choice, it goes by an order that was drawn at random, and never by the
 // members' numbers. Otherwise the same members would always be served last.
-//
-// Dropouts share one node, for both roles. So any of their finished reviews may be chosen, as long
-// as they give as many in all as they receive. Otherwise the others' numbers couldn't add up.
-//
-// In a rescue, the numbers needn't be exact. That same node then also stands for nobody: a reviewer
-// is excused by reviewing nobody, and an author goes short by being reviewed by nobody.
-// Help and shortfalls each have a Tariff, and the network is balanced again as those are refined.
 
 import random { Rng }
+import ./chains
 import ./cost { Cost, free }
 import ./link { Link, Tariffs }
 import ./pool { Pool }
@@ -30,20 +25,20 @@ import ./roster { Pair, Roster }
 
 // A link's position, and the node at its other end. That node rules out most links, which saves
 // reading them.
-type Exit { link: u32, to: u32 }
+pub data Exit { link: u32, to: u32 }
 
 // One move of a chain, which leaves a node by a link.
-type Step { from: Size, link: Size }
+pub data Step { from: Size, link: Size }
 
 pub type Network {
   roster: read Roster,
   pub readonly circle: [Size],
   // The circle's authors who may still be given a review, in the order that suits a Pool.
-  by_team: List<Size>,
+  pub readonly by_team: List<Size>,
   seated: List<Bool>,
   // The pairs that are chosen for good, which need no links.
   settled: List<Pair> = [],
-  links: List<Link> = [],
+  pub readonly links: List<Link> = [],
   // The pairs that are settled or linked. Any other is free, and is linked once a Pool yields it.
   listed: Set<Pair> = Set(),
   // The members who have a link for every review that they could give. They never search a Pool, so
@@ -52,33 +47,15 @@ pub type Network {
   // False if that's everyone.
   needs_pools: Bool = true,
   // For each node, the links at it.
-  links_at: List<List<Exit>>,
+  pub readonly links_at: List<List<Exit>>,
   // For each node, how many more chains have to start there, or if it's negative, to end there.
-  surplus: List<Int>,
+  pub readonly surplus: List<Int>,
   prices: List<Cost>,
   // The positions of the links that excuse a helper from help.
   help_links: List<Size> = [],
   // And of those that leave an author short.
   shortfall_links: List<Size> = [],
   tariffs: Tariffs = Tariffs(),
-}
-
-pub type Outcome =
-  | balanced
-  // These reviewers can't all give their reviews.
-  | stuck(List<Size>)
-
-// How many links each node is from the nearest surplus, or none if no chain reaches it.
-type Depths = List<u32?>
-
-// How far a sweep has got at each node.
-type Sweep {
-  depths: Depths,
-  // The authors at each depth.
-  pools: List<Pool>,
-  link_cursors: List<Size>,
-  pool_cursors: List<Size>,
-  is_dead_end: List<Bool>,
 }
 
 // The circle has the members who stay, in the order in which they sit.
@@ -107,7 +84,7 @@ pub fn Network.new(roster: Roster, circle: [Size], reviews_each: Size, edit rng:
 pub fn Network.raise_numbers(edit self, member: Size, gives: Int, receives: Int) {
   @surplus[@reviewer_node(member)] += gives
   @surplus[@author_node(member)] -= receives
-  @surplus[@dropout_node()] += receives - gives
+  @surplus[@hub()] += receives - gives
 }
 
 // Chooses a review that no chain may drop. Like `offer`, this has to come before any shift.
@@ -171,6 +148,11 @@ pub fn Network.leave_out_served_authors(edit self) {
 
 // A Pool passes over teammates quickly, but over forbidden or linked authors one at a time, in
 // every sweep. So where those are at least two thirds of the rest, this links the remainder.
+//
+// Two thirds trades memory for time. It adds at most one link for every two pairs that are stored
+// already, where a lower bar would link more pairs than most searches ever look at. With a bar of
+// three quarters, stand-ins who cover just over a quarter of a course take three times as long.
+// Moving the bar also changes which of the best answers a seed picks.
 pub fn Network.link_scarce_choices(edit self) {
   outsiders = @roster.count_outsiders(@by_team)
   reviewers = @circle.filter(member => {
@@ -193,16 +175,8 @@ pub fn Network.link_scarce_choices(edit self) {
   @needs_pools = reviewers.size < @circle.size
 }
 
-pub fn Network.balance(edit self) -> Outcome {
-  while @reroute() is some(depths) {
-    slack = @least_slack_out(depths)
-      else return :stuck(@circle.filter(member => depths[@reviewer_node(member)] is not none))
-    for node, depth in depths {
-      if depth is not none { @prices[node] = @prices[node].plus(slack) }
-    }
-  }
-
-  :balanced
+pub fn Network.raise_price(edit self, node: Size, rise: Cost) {
+  @prices[node] = @prices[node].plus(rise)
 }
 
 pub fn Network.reviews(self) -> List<Pair> {
@@ -214,17 +188,17 @@ pub fn Network.reviews(self) -> List<Pair> {
 // more than its price, and gives that back to nobody. The prices then hold again, so the network
 // can be balanced anew. Returns false if the tariffs became exact with nothing to give back.
 pub fn Network.refine_tariffs(edit self) -> Bool {
-  while not @tariffs.shortfall.is_exact() and @surplus[@dropout_node()] == 0 {
+  while not @tariffs.shortfall.is_exact() and @surplus[@hub()] == 0 {
     @tariffs.shortfall.refine(@shortfall_links.map(link => Int(@links[link].times)))
     for link in copy @shortfall_links { @flip_while_cheaper(Step { from: @ends(link).1, link }) }
   }
 
-  while not @tariffs.help.is_exact() and @surplus[@dropout_node()] == 0 {
+  while not @tariffs.help.is_exact() and @surplus[@hub()] == 0 {
     @tariffs.help.refine(@help_links.map(link => Int(@links[link].most - @links[link].times)))
     for link in copy @help_links { @flip_while_cheaper(Step { from: @ends(link).0, link }) }
   }
 
-  @surplus[@dropout_node()] > 0
+  @surplus[@hub()] > 0
 }
 
 pub fn Network.has_repeats(self) -> Bool {
@@ -266,13 +240,13 @@ pub fn Network.redraw_shortfalls(edit self, edit rng: Rng) {
   rng.shuffle(edit tied)
   drawn = tied.count(((_, is_short)) => is_short)
   for at, (author, is_short) in tied { @surplus[author] += Int(at < drawn) - Int(is_short) }
-  _ = @reroute()
+  _ = chains.reroute(edit self)
 }
 
-// Each member's prices, measured from that of the dropouts. An author who was left out gets the
+// Each member's prices, measured from that of the hub. An author who was left out gets the
 // highest, so that no review of them has a negative slack.
 pub fn Network.member_prices(self) -> Prices {
-  base = @prices[@dropout_node()]
+  base = @prices[@hub()]
   highest = (@prices.max() else base).minus(base)
   var prices = Prices {
     as_reviewer: List.filled(@roster.size(), free),
@@ -293,14 +267,14 @@ pub fn Network.member_prices(self) -> Prices {
 
 fn Network.nobody(self) -> Size { @roster.size() }
 
-fn Network.dropout_node(self) -> Size { 2 * @roster.size() }
+pub fn Network.hub(self) -> Size { 2 * @roster.size() }
 
-fn Network.reviewer_node(self, member: Size) -> Size {
-  if @seated[member] { member } else { @dropout_node() }
+pub fn Network.reviewer_node(self, member: Size) -> Size {
+  if @seated[member] { member } else { @hub() }
 }
 
-fn Network.author_node(self, member: Size) -> Size {
-  if @seated[member] { @roster.size() + member } else { @dropout_node() }
+pub fn Network.author_node(self, member: Size) -> Size {
+  if @seated[member] { @roster.size() + member } else { @hub() }
 }
 
 fn Network.reviewer_at(self, node: Size) -> Size? {
@@ -308,18 +282,18 @@ fn Network.reviewer_at(self, node: Size) -> Size? {
 }
 
 // The nodes of a link's reviewer and its author.
-fn Network.ends(self, link: Size) -> (Size, Size) {
+pub fn Network.ends(self, link: Size) -> (Size, Size) {
   pair = @links[link].pair()
   (@reviewer_node(pair.reviewer), @author_node(pair.author))
 }
 
-fn Network.destination(self, step: Step) -> Size {
+pub fn Network.destination(self, step: Step) -> Size {
   (reviewer, author) = @ends(step.link)
   if step.from == reviewer { author } else { reviewer }
 }
 
 // It's none if the link doesn't now lead that way. Reading prices is slow, so ask this last.
-inline fn Network.slack(self, step: Step) -> Cost? {
+pub inline fn Network.slack(self, step: Step) -> Cost? {
   link = @links[step.link]
   (reviewer, author) = @ends(step.link)
   if step.from == reviewer {
@@ -331,11 +305,11 @@ inline fn Network.slack(self, step: Step) -> Cost? {
   }
 }
 
-fn Network.unlisted_slack(self, pair: Pair) -> Cost {
+pub fn Network.unlisted_slack(self, pair: Pair) -> Cost {
   @prices[@author_node(pair.author)].minus(@prices[@reviewer_node(pair.reviewer)])
 }
 
-fn Network.add_review(edit self, pair: Pair, cost: Cost) -> Size {
+pub fn Network.add_review(edit self, pair: Pair, cost: Cost) -> Size {
   @listed.add(pair)
   @add_link(Link(pair, :review(cost)))
 }
@@ -358,7 +332,7 @@ fn Network.choose(edit self, link: Size, times: Int) {
 }
 
 // Chooses a link on leaving a reviewer, and drops it on leaving an author.
-fn Network.flip(edit self, step: Step) {
+pub fn Network.flip(edit self, step: Step) {
   @choose(step.link, if step.from == @ends(step.link).0 { 1 } else { -1 })
 }
 
@@ -367,13 +341,13 @@ fn Network.flip_while_cheaper(edit self, step: Step) {
 }
 
 // The lowest price comes first, so each reviewer finds authors in order of slack.
-fn Network.pool(self, authors: [Size]) -> Pool {
+pub fn Network.pool(self, authors: [Size]) -> Pool {
   if not @needs_pools { return Pool.of(@roster, []) }
   Pool.of(@roster, authors.sorted_by(author => @prices[@author_node(author)]))
 }
 
 // The next author in the pool whom this node may review, and has no link to.
-fn Network.seek_unlisted(self, node: Size, edit pool: Pool, edit cursor: Size) -> Pair? {
+pub fn Network.seek_unlisted(self, node: Size, edit pool: Pool, edit cursor: Size) -> Pair? {
   reviewer = try @reviewer_at(node)
   if @is_fully_linked[reviewer] { return none }
   author = try pool.seek(edit cursor, @roster, reviewer, author => {
@@ -384,177 +358,7 @@ fn Network.seek_unlisted(self, node: Size, edit pool: Pool, edit cursor: Size) -
 }
 
 // The same, if a chain may use that pair.
-fn Network.follow_unlisted(self, node: Size, edit pool: Pool, edit cursor: Size) -> Pair? {
+pub fn Network.follow_unlisted(self, node: Size, edit pool: Pool, edit cursor: Size) -> Pair? {
   pair = try @seek_unlisted(node, edit pool, edit cursor)
   if @unlisted_slack(pair) == free { pair } else { none }
-}
-
-// Flips every chain that has no slack. If a surplus is left, it returns how far that reaches.
-//
-// Depths lead each deficit only to its nearest surplus. If many small ones lie along a line, each
-// sweep would use up just one. So a search that goes on also sweeps from the other end.
-fn Network.reroute(edit self) -> Depths? {
-  var sweeps = 0
-  while @has_surplus() {
-    depths = @measure_depths()
-    if not @reaches_deficit(depths) { return depths }
-    @sweep(depths)
-    sweeps += 1
-    if sweeps > 1 and @has_surplus() { @sweep(@measure_depths_backward()) }
-  }
-
-  none
-}
-
-// It stops once it has reached every deficit, since no chain needs to go deeper.
-fn Network.measure_depths(self) -> Depths {
-  var depths = Depths.filled(@surplus.size, none), queue = Deque<(Size, Size)>()
-  var deficits = List<Size>()
-  for node, count in @surplus {
-    if count > 0 { reach(edit depths, edit queue, node, 0) }
-    if count < 0 { deficits.push(node) }
-  }
-
-  var unreached = @pool(@by_team)
-  while queue.pop_front() is some((node, depth)) {
-    while deficits.last() is some(last) and depths[last] is not none { _ = deficits.pop() }
-    if deficits.is_empty() { break }
-    for exit in @links_at[node] {
-      if depths[exit.to] is none and @slack(Step { from: node, link: exit.link }) == free {
-        reach(edit depths, edit queue, exit.to, depth + 1)
-      }
-    }
-
-    var cursor: Size = 0
-    while @follow_unlisted(node, edit unreached, edit cursor) is some(pair) {
-      reach(edit depths, edit queue, @author_node(pair.author), depth + 1)
-      unreached.remove(cursor)
-    }
-  }
-
-  depths
-}
-
-// Depths that lead each surplus to its nearest deficit, by the links that there are so far.
-fn Network.measure_depths_backward(self) -> Depths {
-  var distances = Depths.filled(@surplus.size, none), queue = Deque<(Size, Size)>(), farthest = 0
-  for node, count in @surplus {
-    if count < 0 { reach(edit distances, edit queue, node, 0) }
-  }
-
-  // A surplus of nobody's belongs to every reviewer who is excused, however far away they are.
-  is_spread = @surplus[@dropout_node()] > 0
-  while queue.pop_front() is some((node, distance)) {
-    farthest = distance
-    if is_spread and node == @dropout_node() { continue }
-    for exit in @links_at[node] {
-      if distances[exit.to] is none and @slack(Step { from: exit.to, link: exit.link }) == free {
-        reach(edit distances, edit queue, exit.to, distance + 1)
-      }
-    }
-  }
-
-  var depths = distances.map(found => found.map(distance => u32(farthest + 1 - distance)))
-  if is_spread { depths[@dropout_node()] = 0 }
-  depths
-}
-
-fn Network.has_surplus(self) -> Bool { @surplus.any(count => count > 0) }
-
-fn reach(edit depths: Depths, edit queue: Deque<(Size, Size)>, node: Size, depth: Size) {
-  if depths[node] is none {
-    depths[node] = u32(depth)
-    queue.push_back((node, depth))
-  }
-}
-
-fn Network.reaches_deficit(self, depths: Depths) -> Bool {
-  any node, count in @surplus { count < 0 and depths[node] is not none }
-}
-
-// The least slack of any way out of the nodes that were reached, or none if there's no way out.
-fn Network.least_slack_out(self, depths: Depths) -> Cost? {
-  var least: Cost? = none
-  for link in 0..@links.size {
-    (reviewer, author) = @ends(link)
-    if (depths[reviewer] is none) == (depths[author] is none) { continue }
-    from = if depths[author] is none { reviewer } else { author }
-    if @slack(Step { from, link }) is some(slack) { lower(edit least, slack) }
-  }
-
-  var unreached = @pool(@by_team.filter(author => depths[@author_node(author)] is none))
-  for node, depth in depths {
-    var cursor: Size = 0
-    if depth is not none and @seek_unlisted(node, edit unreached, edit cursor) is some(pair) {
-      lower(edit least, @unlisted_slack(pair))
-    }
-  }
-
-  least
-}
-
-fn lower(edit least: Cost?, slack: Cost) { least = min(least else slack, slack) }
-
-// Flips chains whose every link leads deeper, until there are no more.
-fn Network.sweep(edit self, depths: Depths) {
-  deepest = depths.filter_map(depth => depth).max() else 0
-  var layers = List.filled(deepest + 2, List<Size>())
-  for author in @by_team {
-    if depths[@author_node(author)] is some(depth) { layers[depth].push(author) }
-  }
-
-  var sweep = Sweep {
-    depths,
-    pools: layers.map(authors => @pool(authors)),
-    link_cursors: List.filled(depths.size, Size(0)),
-    pool_cursors: List.filled(depths.size, Size(0)),
-    is_dead_end: List.filled(depths.size, false),
-  }
-
-  starts = @circle.map(member => @reviewer_node(member))
-    + @circle.map(member => @author_node(member))
-    + [@dropout_node()]
-  for start in starts {
-    while @surplus[start] > 0 and @find_chain(edit sweep, start) is some(chain) {
-      for step in chain { @flip(step) }
-    }
-  }
-}
-
-// Searches depth first, without recursion, since a chain can pass through every member.
-fn Network.find_chain(edit self, edit sweep: Sweep, start: Size) -> List<Step>? {
-  var chain = List<Step>(), node = start
-  while @surplus[node] >= 0 {
-    if @next_link(edit sweep, node) is some(link) {
-      step = Step { from: node, link }
-      chain.push(step)
-      node = @destination(step)
-    } else {
-      sweep.is_dead_end[node] = true
-      node = (try chain.pop()).from
-    }
-  }
-
-  chain
-}
-
-// A link from this node to a deeper one that isn't known to be a dead end.
-fn Network.next_link(edit self, edit sweep: Sweep, node: Size) -> Size? {
-  depth = try sweep.depths[node]
-  while @links_at[node].get(sweep.link_cursors[node]) is some(exit) {
-    is_deeper =
-      sweep.depths[exit.to] is some(next) and next > depth and not sweep.is_dead_end[exit.to]
-    if is_deeper and @slack(Step { from: node, link: exit.link }) == free { return exit.link }
-
-    sweep.link_cursors[node] += 1
-  }
-
-  edit pool = sweep.pools[depth + 1]
-  edit cursor = sweep.pool_cursors[node]
-  while @follow_unlisted(node, edit pool, edit cursor) is some(pair) {
-    if not sweep.is_dead_end[@author_node(pair.author)] { return @add_review(pair, free) }
-    pool.remove(cursor)
-  }
-
-  none
 }

@@ -6,7 +6,7 @@ const three = Round { members: names("abc"), reviews_each: 0 }
 
 // The reviews of a balanced network, in the members' order.
 fn balanced(edit network: Network) -> List<(Size, Size)> {
-  expect network.balance() == :balanced
+  expect chains.balance(edit network) == :balanced
   network.reviews().map(pair => (pair.reviewer, pair.author)).sorted()
 }
 

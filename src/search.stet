@@ -2,6 +2,7 @@
 // Nothing here is proved, so its answers are checked before a caller sees them.
 
 import random { Rng }
+import ./chains
 import ./cost_table { CostTable }
 import ./crew { Crew }
 import ./network { Network }
@@ -31,12 +32,12 @@ pub fn propose(round: Round, roster: Roster, earlier: [Pair], costs: CostTable) 
 
   var network = Network.new(roster, circle, round.reviews_each, edit rng)
   make_first_choice(edit network, costs, round.reviews_each, edit rng)
-  var outcome = network.balance()
+  var outcome = chains.balance(edit network)
 
   // Shifts leave out repeats, so the seed has had no say in which ones were chosen.
   if outcome is :balanced and network.has_repeats() {
     network.reopen_ties(edit rng)
-    outcome = network.balance()
+    outcome = chains.balance(edit network)
   }
 
   match outcome {
@@ -58,8 +59,8 @@ pub fn propose_rescue(
   var network = Network.new(crew.roster, circle, 0, edit rng)
   for person in circle { give_leeway(edit network, crew, done, person) }
   make_first_choice(edit network, costs, crew.round.reviews_each, edit rng)
-  var outcome = network.balance()
-  while network.refine_tariffs() { outcome = network.balance() }
+  var outcome = chains.balance(edit network)
+  while network.refine_tariffs() { outcome = chains.balance(edit network) }
   if outcome is :stuck(_) { panic("anyone can be excused or left short") }
   network.redraw_shortfalls(edit rng)
   (named(crew.round, network.reviews()), network.member_prices())
