@@ -16,7 +16,6 @@
 // members' numbers. Otherwise the same members would always be served last.
 
 import random { Rng }
-import ./chains
 import ./cost { Cost, free }
 import ./link { Link, Tariffs }
 import ./pool { Pool }
@@ -51,11 +50,8 @@ pub type Network {
   // For each node, how many more chains have to start there, or if it's negative, to end there.
   pub readonly surplus: List<Int>,
   prices: List<Cost>,
-  // The positions of the links that excuse a helper from help.
-  help_links: List<Size> = [],
-  // And of those that leave an author short.
-  shortfall_links: List<Size> = [],
-  tariffs: Tariffs = Tariffs(),
+  // What a rescue's help and shortfalls cost for now. leeway.stet refines them.
+  pub tariffs: Tariffs = Tariffs(),
 }
 
 // The circle has the members who stay, in the order in which they sit.
@@ -80,7 +76,7 @@ pub fn Network.new(roster: Roster, circle: [Size], reviews_each: Size, edit rng:
   network
 }
 
-// Has a member give and receive this many more. Nobody makes up the difference.
+// Has a member give and receive this many more. The hub makes up the difference.
 pub fn Network.raise_numbers(edit self, member: Size, gives: Int, receives: Int) {
   @surplus[@reviewer_node(member)] += gives
   @surplus[@author_node(member)] -= receives
@@ -100,30 +96,6 @@ pub fn Network.settle(edit self, pair: Pair) {
 pub fn Network.offer(edit self, pair: Pair, cost: Cost) {
   link = @add_review(pair, cost)
   if cost < free { @choose(link, 1) }
-}
-
-// Lets a reviewer give up to this many fewer, at no cost.
-pub fn Network.offer_excuse(edit self, reviewer: Size, most: Int) {
-  if most == 0 { return }
-  _ = @add_link(Link(Pair { reviewer, author: @nobody() }, :excuse, most))
-}
-
-// The same for help, beyond what the helper has finished. They start out excused from all of it.
-// The first excuse saves what their last review would cost, and each further one saves one less.
-pub fn Network.offer_help(edit self, reviewer: Size, most: Int, finished: Int) {
-  if most == 0 { return }
-  link = @add_link(Link(Pair { reviewer, author: @nobody() }, :spared_help(finished + most), most))
-  @choose(link, most)
-  @help_links.push(link)
-  @tariffs.help.add_account(finished, most)
-}
-
-// Lets an author receive up to this many fewer. Each loses one more than the one before it.
-pub fn Network.offer_shortfall(edit self, author: Size, most: Int, unavoidable: Int) {
-  if most == 0 { return }
-  pair = Pair { reviewer: @nobody(), author }
-  @shortfall_links.push(@add_link(Link(pair, :shortfall(unavoidable), most)))
-  @tariffs.shortfall.add_account(0, most)
 }
 
 // Has each member review the one who sits this many places on, if both can take it at no cost.
@@ -150,9 +122,9 @@ pub fn Network.leave_out_served_authors(edit self) {
 // every sweep. So where those are at least two thirds of the rest, this links the remainder.
 //
 // Two thirds trades memory for time. It adds at most one link for every two pairs that are stored
-// already, where a lower bar would link more pairs than most searches ever look at. With a bar of
-// three quarters, stand-ins who cover just over a quarter of a course take three times as long.
-// Moving the bar also changes which of the best answers a seed picks.
+// already, and a lower bar would add more. With a bar of three quarters, stand-ins who cover just
+// over a quarter of a course take three times as long. Moving the bar can also change which of the
+// best answers a seed picks.
 pub fn Network.link_scarce_choices(edit self) {
   outsiders = @roster.count_outsiders(@by_team)
   reviewers = @circle.filter(member => {
@@ -175,30 +147,9 @@ pub fn Network.link_scarce_choices(edit self) {
   @needs_pools = reviewers.size < @circle.size
 }
 
-pub fn Network.raise_price(edit self, node: Size, rise: Cost) {
-  @prices[node] = @prices[node].plus(rise)
-}
-
 pub fn Network.reviews(self) -> List<Pair> {
   chosen = @links.filter(link => link.times > 0 and link.kind is :review(_))
   @settled + chosen.map(link => link.pair())
-}
-
-// Refines the tariffs of a balanced network, that of the shortfalls first, until something costs
-// more than its price, and gives that back to nobody. The prices then hold again, so the network
-// can be balanced anew. Returns false if the tariffs became exact with nothing to give back.
-pub fn Network.refine_tariffs(edit self) -> Bool {
-  while not @tariffs.shortfall.is_exact() and @surplus[@hub()] == 0 {
-    @tariffs.shortfall.refine(@shortfall_links.map(link => Int(@links[link].times)))
-    for link in copy @shortfall_links { @flip_while_cheaper(Step { from: @ends(link).1, link }) }
-  }
-
-  while not @tariffs.help.is_exact() and @surplus[@hub()] == 0 {
-    @tariffs.help.refine(@help_links.map(link => Int(@links[link].most - @links[link].times)))
-    for link in copy @help_links { @flip_while_cheaper(Step { from: @ends(link).0, link }) }
-  }
-
-  @surplus[@hub()] > 0
 }
 
 pub fn Network.has_repeats(self) -> Bool {
@@ -209,7 +160,7 @@ pub fn Network.has_repeats(self) -> Bool {
 // try the links. The prices still hold, so balancing it again draws among the cheapest assignments.
 pub fn Network.reopen_ties(edit self, edit rng: Rng) {
   for link in 0..@links.size {
-    if @slack(Step { from: @ends(link).1, link }) == free { @choose(link, -1) }
+    if @slack(@dropping(link)) == free { @choose(link, -1) }
   }
 
   @shuffle_links(edit rng)
@@ -218,29 +169,6 @@ pub fn Network.reopen_ties(edit self, edit rng: Rng) {
 // Has chains try the links in a random order, and not in the order in which they were offered.
 pub fn Network.shuffle_links(edit self, edit rng: Rng) {
   for edit links in @links_at { rng.shuffle(edit links) }
-}
-
-// Draws lots for who goes short in a balanced rescue, since chains favor the authors who are
-// nearest. As many are drawn as went short, from those who could go either way at these prices.
-// Each takes the place of one who wasn't drawn, if a chain allows it. The network can't be balanced
-// again after this.
-pub fn Network.redraw_shortfalls(edit self, edit rng: Rng) {
-  var tied = List<(Size, Bool)>()
-  for link in copy @shortfall_links {
-    (nobody, author) = @ends(link)
-    is_short = @slack(Step { from: author, link }) == free
-    if is_short or @slack(Step { from: nobody, link }) == free {
-      tied.push((author, is_short))
-
-      // Otherwise a chain could undo the draw by this link.
-      @links[link] = Link { ..@links[link], times: 0, most: 0 }
-    }
-  }
-
-  rng.shuffle(edit tied)
-  drawn = tied.count(((_, is_short)) => is_short)
-  for at, (author, is_short) in tied { @surplus[author] += Int(at < drawn) - Int(is_short) }
-  _ = chains.reroute(edit self)
 }
 
 // Each member's prices, measured from that of the hub. An author who was left out gets the
@@ -265,7 +193,8 @@ pub fn Network.member_prices(self) -> Prices {
   prices
 }
 
-fn Network.nobody(self) -> Size { @roster.size() }
+// The number that stands for nobody in a Pair.
+pub fn Network.nobody(self) -> Size { @roster.size() }
 
 pub fn Network.hub(self) -> Size { 2 * @roster.size() }
 
@@ -286,6 +215,10 @@ pub fn Network.ends(self, link: Size) -> (Size, Size) {
   pair = @links[link].pair()
   (@reviewer_node(pair.reviewer), @author_node(pair.author))
 }
+
+pub fn Network.choosing(self, link: Size) -> Step { Step { from: @ends(link).0, link } }
+
+pub fn Network.dropping(self, link: Size) -> Step { Step { from: @ends(link).1, link } }
 
 pub fn Network.destination(self, step: Step) -> Size {
   (reviewer, author) = @ends(step.link)
@@ -314,7 +247,7 @@ pub fn Network.add_review(edit self, pair: Pair, cost: Cost) -> Size {
   @add_link(Link(pair, :review(cost)))
 }
 
-fn Network.add_link(edit self, added: Link) -> Size {
+pub fn Network.add_link(edit self, added: Link) -> Size {
   link = @links.size
   @links.push(added)
   (reviewer, author) = @ends(link)
@@ -324,7 +257,7 @@ fn Network.add_link(edit self, added: Link) -> Size {
 }
 
 // Chooses a link this many more times, or drops it if that's negative.
-fn Network.choose(edit self, link: Size, times: Int) {
+pub fn Network.choose(edit self, link: Size, times: Int) {
   (reviewer, author) = @ends(link)
   @surplus[reviewer] -= times
   @surplus[author] += times
@@ -336,8 +269,15 @@ pub fn Network.flip(edit self, step: Step) {
   @choose(step.link, if step.from == @ends(step.link).0 { 1 } else { -1 })
 }
 
-fn Network.flip_while_cheaper(edit self, step: Step) {
-  while @slack(step) is some(slack) and slack < free { @flip(step) }
+// Takes a link out of every chain, and leaves the surpluses as they are.
+pub fn Network.close(edit self, link: Size) {
+  @links[link] = Link { ..@links[link], times: 0, most: 0 }
+}
+
+pub fn Network.add_surplus(edit self, node: Size, count: Int) { @surplus[node] += count }
+
+pub fn Network.raise_price(edit self, node: Size, rise: Cost) {
+  @prices[node] = @prices[node].plus(rise)
 }
 
 // The lowest price comes first, so each reviewer finds authors in order of slack.

@@ -5,6 +5,7 @@ import random { Rng }
 import ./chains
 import ./cost_table { CostTable }
 import ./crew { Crew }
+import ./leeway { Leeway, offer_excuse }
 import ./network { Network }
 import ./prices { Prices }
 import ./roster { Pair, Roster }
@@ -56,18 +57,22 @@ pub fn propose_rescue(
   var circle = costs.staying()
   rng.shuffle(edit circle)
 
-  var network = Network.new(crew.roster, circle, 0, edit rng)
-  for person in circle { give_leeway(edit network, crew, done, person) }
+  var network = Network.new(crew.roster, circle, 0, edit rng), leeway = Leeway()
+  for person in circle { give_leeway(edit network, edit leeway, crew, done, person) }
   make_first_choice(edit network, costs, crew.round.reviews_each, edit rng)
-  var outcome = chains.balance(edit network)
-  while network.refine_tariffs() { outcome = chains.balance(edit network) }
-  if outcome is :stuck(_) { panic("anyone can be excused or left short") }
-  network.redraw_shortfalls(edit rng)
+  leeway.balance(edit network)
+  leeway.redraw_shortfalls(edit network, edit rng)
   (named(crew.round, network.reviews()), network.member_prices())
 }
 
 // Asks someone for all that they could give and receive, and lets them off any of it at its cost.
-fn give_leeway(edit network: Network, crew: Crew, done: Workload, person: Size) {
+fn give_leeway(
+  edit network: Network,
+  edit leeway: Leeway,
+  crew: Crew,
+  done: Workload,
+  person: Size,
+) {
   name = crew.round.members[person]
   (share, given, received) = (crew.share(name), done.given(name), done.received(name))
   lacking = max(share - received, 0)
@@ -79,9 +84,9 @@ fn give_leeway(edit network: Network, crew: Crew, done: Workload, person: Size) 
   wanted = max(min(share, plenty) - received, 0)
 
   network.raise_numbers(person, given + owed + offered, received + wanted)
-  network.offer_excuse(person, owed)
-  network.offer_help(person, offered, max(given - share, 0))
-  network.offer_shortfall(person, wanted, lacking - wanted)
+  offer_excuse(edit network, person, owed)
+  leeway.offer_help(edit network, person, offered, max(given - share, 0))
+  leeway.offer_shortfall(edit network, person, wanted, lacking - wanted)
 }
 
 fn make_first_choice(edit network: Network, costs: CostTable, reviews_each: Size, edit rng: Rng) {
