@@ -43,6 +43,30 @@ pub fn Cost.minus(self, other: Cost) -> Cost {
   }
 }
 
-pub spec fn Cost.parts(self) -> (Int, Int, Int, Int, Int) {
-  (@lost, @canceled, @help, @repeats, @spare)
+// The rest is for claims and proofs, which speak of a cost one part at a time.
+pub type Aim = lost | canceled | help | repeats | spare
+
+// An amount for each aim, which are compared as a cost's fields are, but have no limit.
+pub type Parts = (Int, Int, Int, Int, Int)
+
+pub spec fn by_aim(amount: fn(Aim) -> Int) -> Parts {
+  (amount(:lost), amount(:canceled), amount(:help), amount(:repeats), amount(:spare))
 }
+
+pub spec fn zero() -> Parts { by_aim(_ => 0) }
+
+pub spec fn only(wanted: Aim, amount: Int) -> Parts {
+  by_aim(aim => if aim == wanted { amount } else { 0 })
+}
+
+pub spec fn Cost.part(self, aim: Aim) -> Int {
+  match aim {
+    :lost => @lost
+    :canceled => @canceled
+    :help => @help
+    :repeats => @repeats
+    :spare => @spare
+  }
+}
+
+pub spec fn Cost.parts(self) -> Parts { by_aim(aim => @part(aim)) }

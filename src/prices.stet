@@ -7,10 +7,11 @@
 
 part prices_proof
 
-import ./cost { Cost, free }
+import ./cost { Aim, Cost, Parts, by_aim, free, zero }
 import ./cost_table { CostTable, cost_of, could_be_asked, is_open }
 import ./counting {
-  count_changes_by, count_within, distinct, sum_by_key, sum_of_even, sum_shared, without,
+  count_changes_by, count_within, distinct, sum_by_key, sum_differs, sum_of_even, sum_shared,
+  without,
 }
 import ./progress { Progress }
 import ./roster { Pair, Roster }
@@ -50,7 +51,7 @@ spec fn Prices.agree_on(
   pair: Pair,
 ) -> Bool {
   slack = @exact_slack(pair, cost_of(round, progress, pair.review(round)))
-  if reviews.has(pair.review(round)) { slack <= (0, 0, 0, 0, 0) } else { slack >= (0, 0, 0, 0, 0) }
+  if reviews.has(pair.review(round)) { slack <= zero() } else { slack >= zero() }
 }
 
 spec fn Prices.are_for(self, round: Round, progress: Progress) -> Bool {
@@ -60,15 +61,9 @@ spec fn Prices.are_for(self, round: Round, progress: Progress) -> Bool {
     }
 }
 
-spec fn Prices.exact_slack(self, pair: Pair, cost: Cost) -> (Int, Int, Int, Int, Int) {
+spec fn Prices.exact_slack(self, pair: Pair, cost: Cost) -> Parts {
   (from, to) = (@as_reviewer[pair.reviewer], @as_author[pair.author])
-  (
-    cost.lost + to.lost - from.lost,
-    cost.canceled + to.canceled - from.canceled,
-    cost.help + to.help - from.help,
-    cost.repeats + to.repeats - from.repeats,
-    cost.spare + to.spare - from.spare,
-  )
+  by_aim(aim => cost.part(aim) + to.part(aim) - from.part(aim))
 }
 
 pub fn Prices.confirm(

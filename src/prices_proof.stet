@@ -22,31 +22,15 @@ pub proof fn justified_is_best(
   }
 }
 
-pub type Aim = lost | canceled | help | repeats | spare
-
-spec fn amount(cost: Cost, aim: Aim) -> Int {
-  match aim {
-    :lost => cost.lost
-    :canceled => cost.canceled
-    :help => cost.help
-    :repeats => cost.repeats
-    :spare => cost.spare
-  }
-}
-
 pub spec data Market { round: Round, progress: Progress, prices: Prices }
 
 pub spec fn Market.cost(self, aim: Aim, review: Review) -> Int {
-  if is_open(@round, @progress, review) {
-    amount(cost_of(@round, @progress, review), aim)
-  } else {
-    0
-  }
+  if is_open(@round, @progress, review) { cost_of(@round, @progress, review).part(aim) } else { 0 }
 }
 
 pub spec fn Market.price(self, prices: [Cost], aim: Aim, name: Text) -> Int {
   if @round.members.find(name) is some(member) and member < prices.size {
-    amount(prices[member], aim)
+    prices[member].part(aim)
   } else {
     0
   }
@@ -66,25 +50,11 @@ spec fn Market.total_slack(self, aim: Aim, reviews: [Review]) -> Int {
   reviews.sum(review => @slack(aim, review))
 }
 
-spec fn Market.slacks(self, reviews: [Review]) -> (Int, Int, Int, Int, Int) {
-  (
-    @total_slack(:lost, reviews),
-    @total_slack(:canceled, reviews),
-    @total_slack(:help, reviews),
-    @total_slack(:repeats, reviews),
-    @total_slack(:spare, reviews),
-  )
+spec fn Market.slacks(self, reviews: [Review]) -> Parts {
+  by_aim(aim => @total_slack(aim, reviews))
 }
 
-pub spec fn Market.slack_of(self, review: Review) -> (Int, Int, Int, Int, Int) {
-  (
-    @slack(:lost, review),
-    @slack(:canceled, review),
-    @slack(:help, review),
-    @slack(:repeats, review),
-    @slack(:spare, review),
-  )
-}
+pub spec fn Market.slack_of(self, review: Review) -> Parts { by_aim(aim => @slack(aim, review)) }
 
 spec fn Market.compares(self, ours: [Review], other: [Review]) -> Bool {
   has_no_duplicates(@round.members)
@@ -104,11 +74,7 @@ proof fn Market.loses_no_more(self, ours: [Review], other: [Review]) {
   @differences_have_signs(ours, other)
   @slacks_add_up(without(ours, other))
   @slacks_add_up(without(other, ours))
-  @cost_differs_by_slack(:lost, ours, other)
-  @cost_differs_by_slack(:canceled, ours, other)
-  @cost_differs_by_slack(:help, ours, other)
-  @cost_differs_by_slack(:repeats, ours, other)
-  @cost_differs_by_slack(:spare, ours, other)
+  @cost_differs_by_slack(ours, other)
   @additions_follow_costs(ours)
   @additions_follow_costs(other)
 }
@@ -116,11 +82,11 @@ proof fn Market.loses_no_more(self, ours: [Review], other: [Review]) {
 // Trading our reviews for the other's never lowers the slack.
 proof fn Market.differences_have_signs(self, ours: [Review], other: [Review]) {
   require @compares(ours, other)
-  claim every review in without(ours, other) { @slack_of(review) <= (0, 0, 0, 0, 0) } by {
+  claim every review in without(ours, other) { @slack_of(review) <= zero() } by {
     @has_sign(ours, review)
   }
 
-  claim every review in without(other, ours) { @slack_of(review) >= (0, 0, 0, 0, 0) } by {
+  claim every review in without(other, ours) { @slack_of(review) >= zero() } by {
     @has_sign(ours, review)
   }
 }
@@ -128,14 +94,10 @@ proof fn Market.differences_have_signs(self, ours: [Review], other: [Review]) {
 proof fn Market.has_sign(self, ours: [Review], review: Review) {
   require @prices.justify(@round, @progress, ours), @round.permits(review)
   claim if is_open(@round, @progress, review) {
-    if ours.has(review) {
-      @slack_of(review) <= (0, 0, 0, 0, 0)
-    } else {
-      @slack_of(review) >= (0, 0, 0, 0, 0)
-    }
+    if ours.has(review) { @slack_of(review) <= zero() } else { @slack_of(review) >= zero() }
   }
 
-  claim if @progress.is_between_dropouts(review) { @slack_of(review) == (0, 0, 0, 0, 0) }
+  claim if @progress.is_between_dropouts(review) { @slack_of(review) == zero() }
 
   if @round.members.find(review.reviewer) is some(reviewer)
       and @round.members.find(review.author) is some(author) {
@@ -145,30 +107,24 @@ proof fn Market.has_sign(self, ours: [Review], review: Review) {
 }
 
 pub proof fn Market.slacks_add_up(self, reviews: [Review]) {
-  claim if (every review in reviews { @slack_of(review) <= (0, 0, 0, 0, 0) }) {
-    @slacks(reviews) <= (0, 0, 0, 0, 0)
-  }
+  claim if (every review in reviews { @slack_of(review) <= zero() }) { @slacks(reviews) <= zero() }
 
-  claim if (every review in reviews { @slack_of(review) >= (0, 0, 0, 0, 0) }) {
-    @slacks(reviews) >= (0, 0, 0, 0, 0)
-  }
+  claim if (every review in reviews { @slack_of(review) >= zero() }) { @slacks(reviews) >= zero() }
 
   if reviews.size > 0 { @slacks_add_up(reviews[..reviews.size - 1]) }
 }
 
 // The prices cancel, and so do the reviews that both have.
-proof fn Market.cost_differs_by_slack(self, aim: Aim, ours: [Review], other: [Review]) {
+proof fn Market.cost_differs_by_slack(self, ours: [Review], other: [Review]) {
   require @compares(ours, other)
-  claim @total_cost(aim, other) - @total_cost(aim, ours)
-    == @total_slack(aim, without(other, ours)) - @total_slack(aim, without(ours, other))
-
-  @slack_adds_prices(aim, ours)
-
-  // The other has the same numbers, so the prices add just as much to it.
-  @slack_adds_prices(aim, other)
-  sum_shared(ours, other, review => @slack(aim, review))
-  filter_sum(ours, review => other.has(review), review => @slack(aim, review))
-  filter_sum(other, review => ours.has(review), review => @slack(aim, review))
+  claim every aim: Aim {
+    @total_cost(aim, other) - @total_cost(aim, ours)
+      == @total_slack(aim, without(other, ours)) - @total_slack(aim, without(ours, other))
+  } by {
+    @slack_adds_prices(aim, ours)
+    @slack_adds_prices(aim, other)
+    sum_differs(ours, other, review => @slack(aim, review))
+  }
 }
 
 spec fn Market.total_price(self, prices: [Cost], aim: Aim) -> Int {

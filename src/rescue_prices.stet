@@ -6,12 +6,12 @@
 
 part rescue_prices_proof
 
-import ./cost { Cost }
+import ./cost { Aim, Cost, Parts, by_aim, only, zero }
 import ./cost_table { CostTable, could_be_asked }
 import ./counting { count_within, distinct, sum_differs, sum_differs_by_key, sum_splits, without }
 import ./crew { Crew, widens }
 import ./helpers { Helpers }
-import ./prices { Aim, Market, Prices }
+import ./prices { Market, Prices }
 import ./progress { Progress }
 import ./roster { Pair }
 import ./round { Review, Round, has_no_duplicates }
@@ -82,23 +82,18 @@ spec fn is_reviewer_price(
   situation: Situation,
   reviews: [Review],
   name: Text,
-  price: (Int, Int, Int, Int, Int),
+  price: Parts,
 ) -> Bool {
   (count, share) = (given(reviews, name), situation.helpers.share(situation.round, name))
   (count >= situation.helpers.limit(situation.round, name)
-      or price >= (0, 0, -max(count + 1 - share, 0), 0, 0))
+      or price >= only(:help, -max(count + 1 - share, 0)))
     and (count <= given(distinct(situation.progress.finished), name)
-      or price <= (0, 0, -max(count - share, 0), 0, 0))
+      or price <= only(:help, -max(count - share, 0)))
 }
 
-spec fn is_author_price(
-  situation: Situation,
-  reviews: [Review],
-  name: Text,
-  price: (Int, Int, Int, Int, Int),
-) -> Bool {
+spec fn is_author_price(situation: Situation, reviews: [Review], name: Text, price: Parts) -> Bool {
   (count, share) = (received(reviews, name), situation.helpers.share(situation.round, name))
-  (count >= share or price <= (count - share, 0, 0, 0, 0))
+  (count >= share or price <= only(:lost, count - share))
     and (count <= received(distinct(situation.progress.finished), name)
-      or price >= (count - share - 1, 0, 0, 0, 0))
+      or price >= only(:lost, count - share - 1))
 }

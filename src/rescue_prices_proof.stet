@@ -74,10 +74,6 @@ spec fn Contest.more_received(self, name: Text) -> Int {
   received(@other, name) - received(@ours, name)
 }
 
-spec fn parts(amount: fn(Aim) -> Int) -> (Int, Int, Int, Int, Int) {
-  (amount(:lost), amount(:canceled), amount(:help), amount(:repeats), amount(:spare))
-}
-
 proof fn Contest.is_won(self) {
   require @is_valid()
   claim @situation.is_as_good(@ours, @other)
@@ -111,15 +107,13 @@ proof fn Contest.is_won(self) {
 proof fn Contest.differences_have_signs(self) {
   require @is_valid()
   claim every review in without(@ours, @other) {
-    could_be_asked(@market.round, @market.progress, review)
-      and @market.slack_of(review) <= (0, 0, 0, 0, 0)
+    could_be_asked(@market.round, @market.progress, review) and @market.slack_of(review) <= zero()
   } by {
     @has_sign(review)
   }
 
   claim every review in without(@other, @ours) {
-    could_be_asked(@market.round, @market.progress, review)
-      and @market.slack_of(review) >= (0, 0, 0, 0, 0)
+    could_be_asked(@market.round, @market.progress, review) and @market.slack_of(review) >= zero()
   }
 }
 
@@ -127,9 +121,9 @@ proof fn Contest.has_sign(self, review: Review) {
   require @market.prices.justify_unfinished(@market.round, @market.progress, @ours)
   require could_be_asked(@market.round, @market.progress, review)
   claim if @ours.has(review) {
-    @market.slack_of(review) <= (0, 0, 0, 0, 0)
+    @market.slack_of(review) <= zero()
   } else {
-    @market.slack_of(review) >= (0, 0, 0, 0, 0)
+    @market.slack_of(review) >= zero()
   }
 
   if @names().find(review.reviewer) is some(reviewer)
@@ -173,7 +167,7 @@ proof fn Contest.is_at_most_one_ahead(self, review: Review, name: Text) {
 
 proof fn Contest.reviewer_price_suits(self, name: Text) {
   require @is_valid(), @names().has(name), not @market.progress.dropouts.has(name)
-  claim is_reviewer_price(@situation, @ours, name, parts(aim => @as_reviewer(aim, name)))
+  claim is_reviewer_price(@situation, @ours, name, by_aim(aim => @as_reviewer(aim, name)))
 }
 
 // What's known of someone's prices, if the other rescue gives them other numbers.
@@ -182,23 +176,23 @@ proof fn Contest.prices_suit(self, name: Text) {
 
   spec each = @situation.round.reviews_each
   spec share = @situation.helpers.share(@situation.round, name)
-  spec as_reviewer = parts(aim => @as_reviewer(aim, name))
-  spec as_author = parts(aim => @as_author(aim, name))
+  spec as_reviewer = by_aim(aim => @as_reviewer(aim, name))
+  spec as_author = by_aim(aim => @as_author(aim, name))
 
   claim if @more_given(name) > 0 {
-    as_reviewer >= (0, 0, -max(given(@ours, name) + 1 - share, 0), 0, 0)
+    as_reviewer >= only(:help, -max(given(@ours, name) + 1 - share, 0))
   }
 
   claim if @more_given(name) < 0 {
-    as_reviewer <= (0, 0, -max(given(@ours, name) - share, 0), 0, 0)
+    as_reviewer <= only(:help, -max(given(@ours, name) - share, 0))
   }
 
   claim if @more_given(name) != 0 and not @situation.helpers.has(name) {
     max(given(@ours, name), given(@other, name)) <= share
   }
 
-  claim if @more_received(name) > 0 { as_author <= (received(@ours, name) - each, 0, 0, 0, 0) }
-  claim if @more_received(name) < 0 { as_author >= (received(@ours, name) - each - 1, 0, 0, 0, 0) }
+  claim if @more_received(name) > 0 { as_author <= only(:lost, received(@ours, name) - each) }
+  claim if @more_received(name) < 0 { as_author >= only(:lost, received(@ours, name) - each - 1) }
   claim if @more_received(name) != 0 {
     @situation.stays(name) and max(received(@ours, name), received(@other, name)) <= each
   }
@@ -432,24 +426,20 @@ spec fn Contest.reviewer_slack(self, aim: Aim, name: Text) -> Int {
 
 proof fn Contest.author_gains_nothing(self, name: Text) {
   require @is_valid(), @names().has(name)
-  claim parts(aim => @author_slack(aim, name)) >= (0, 0, 0, 0, 0)
+  claim by_aim(aim => @author_slack(aim, name)) >= zero()
 
   @prices_suit(name)
   (ours, other, each) =
     (received(@ours, name), received(@other, name), @situation.round.reviews_each)
   if ours != other {
     weight_is_convex(min(ours, other), max(ours, other), each)
-    scale(
-      parts(aim => @as_author(aim, name)),
-      (ours - each - Int(other < ours), 0, 0, 0, 0),
-      ours - other,
-    )
+    scale(aim => @as_author(aim, name), :lost, ours - each - Int(other < ours), ours - other)
   }
 }
 
 proof fn Contest.reviewer_gains_nothing(self, name: Text) {
   require @is_valid(), @names().has(name)
-  claim parts(aim => @reviewer_slack(aim, name)) >= (0, 0, 0, 0, 0)
+  claim by_aim(aim => @reviewer_slack(aim, name)) >= zero()
 
   @prices_suit(name)
   (ours, other) = (given(@ours, name), given(@other, name))
@@ -457,22 +447,23 @@ proof fn Contest.reviewer_gains_nothing(self, name: Text) {
   if ours != other {
     charge_is_convex(min(ours, other) - share, max(ours, other) - share)
     scale(
-      parts(aim => @as_reviewer(aim, name)),
-      (0, 0, -max(ours + Int(other > ours) - share, 0), 0, 0),
+      aim => @as_reviewer(aim, name),
+      :help,
+      -max(ours + Int(other > ours) - share, 0),
       other - ours,
     )
   }
 }
 
-proof fn scale(price: (Int, Int, Int, Int, Int), bound: (Int, Int, Int, Int, Int), times: Int) {
-  require (times > 0 and price >= bound) or (times < 0 and price <= bound)
-  claim (price.0 * times, price.1 * times, price.2 * times, price.3 * times, price.4 * times)
-    >= (bound.0 * times, bound.1 * times, bound.2 * times, bound.3 * times, bound.4 * times)
+proof fn scale(price: fn(Aim) -> Int, bounded: Aim, bound: Int, times: Int) {
+  require (times > 0 and by_aim(price) >= only(bounded, bound))
+    or (times < 0 and by_aim(price) <= only(bounded, bound))
+  claim by_aim(aim => price(aim) * times) >= only(bounded, bound * times)
 }
 
 proof fn gains_add_up(names: [Text], slack: fn(Aim, Text) -> Int) {
-  require every name in names { parts(aim => slack(aim, name)) >= (0, 0, 0, 0, 0) }
-  claim parts(aim => names.sum(name => slack(aim, name))) >= (0, 0, 0, 0, 0)
+  require every name in names { by_aim(aim => slack(aim, name)) >= zero() }
+  claim by_aim(aim => names.sum(name => slack(aim, name))) >= zero()
 
   if names.size > 0 { gains_add_up(names[..names.size - 1], slack) }
 }
@@ -484,12 +475,15 @@ spec fn Contest.more_cost(self, aim: Aim) -> Int {
     + @names().sum(name => @reviewer_cost(aim, name))
 }
 
+spec fn Contest.more_slack(self, aim: Aim) -> Int {
+  @more(review => @market.slack(aim, review))
+    + @names().sum(name => @author_slack(aim, name))
+    + @names().sum(name => @reviewer_slack(aim, name))
+}
+
 proof fn Contest.cost_differs_by_slack(self, aim: Aim) {
   require @is_valid()
-  claim @more_cost(aim)
-    == @more(review => @market.slack(aim, review))
-      + @names().sum(name => @author_slack(aim, name))
-      + @names().sum(name => @reviewer_slack(aim, name))
+  claim @more_cost(aim) == @more_slack(aim)
 
   @prices_add_up(name => @as_reviewer(aim, name), name => @as_author(aim, name))
   @more_splits(
@@ -513,26 +507,31 @@ proof fn Contest.cost_differs_by_slack(self, aim: Aim) {
 
 proof fn Contest.costs_no_more(self) {
   require @is_valid()
-  claim parts(aim => @more_cost(aim)) >= (0, 0, 0, 0, 0)
+  claim by_aim(aim => @more_cost(aim)) >= zero()
+
+  prove every aim: Aim { @more_cost(aim) == @more_slack(aim) } by { @cost_differs_by_slack(aim) }
+  prove by_aim(aim => @more_cost(aim)) == by_aim(aim => @more_slack(aim))
+
+  @has_no_more_slack()
+}
+
+proof fn Contest.has_no_more_slack(self) {
+  require @is_valid()
+  claim by_aim(aim => @more_slack(aim)) >= zero()
 
   @differences_have_signs()
   @market.slacks_add_up(without(@ours, @other))
   @market.slacks_add_up(without(@other, @ours))
-  prove every name in @names() { parts(aim => @author_slack(aim, name)) >= (0, 0, 0, 0, 0) } by {
+  prove every name in @names() { by_aim(aim => @author_slack(aim, name)) >= zero() } by {
     @author_gains_nothing(name)
   }
 
-  prove every name in @names() { parts(aim => @reviewer_slack(aim, name)) >= (0, 0, 0, 0, 0) } by {
+  prove every name in @names() { by_aim(aim => @reviewer_slack(aim, name)) >= zero() } by {
     @reviewer_gains_nothing(name)
   }
 
   gains_add_up(@names(), (aim, name) => @author_slack(aim, name))
   gains_add_up(@names(), (aim, name) => @reviewer_slack(aim, name))
-  @cost_differs_by_slack(:lost)
-  @cost_differs_by_slack(:canceled)
-  @cost_differs_by_slack(:help)
-  @cost_differs_by_slack(:repeats)
-  @cost_differs_by_slack(:spare)
 }
 
 // Flattened prices are those of a rescue in which all help costs 1, and repeats cost nothing. They
