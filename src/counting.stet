@@ -1,5 +1,6 @@
 // Facts about counting reviews, which several proofs share.
 
+import ./cost { Aim, by_aim, zero }
 import ./round { Review, has_no_duplicates }
 
 // The same reviews, with each listed once.
@@ -127,10 +128,37 @@ pub spec fn without(reviews: [Review], others: [Review]) -> [Review] {
   reviews.filter(review => not others.has(review))
 }
 
+// Costs that all have one sign have a sum with that sign, though their later parts may not.
+pub proof fn signs_add_up<T: Exact>(items: [T], amount: fn(Aim, T) -> Int) {
+  claim if (every item in items { by_aim(aim => amount(aim, item)) >= zero() }) {
+    by_aim(aim => items.sum(item => amount(aim, item))) >= zero()
+  }
+
+  claim if (every item in items { by_aim(aim => amount(aim, item)) <= zero() }) {
+    by_aim(aim => items.sum(item => amount(aim, item))) <= zero()
+  }
+
+  if items.size > 0 { signs_add_up(items[..items.size - 1], amount) }
+}
+
+// How much more of a weight the other reviews have, among those in which the two differ.
+pub spec fn excess(ours: [Review], other: [Review], weight: fn(Review) -> Int) -> Int {
+  without(other, ours).sum(weight) - without(ours, other).sum(weight)
+}
+
+// Trading reviews whose slack isn't positive for ones whose slack isn't negative never lowers it.
+pub proof fn trade_gains_nothing(ours: [Review], other: [Review], slack: fn(Aim, Review) -> Int) {
+  require every review in without(ours, other) { by_aim(aim => slack(aim, review)) <= zero() }
+  require every review in without(other, ours) { by_aim(aim => slack(aim, review)) >= zero() }
+  claim by_aim(aim => excess(ours, other, review => slack(aim, review))) >= zero()
+
+  signs_add_up(without(ours, other), slack)
+  signs_add_up(without(other, ours), slack)
+}
+
 pub proof fn sum_differs(ours: [Review], other: [Review], weight: fn(Review) -> Int) {
   require has_no_duplicates(ours), has_no_duplicates(other)
-  claim other.sum(weight) - ours.sum(weight)
-    == without(other, ours).sum(weight) - without(ours, other).sum(weight)
+  claim other.sum(weight) - ours.sum(weight) == excess(ours, other, weight)
 
   sum_shared(ours, other, weight)
   filter_sum(ours, review => other.has(review), weight)

@@ -10,8 +10,8 @@ part prices_proof
 import ./cost { Aim, Cost, Parts, by_aim, free, zero }
 import ./cost_table { CostTable, cost_of, could_be_asked, is_open }
 import ./counting {
-  count_changes_by, count_within, distinct, sum_by_key, sum_differs, sum_of_even, sum_shared,
-  without,
+  count_changes_by, count_within, distinct, excess, sum_by_key, sum_differs, sum_of_even,
+  sum_shared, trade_gains_nothing, without,
 }
 import ./progress { Progress }
 import ./roster { Pair, Roster }

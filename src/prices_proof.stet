@@ -50,10 +50,6 @@ spec fn Market.total_slack(self, aim: Aim, reviews: [Review]) -> Int {
   reviews.sum(review => @slack(aim, review))
 }
 
-spec fn Market.slacks(self, reviews: [Review]) -> Parts {
-  by_aim(aim => @total_slack(aim, reviews))
-}
-
 pub spec fn Market.slack_of(self, review: Review) -> Parts { by_aim(aim => @slack(aim, review)) }
 
 spec fn Market.compares(self, ours: [Review], other: [Review]) -> Bool {
@@ -68,18 +64,15 @@ proof fn Market.loses_no_more(self, ours: [Review], other: [Review]) {
   claim @progress.loss(@round, ours) <= @progress.loss(@round, other)
 
   @cost_is_loss(ours)
-
-  // So it's enough to compare the two by their costs.
   @cost_is_loss(other)
   @differences_have_signs(ours, other)
-  @slacks_add_up(without(ours, other))
-  @slacks_add_up(without(other, ours))
+  trade_gains_nothing(ours, other, (aim, review) => @slack(aim, review))
   @cost_differs_by_slack(ours, other)
   @additions_follow_costs(ours)
   @additions_follow_costs(other)
 }
 
-// Trading our reviews for the other's never lowers the slack.
+// Where the two differ, the reviews agree with their slack.
 proof fn Market.differences_have_signs(self, ours: [Review], other: [Review]) {
   require @compares(ours, other)
   claim every review in without(ours, other) { @slack_of(review) <= zero() } by {
@@ -91,13 +84,19 @@ proof fn Market.differences_have_signs(self, ours: [Review], other: [Review]) {
   }
 }
 
-proof fn Market.has_sign(self, ours: [Review], review: Review) {
-  require @prices.justify(@round, @progress, ours), @round.permits(review)
-  claim if is_open(@round, @progress, review) {
+// The check went by the members' numbers, and the proofs go by their names. A rescue's prices speak
+// only of the reviews that could be asked for.
+pub proof fn Market.has_sign(self, ours: [Review], review: Review) {
+  require @round.permits(review)
+  claim if (@prices.justify(@round, @progress, ours) and is_open(@round, @progress, review))
+      or (@prices.justify_unfinished(@round, @progress, ours)
+        and could_be_asked(@round, @progress, review)) {
     if ours.has(review) { @slack_of(review) <= zero() } else { @slack_of(review) >= zero() }
   }
 
-  claim if @progress.is_between_dropouts(review) { @slack_of(review) == zero() }
+  claim if @prices.are_for(@round, @progress) and @progress.is_between_dropouts(review) {
+    @slack_of(review) == zero()
+  }
 
   if @round.members.find(review.reviewer) is some(reviewer)
       and @round.members.find(review.author) is some(author) {
@@ -106,20 +105,12 @@ proof fn Market.has_sign(self, ours: [Review], review: Review) {
   }
 }
 
-pub proof fn Market.slacks_add_up(self, reviews: [Review]) {
-  claim if (every review in reviews { @slack_of(review) <= zero() }) { @slacks(reviews) <= zero() }
-
-  claim if (every review in reviews { @slack_of(review) >= zero() }) { @slacks(reviews) >= zero() }
-
-  if reviews.size > 0 { @slacks_add_up(reviews[..reviews.size - 1]) }
-}
-
 // The prices cancel, and so do the reviews that both have.
 proof fn Market.cost_differs_by_slack(self, ours: [Review], other: [Review]) {
   require @compares(ours, other)
   claim every aim: Aim {
     @total_cost(aim, other) - @total_cost(aim, ours)
-      == @total_slack(aim, without(other, ours)) - @total_slack(aim, without(ours, other))
+      == excess(ours, other, review => @slack(aim, review))
   } by {
     @slack_adds_prices(aim, ours)
     @slack_adds_prices(aim, other)

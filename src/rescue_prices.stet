@@ -8,12 +8,14 @@ part rescue_prices_proof
 
 import ./cost { Aim, Cost, Parts, by_aim, only, zero }
 import ./cost_table { CostTable, could_be_asked }
-import ./counting { count_within, distinct, sum_differs, sum_differs_by_key, sum_splits, without }
+import ./counting {
+  count_within, distinct, excess, signs_add_up, sum_differs, sum_differs_by_key, sum_splits,
+  trade_gains_nothing, without,
+}
 import ./crew { Crew, widens }
 import ./helpers { Helpers }
 import ./prices { Market, Prices }
 import ./progress { Progress }
-import ./roster { Pair }
 import ./round { Review, Round, has_no_duplicates }
 import ./situation { Situation }
 import ./workload { Workload, given, received }

@@ -109,27 +109,13 @@ proof fn Contest.differences_have_signs(self) {
   claim every review in without(@ours, @other) {
     could_be_asked(@market.round, @market.progress, review) and @market.slack_of(review) <= zero()
   } by {
-    @has_sign(review)
+    @market.has_sign(@ours, review)
   }
 
   claim every review in without(@other, @ours) {
     could_be_asked(@market.round, @market.progress, review) and @market.slack_of(review) >= zero()
-  }
-}
-
-proof fn Contest.has_sign(self, review: Review) {
-  require @market.prices.justify_unfinished(@market.round, @market.progress, @ours)
-  require could_be_asked(@market.round, @market.progress, review)
-  claim if @ours.has(review) {
-    @market.slack_of(review) <= zero()
-  } else {
-    @market.slack_of(review) >= zero()
-  }
-
-  if @names().find(review.reviewer) is some(reviewer)
-      and @names().find(review.author) is some(author) {
-    pair = Pair { reviewer, author }
-    prove pair.is_in(@market.round) and pair.review(@market.round) == review
+  } by {
+    @market.has_sign(@ours, review)
   }
 }
 
@@ -154,8 +140,8 @@ proof fn Contest.is_at_most_one_ahead(self, review: Review, name: Text) {
   require @situation.has_room(@ours, name), @situation.could_review(@ours, name, review.author)
   claim @situation.help_by(@ours, review.reviewer) <= @situation.help_by(@ours, name) + 1
 
-  @has_sign(review)
-  @has_sign(Review { reviewer: name, author: review.author })
+  @market.has_sign(@ours, review)
+  @market.has_sign(@ours, Review { reviewer: name, author: review.author })
   finished = distinct(@market.progress.finished)
   count_within(finished + [review], @ours, each => each.reviewer == review.reviewer)
 
@@ -202,16 +188,12 @@ proof fn Contest.prices_suit(self, name: Text) {
   if @names().find(name) is some(person) {
     // The check went by the person's number, and the proof goes by their name.
     prove as_reviewer == @market.prices.as_reviewer[person].parts()
-
-    // The same goes for their price as an author.
     prove as_author == @market.prices.as_author[person].parts()
   }
 }
 
 // How much more of a weight the other rescue has, in the reviews where the two differ.
-spec fn Contest.more(self, weight: fn(Review) -> Int) -> Int {
-  without(@other, @ours).sum(weight) - without(@ours, @other).sum(weight)
-}
+spec fn Contest.more(self, weight: fn(Review) -> Int) -> Int { excess(@ours, @other, weight) }
 
 proof fn Contest.more_splits(
   self,
@@ -223,8 +205,6 @@ proof fn Contest.more_splits(
   claim @more(both) == @more(one) + @more(other)
 
   sum_splits(without(@other, @ours), both, one, other)
-
-  // And likewise for the reviews that only we have.
   sum_splits(without(@ours, @other), both, one, other)
 }
 
@@ -461,11 +441,26 @@ proof fn scale(price: fn(Aim) -> Int, bounded: Aim, bound: Int, times: Int) {
   claim by_aim(aim => price(aim) * times) >= only(bounded, bound * times)
 }
 
-proof fn gains_add_up(names: [Text], slack: fn(Aim, Text) -> Int) {
-  require every name in names { by_aim(aim => slack(aim, name)) >= zero() }
-  claim by_aim(aim => names.sum(name => slack(aim, name))) >= zero()
+// If the other rescue gains nothing by any one review or person, it gains nothing in all.
+proof fn Contest.slacks_add_up(
+  self,
+  of_review: fn(Aim, Review) -> Int,
+  of_author: fn(Aim, Text) -> Int,
+  of_reviewer: fn(Aim, Text) -> Int,
+) {
+  require every review in without(@ours, @other) { by_aim(aim => of_review(aim, review)) <= zero() }
+  require every review in without(@other, @ours) { by_aim(aim => of_review(aim, review)) >= zero() }
+  require every name in @names() { by_aim(aim => of_author(aim, name)) >= zero() }
+  require every name in @names() { by_aim(aim => of_reviewer(aim, name)) >= zero() }
+  claim by_aim(aim => {
+    @more(review => of_review(aim, review))
+      + @names().sum(name => of_author(aim, name))
+      + @names().sum(name => of_reviewer(aim, name))
+  }) >= zero()
 
-  if names.size > 0 { gains_add_up(names[..names.size - 1], slack) }
+  trade_gains_nothing(@ours, @other, of_review)
+  signs_add_up(@names(), of_author)
+  signs_add_up(@names(), of_reviewer)
 }
 
 // How much more the other rescue costs in all.
@@ -520,8 +515,6 @@ proof fn Contest.has_no_more_slack(self) {
   claim by_aim(aim => @more_slack(aim)) >= zero()
 
   @differences_have_signs()
-  @market.slacks_add_up(without(@ours, @other))
-  @market.slacks_add_up(without(@other, @ours))
   prove every name in @names() { by_aim(aim => @author_slack(aim, name)) >= zero() } by {
     @author_gains_nothing(name)
   }
@@ -530,117 +523,105 @@ proof fn Contest.has_no_more_slack(self) {
     @reviewer_gains_nothing(name)
   }
 
-  gains_add_up(@names(), (aim, name) => @author_slack(aim, name))
-  gains_add_up(@names(), (aim, name) => @reviewer_slack(aim, name))
+  @slacks_add_up(
+    (aim, review) => @market.slack(aim, review),
+    (aim, name) => @author_slack(aim, name),
+    (aim, name) => @reviewer_slack(aim, name),
+  )
 }
 
 // Flattened prices are those of a rescue in which all help costs 1, and repeats cost nothing. They
 // keep the first two parts, and of the third only whether it's negative.
 spec fn flat(price: Int) -> Int { -Int(price < 0) }
 
-spec fn Contest.flat_slack(self, review: Review) -> Int {
-  flat(@as_author(:help, review.author)) - flat(@as_reviewer(:help, review.reviewer))
-}
-
-spec fn Contest.flat_author_slack(self, name: Text) -> Int {
-  -flat(@as_author(:help, name)) * @more_received(name)
-}
-
-spec fn Contest.flat_reviewer_slack(self, name: Text) -> Int {
-  @more_help_by(name) + flat(@as_reviewer(:help, name)) * @more_given(name)
-}
-
-proof fn first_gains_add_up<T: Exact>(
-  items: [T],
-  lost: fn(T) -> Int,
-  canceled: fn(T) -> Int,
-  help: fn(T) -> Int,
-) {
-  claim if (every item in items { (lost(item), canceled(item), help(item)) >= (0, 0, 0) }) {
-    (items.sum(lost), items.sum(canceled), items.sum(help)) >= (0, 0, 0)
-  }
-
-  claim if (every item in items { (lost(item), canceled(item), help(item)) <= (0, 0, 0) }) {
-    (items.sum(lost), items.sum(canceled), items.sum(help)) <= (0, 0, 0)
-  }
-
-  if items.size > 0 {
-    first_gains_add_up(items[..items.size - 1], lost, canceled, help)
+// One part of a slack at those prices, given that part of the real slack.
+spec fn flattened(aim: Aim, real: Int, flat_help: Int) -> Int {
+  match aim {
+    :lost | :canceled => real
+    :help => flat_help
+    :repeats | :spare => 0
   }
 }
 
-proof fn Contest.flat_reviews_gain_nothing(self) {
-  require @is_valid()
-  claim (
-    @more(review => @market.slack(:lost, review)),
-    @more(review => @market.slack(:canceled, review)),
-    @more(review => @flat_slack(review)),
-  ) >= (0, 0, 0)
+spec fn Contest.flat_slack(self, aim: Aim, review: Review) -> Int {
+  help = flat(@as_author(:help, review.author)) - flat(@as_reviewer(:help, review.reviewer))
+  flattened(aim, @market.slack(aim, review), help)
+}
 
-  @differences_have_signs()
-  first_gains_add_up(
-    without(@ours, @other),
-    review => @market.slack(:lost, review),
-    review => @market.slack(:canceled, review),
-    review => @flat_slack(review),
-  )
-  first_gains_add_up(
-    without(@other, @ours),
-    review => @market.slack(:lost, review),
-    review => @market.slack(:canceled, review),
-    review => @flat_slack(review),
-  )
+spec fn Contest.flat_author_slack(self, aim: Aim, name: Text) -> Int {
+  flattened(aim, @author_slack(aim, name), -flat(@as_author(:help, name)) * @more_received(name))
+}
+
+spec fn Contest.flat_reviewer_slack(self, aim: Aim, name: Text) -> Int {
+  help = @more_help_by(name) + flat(@as_reviewer(:help, name)) * @more_given(name)
+  flattened(aim, @reviewer_slack(aim, name), help)
+}
+
+spec fn Contest.more_flat_slack(self, aim: Aim) -> Int {
+  @more(review => @flat_slack(aim, review))
+    + @names().sum(name => @flat_author_slack(aim, name))
+    + @names().sum(name => @flat_reviewer_slack(aim, name))
 }
 
 proof fn Contest.flat_author_gains_nothing(self, name: Text) {
   require @is_valid(), @names().has(name)
-  claim (@author_slack(:lost, name), @author_slack(:canceled, name), @flat_author_slack(name))
-    >= (0, 0, 0)
+  claim by_aim(aim => @flat_author_slack(aim, name)) >= zero()
 
   @author_gains_nothing(name)
 }
 
 proof fn Contest.flat_reviewer_gains_nothing(self, name: Text) {
   require @is_valid(), @names().has(name)
-  claim (@reviewer_slack(:lost, name), @reviewer_slack(:canceled, name), @flat_reviewer_slack(name))
-    >= (0, 0, 0)
+  claim by_aim(aim => @flat_reviewer_slack(aim, name)) >= zero()
 
   @prices_suit(name)
 }
 
+proof fn Contest.has_no_more_flat_slack(self) {
+  require @is_valid()
+  claim by_aim(aim => @more_flat_slack(aim)) >= zero()
+
+  @differences_have_signs()
+  prove every name in @names() { by_aim(aim => @flat_author_slack(aim, name)) >= zero() } by {
+    @flat_author_gains_nothing(name)
+  }
+
+  prove every name in @names() { by_aim(aim => @flat_reviewer_slack(aim, name)) >= zero() } by {
+    @flat_reviewer_gains_nothing(name)
+  }
+
+  @slacks_add_up(
+    (aim, review) => @flat_slack(aim, review),
+    (aim, name) => @flat_author_slack(aim, name),
+    (aim, name) => @flat_reviewer_slack(aim, name),
+  )
+}
+
 proof fn Contest.help_differs_by_flat_slack(self) {
   require @is_valid()
-  claim @situation.help(@other) - @situation.help(@ours)
-    == @more(review => @flat_slack(review))
-      + @names().sum(name => @flat_author_slack(name))
-      + @names().sum(name => @flat_reviewer_slack(name))
+  claim @situation.help(@other) - @situation.help(@ours) == @more_flat_slack(:help)
 
   @prices_add_up(name => flat(@as_reviewer(:help, name)), name => flat(@as_author(:help, name)))
-  prove @more(review => @flat_slack(review))
+  prove @more(review => @flat_slack(:help, review))
     == @names().sum(name => flat(@as_author(:help, name)) * @more_received(name))
       - @names().sum(name => flat(@as_reviewer(:help, name)) * @more_given(name))
   prove @names().sum(name => @more_help_by(name))
     == @situation.help(@other) - @situation.help(@ours)
-  prove @names().sum(name => @flat_author_slack(name))
+  prove @names().sum(name => @flat_author_slack(:help, name))
     == -@names().sum(name => flat(@as_author(:help, name)) * @more_received(name))
   sum_splits(
     @names(),
-    name => @situation.help_by(@other, name),
-    name => @situation.help_by(@ours, name),
-    name => @more_help_by(name),
-  )
-  sum_splits(
-    @names(),
-    name => @flat_reviewer_slack(name),
+    name => @flat_reviewer_slack(:help, name),
     name => @more_help_by(name),
     name => flat(@as_reviewer(:help, name)) * @more_given(name),
   )
-  sum_splits(
-    @names(),
-    _ => 0,
-    name => @flat_author_slack(name),
-    name => flat(@as_author(:help, name)) * @more_received(name),
-  )
+}
+
+proof fn Contest.cost_differs_by_flat_slack(self, aim: Aim) {
+  require @is_valid(), aim is :lost | :canceled
+  claim @more_cost(aim) == @more_flat_slack(aim)
+
+  @cost_differs_by_slack(aim)
 }
 
 proof fn Contest.helps_no_more(self) {
@@ -648,35 +629,9 @@ proof fn Contest.helps_no_more(self) {
   claim (@more_cost(:lost), @more_cost(:canceled), @situation.help(@other) - @situation.help(@ours))
     >= (0, 0, 0)
 
-  @flat_reviews_gain_nothing()
-  prove every name in @names() {
-    (@author_slack(:lost, name), @author_slack(:canceled, name), @flat_author_slack(name))
-      >= (0, 0, 0)
-  } by {
-    @flat_author_gains_nothing(name)
-  }
-
-  prove every name in @names() {
-    (@reviewer_slack(:lost, name), @reviewer_slack(:canceled, name), @flat_reviewer_slack(name))
-      >= (0, 0, 0)
-  } by {
-    @flat_reviewer_gains_nothing(name)
-  }
-
-  first_gains_add_up(
-    @names(),
-    name => @author_slack(:lost, name),
-    name => @author_slack(:canceled, name),
-    name => @flat_author_slack(name),
-  )
-  first_gains_add_up(
-    @names(),
-    name => @reviewer_slack(:lost, name),
-    name => @reviewer_slack(:canceled, name),
-    name => @flat_reviewer_slack(name),
-  )
-  @cost_differs_by_slack(:lost)
-  @cost_differs_by_slack(:canceled)
+  @has_no_more_flat_slack()
+  @cost_differs_by_flat_slack(:lost)
+  @cost_differs_by_flat_slack(:canceled)
   @help_differs_by_flat_slack()
 }
 
