@@ -112,6 +112,7 @@ proof fn Market.cost_differs_by_slack(self, ours: [Review], other: [Review]) {
     @total_cost(aim, other) - @total_cost(aim, ours)
       == excess(ours, other, review => @slack(aim, review))
   } by {
+    // Both have the same numbers, so the prices add as much to each.
     @slack_adds_prices(aim, ours)
     @slack_adds_prices(aim, other)
     sum_differs(ours, other, review => @slack(aim, review))

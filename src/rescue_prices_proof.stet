@@ -204,6 +204,7 @@ proof fn Contest.more_splits(
   require every review: Review { both(review) == one(review) + other(review) }
   claim @more(both) == @more(one) + @more(other)
 
+  // An excess is one sum less another, and each of them splits.
   sum_splits(without(@other, @ours), both, one, other)
   sum_splits(without(@ours, @other), both, one, other)
 }
@@ -296,7 +297,15 @@ proof fn Contest.marks_have_signs(self, level: Int) {
       - @mark(@as_reviewer(:lost, review.reviewer), level)
   ) <= 0
 
+  // No review that could be asked for costs anything in `lost`, so there its slack is just prices.
   @differences_have_signs()
+  prove every review in without(@ours, @other) {
+    @as_author(:lost, review.author) <= @as_reviewer(:lost, review.reviewer)
+  }
+
+  prove every review in without(@other, @ours) {
+    @as_author(:lost, review.author) >= @as_reviewer(:lost, review.reviewer)
+  }
 }
 
 spec fn Contest.more_missing(self, name: Text, level: Int) -> Int {
@@ -505,7 +514,6 @@ proof fn Contest.costs_no_more(self) {
   claim by_aim(aim => @more_cost(aim)) >= zero()
 
   prove every aim: Aim { @more_cost(aim) == @more_slack(aim) } by { @cost_differs_by_slack(aim) }
-  prove by_aim(aim => @more_cost(aim)) == by_aim(aim => @more_slack(aim))
 
   @has_no_more_slack()
 }
@@ -630,6 +638,8 @@ proof fn Contest.helps_no_more(self) {
     >= (0, 0, 0)
 
   @has_no_more_flat_slack()
+
+  // The first three parts of that slack are the three differences.
   @cost_differs_by_flat_slack(:lost)
   @cost_differs_by_flat_slack(:canceled)
   @help_differs_by_flat_slack()
