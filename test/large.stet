@@ -3,35 +3,13 @@
 
 import peer_review { Progress, Review, Round, Shortage, assign, repair }
 import random
-import tasks { Limits }
-
-pub const course_size = 100_000
-
-pub fn round_of(size: Size, reviews_each: Size, team_size: Size) -> Round {
-  members = List.filled_by(size, number => "member {number}")
-  Round { teams: members.chunks(team_size).map(team => copy team), members, reviews_each }
-}
+import ./support/courses { course_size, round_of }
+import ./support/timing { timed }
 
 fn repeats(round: Round, reviews: [Review]) -> Int {
   earlier = Set.of(round.earlier)
   reviews.count(review => earlier.has(review))
 }
-
-pub fn timed<E>(title: Str, work: fn() -> Bool fails E) fails E {
-  start = Clock.monotonic()
-  if not work() { panic("a large round got the wrong answer") }
-  Console.print("{(Clock.monotonic() - start).ms()} ms: {title}")
-}
-
-// How long some ordinary work takes, so that a limit can suit the machine.
-pub fn time_of<E>(title: Str, work: fn() -> Bool fails E) -> Duration fails E {
-  start = Clock.monotonic()
-  timed(title, work)
-  Clock.monotonic() - start
-}
-
-// For `tasks.isolated`, which then fails if its work takes longer.
-pub fn at_most(time: Duration) -> Limits { Limits { cpu: :total(time) } }
 
 fn is_short_of(round: Round, size: Size) -> Bool {
   _ = assign(round) catch Shortage(shortage) { return shortage.members.size == size }

@@ -4,7 +4,7 @@
 import peer_review { Progress, Round, Shortage, assign, repair, rescue }
 import random { Rng }
 import tasks
-import ./large { at_most, time_of, timed }
+import ./support/timing { at_most, time_of, timed_within }
 
 // Forbids every pair of members who aren't near each other, by their numbers.
 fn neighbors(size: Size, are_near: fn(Int, Int) -> Bool) -> Round {
@@ -42,17 +42,17 @@ fn run_line() {
   )
 
   progress.finished = List.filled_by(4000, at => progress.assigned[3 * at])
-  tasks.isolated(limits: limits, () => {
-    timed("with every third review finished", () => gives_three_each(round, progress))
-  })
+  timed_within(limits, "with every third review finished", () => gives_three_each(round, progress))
 
   round.seed = 1
   progress.assigned = assign(round)
   progress.finished = rng.sample(progress.assigned, 4000)
   progress.dropouts = rng.sample(round.members, 200)
-  tasks.isolated(limits: limits, () => {
-    timed("with another seed, and random progress", () => gives_three_each(round, progress))
-  })
+  timed_within(
+    limits,
+    "with another seed, and random progress",
+    () => gives_three_each(round, progress),
+  )
 }
 
 // The members are in any order, and may review those whose group is next to theirs, or is theirs.
@@ -75,13 +75,11 @@ fn run_random(edit rng: Rng) {
   assigned = tasks.isolated(limits: limits, () => assign(round))
   finished = rng.sample(assigned, rng.below(assigned.size / 2))
   progress = Progress { assigned, finished, dropouts: rng.sample(round.members, rng.below(200)) }
-  tasks.isolated(limits: limits, () => {
-    timed("  a repair", () => gives_three_each(round, progress) catch Shortage(_) { true })
+  timed_within(limits, "  a repair", () => {
+    gives_three_each(round, progress) catch Shortage(_) { true }
   })
 
-  tasks.isolated(limits: limits, () => {
-    timed("  a rescue", () => rescue(round, progress).reviews.size >= finished.size)
-  })
+  timed_within(limits, "  a rescue", () => rescue(round, progress).reviews.size >= finished.size)
 }
 
 fn main() {

@@ -2,7 +2,8 @@
 
 import peer_review { Count, Helpers, Progress, StandIn, Volunteer, assign, rescue }
 import random { Rng }
-import ./large { course_size, round_of, timed }
+import ./support/courses { course_size, late_progress, round_of }
+import ./support/timing { timed }
 
 // 1,000 volunteers for two more reviews each, and 50 stand-ins who have 1,000 conflicts each.
 fn helpers_for(edit rng: Rng, members: [Text], limit: Size) -> Helpers {
@@ -24,18 +25,15 @@ fn is_even(help: [Count]) -> Bool {
     and amounts[1000..].all(one => amounts[1000..].all(other => one <= other + 1))
 }
 
-// A tenth of the members drop out without giving any reviews.
-fn main() {
+fn run_late_course() {
   var round = round_of(course_size, 3, 5), rng = random.new(3)
   round.earlier = assign(round)
-  (assigned, dropouts) = (assign(round), rng.sample(round.members, course_size / 10))
-  gone = Set.of(dropouts)
+  late = late_progress(edit rng, round)
+  (dropouts, gone) = (late.dropouts, Set.of(late.dropouts))
   staying = round.members.filter(name => not gone.has(name))
   (few, plenty) =
     (helpers_for(edit rng, staying, 100), helpers_for(edit rng, staying, Size.largest()))
-  finished = assigned.filter(review => not gone.has(review.reviewer))
-  lost = assigned.count(review => gone.has(review.reviewer) and not gone.has(review.author))
-  late = Progress { assigned, finished, dropouts }
+  lost = late.assigned.count(review => gone.has(review.reviewer) and not gone.has(review.author))
   timed("a rescue after the rest have finished, with too little help", () => {
     rescued = rescue(round, late, few)
     rescued.added.size == 7000 and rescued.short.sum(count => count.reviews) == lost - 7000
@@ -48,7 +46,7 @@ fn main() {
       and is_even(rescued.help)
   })
 
-  halfway = Progress { ..late, finished: rng.sample(finished, finished.size / 2) }
+  halfway = Progress { ..late, finished: rng.sample(late.finished, late.finished.size / 2) }
   timed("a rescue halfway through, and again with its own answer", () => {
     rescued = rescue(round, halfway, few)
     again = rescue(round, Progress { ..halfway, assigned: rescued.reviews }, few)
@@ -68,4 +66,30 @@ fn main() {
     rescued = rescue(round_of(course_size, 3, course_size), Progress { dropouts }, plenty)
     rescued.help.map(count => count.reviews) == List.filled(50, 5400)
   })
+}
+
+// Only stand-ins can review, and each may review a stretch of the members more than the one before.
+// The stretches grow, so every stand-in ends up at a level of their own, and the search's guess at
+// one level for all is wrong.
+fn run_uneven_help() {
+  round = round_of(course_size, 1, course_size)
+  var helpers = Helpers {}
+  for number in 1..=10 {
+    may_not_review = round.members[number * number * 1000..]
+    helpers.stand_ins.push(StandIn {
+      name: "stand-in {number}",
+      limit: course_size,
+      may_not_review,
+    })
+  }
+
+  timed("a rescue by stand-ins whose conflicts keep them far apart", () => {
+    rescue(round, Progress {}, helpers).help.map(count => count.reviews)
+      == List.filled_by(10, at => (2 * at + 1) * 1000)
+  })
+}
+
+fn main() {
+  run_late_course()
+  run_uneven_help()
 }

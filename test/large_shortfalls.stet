@@ -3,8 +3,9 @@
 
 import peer_review { Count, Progress, Review, Round, rescue }
 import random { Rng }
-import tasks
-import ./large { at_most, round_of, time_of, timed }
+import tasks { Limits }
+import ./support/courses { round_of }
+import ./support/timing { at_most, time_of, timed_within }
 
 // Everyone is asked to review everyone, but the first few are a team.
 fn with_team(team_size: Size) -> Round {
@@ -15,7 +16,7 @@ fn with_team(team_size: Size) -> Round {
 
 // Reviewers are scarce, because of a large team, or because the first members have many conflicts
 // and the last have few, so that each author is short by a different number. Some work is finished.
-fn run_random(limits: tasks.Limits, edit rng: Rng) {
+fn run_random(limits: Limits, edit rng: Rng) {
   size = rng.between(400, 700)
   reviews_each = if rng.chance(0.2) { Size.largest() } else { rng.between(size / 2, size) }
   (team_size, reach) = (rng.below(size * 3 / 4), rng.between(size / 2, size))
@@ -30,11 +31,8 @@ fn run_random(limits: tasks.Limits, edit rng: Rng) {
     }
   }
 
-  tasks.isolated(limits: limits, () => {
-    timed("{size} members with {reviews_each} reviews each, and a team of {team_size}", () => {
-      not rescue(round, progress).short.is_empty()
-    })
-  })
+  title = "{size} members with {reviews_each} reviews each, and a team of {team_size}"
+  timed_within(limits, title, () => not rescue(round, progress).short.is_empty())
 }
 
 fn main() {
@@ -47,10 +45,8 @@ fn main() {
 
   round = with_team(500)
   lacking = round.teams[0].map(name => Count { name, reviews: 499 })
-  tasks.isolated(limits: at_most(plain * 5), () => {
-    timed("with a team of 500", () => {
-      rescued = rescue(round, Progress {})
-      rescued.reviews.size == 749_500 and rescued.short == lacking and rescued.excused == lacking
-    })
+  timed_within(at_most(plain * 5), "with a team of 500", () => {
+    rescued = rescue(round, Progress {})
+    rescued.reviews.size == 749_500 and rescued.short == lacking and rescued.excused == lacking
   })
 }

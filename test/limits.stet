@@ -5,29 +5,15 @@ import peer_review {
 }
 import random { Rng }
 import tasks { Limits }
+import ./support/courses { round_of, without_teams }
+import ./support/timing { at_most, time_of, timed_within }
 
-const course_size = 30_000
-
-// A plain round takes less than a third of this memory. The time is measured against one, so that
-// it suits the machine.
-fn measure_limits() -> Limits {
-  start = Clock.monotonic()
-  _ = assign(course())
-  Limits { cpu: :total((Clock.monotonic() - start) * 30), memory: 10_000 * course_size }
-}
+// This is smaller than the other scripts' courses, since there are over fifty calls to make.
+const member_count = 30_000
 
 // The reviews that are counted, or none if there's a shortage.
-fn run(limits: Limits, title: Str, round: Round, progress: Progress) -> List<Review>? {
-  Console.print(title)
-  tasks.isolated(limits: limits, () => counted(round, progress))
-}
-
 fn counted(round: Round, progress: Progress) -> List<Review>? {
   repair(round, progress).counted catch Shortage(_) { none }
-}
-
-fn course() -> Round {
-  Round { members: List.filled_by(course_size, number => "member {number}"), reviews_each: 3 }
 }
 
 // Puts each member in one of this many new teams.
@@ -43,45 +29,39 @@ fn run_latecomer(limits: Limits, take round: Round, assigned: [Review]) {
   finished = assigned.filter(review => not late.has(review.reviewer))
   round.members.push("latecomer")
   round.teams[0].push("latecomer")
-  if run(limits, "  a latecomer", round, Progress { assigned, finished }) is not none {
-    panic("nobody was left to review the latecomer")
-  }
+  progress = Progress { assigned, finished }
+  timed_within(limits, "  a latecomer, whom nobody is left to review", () => {
+    counted(round, progress) is none
+  })
 
-  Console.print("  the latecomer's rescue")
   helpers = Helpers { stand_ins: [StandIn { name: "stand-in", limit: 2 }] }
-  short = tasks.isolated(
-    limits: limits,
-    () => rescue(round, Progress { assigned, finished }, helpers).short,
-  )
-  if short != [Count { name: "latecomer", reviews: 2 }] {
-    panic("only the stand-in was left to review the latecomer, and just once")
-  }
+  timed_within(limits, "  a rescue, in which one stand-in reviews the latecomer", () => {
+    rescue(round, progress, helpers).short == [Count { name: "latecomer", reviews: 2 }]
+  })
 }
 
 // Assigns the round, and repairs it once where that can be done and once where it can't.
 fn run_course(limits: Limits, edit rng: Rng, title: Str, round: Round) {
-  assigned = run(limits, title, round, Progress {}) else panic("everyone has partners to spare")
+  Console.print(title)
+  assigned = tasks.isolated(limits: limits, () => counted(round, Progress {}))
+    else panic("everyone has partners to spare")
   finished = rng.sample(assigned, assigned.size / 2)
-  dropouts = rng.sample(round.members, 100)
-  if run(limits, "  dropouts", round, Progress { assigned, finished, dropouts }) is none {
-    panic("everyone still has partners to spare")
-  }
-
+  progress = Progress { assigned, finished, dropouts: rng.sample(round.members, 100) }
+  timed_within(limits, "  dropouts", () => counted(round, progress) is not none)
   run_latecomer(limits, round, assigned)
 }
 
 // Divides the members in several unrelated ways, as offices, departments and cohorts do.
 fn run_divided(limits: Limits, edit rng: Rng, team_counts: [Size]) {
-  var round = course()
+  var round = without_teams(member_count, 3)
   for count in team_counts { divide(edit rng, edit round, count) }
   run_course(limits, edit rng, "divided into {team_counts} teams", round)
 }
 
 // Adds mentors to a course of small teams. Each is in anything from a few to most of the teams.
 fn run_mentored(limits: Limits, edit rng: Rng) {
-  var round = course()
   (team_size, mentors) = (rng.between(2, 5), rng.between(2, 60))
-  round.teams = round.members.chunks(team_size).map(team => copy team)
+  var round = round_of(member_count, 3, team_size)
   for number in 0..mentors {
     (name, share) = ("mentor {number}", 0.9 * rng.float())
     for edit team in round.teams {
@@ -97,16 +77,18 @@ fn run_mentored(limits: Limits, edit rng: Rng) {
 // The teachers are listed in every team, which leaves them nobody to review.
 fn run_teachers(limits: Limits) {
   teachers = List.filled_by(10, number => "teacher {number}")
-  var round = course()
-  round.teams = round.members.chunks(2).map(team => team + teachers)
+  var round = round_of(member_count, 3, 2)
+  for edit team in round.teams { team += teachers }
   round.members += teachers
-  if run(limits, "teachers in every team", round, Progress {}) is not none {
-    panic("the teachers had nobody to review")
-  }
+  timed_within(limits, "teachers in every team", () => counted(round, Progress {}) is none)
 }
 
 fn main() {
-  limits = measure_limits()
+  plain =
+    time_of("a plain round", () => assign(without_teams(member_count, 3)).size == 3 * member_count)
+
+  // A plain round takes less than a third of this memory.
+  limits = Limits { ..at_most(plain * 30), memory: 10_000 * member_count }
   var rng = random.new(1)
   for _ in 0..8 {
     run_divided(
