@@ -1,4 +1,4 @@
-import ./src/shorthand { names, reviews }
+import ./src/shorthand { after, names, reviews }
 
 test "with no conflicts, one review each goes around a single circle" {
   assigned = assign(Round { members: names("abcdefg"), reviews_each: 1, seed: each(0..5) })
@@ -106,10 +106,6 @@ test "failures explain themselves" {
 }
 
 const four = Round { members: names("abcd"), reviews_each: 1 }
-
-fn after(assigned: Str, finished: Str, dropouts: Str) -> Progress {
-  Progress { assigned: reviews(assigned), finished: reviews(finished), dropouts: names(dropouts) }
-}
 
 test "the circle closes over a dropout" {
   expect repair(four, after("ab bc cd da", each("", "ab", "ab bc ab"), "d")).counted

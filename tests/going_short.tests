@@ -26,15 +26,14 @@ test "six members who all reviewed a dropout are left short about equally often"
 }
 
 test "in a class of 30 with scarce help, each team is left short about as often" {
-  members = List.filled_by(30, number => "m{number}")
-  teams = members.chunks(3).map(team => copy team)
+  class = samples.in_teams(samples.class_of(30, 3), 3)
   var rng = random.new(1), stayed = [0; 10], went_short = [0; 10]
   for _ in 0..2000 {
-    round = Round { members, reviews_each: 3, teams, seed: rng.below(1 << 60) }
-    (assigned, dropouts) = (assign(round), rng.sample(members, 3))
+    round = Round { ..class, seed: rng.below(1 << 60) }
+    (assigned, dropouts) = (assign(round), rng.sample(class.members, 3))
     finished = assigned.filter(review => not dropouts.has(review.reviewer))
     rescued = rescue(round, Progress { assigned, finished, dropouts }, tam(4))
-    for at, team in teams {
+    for at, team in class.teams {
       stayed[at] += team.count(name => not dropouts.has(name))
       went_short[at] += rescued.short.count(short => team.has(short.name))
     }
@@ -43,12 +42,10 @@ test "in a class of 30 with scarce help, each team is left short about as often"
   for at, count in went_short { expect 12 * stayed[at] <= 100 * count <= 20 * stayed[at] }
 }
 
-// A round with conflicts, a past, helpers, and work that's finished, under way or over a limit. One
-// team has at least half of the members, so that reviewers are often scarce.
-fn random_case(edit rng: Rng, size: Size, reviews_each: Size) -> Case {
-  round = samples.random_round(edit rng, size, reviews_each)
-  var case = Case { helpers: samples.random_helpers(edit rng, round), progress: Progress {}, round }
-  case.round.teams.push(rng.sample(case.round.members, rng.between(size / 2, size)))
+// A random case with a large team, and work that's finished, under way or over a limit.
+fn scarce_case(edit rng: Rng, size: Size, reviews_each: Size) -> Case {
+  var case = samples.random_case(edit rng, size, reviews_each)
+  samples.add_large_team(edit rng, edit case.round)
   allowed = case.options()
   case.progress = model.tidied(Progress {
     assigned: samples.draw(edit rng, allowed, size * reviews_each),
@@ -67,7 +64,7 @@ test "whoever goes short in some best answer does so for some seed" {
   var rng = random.new(1), with_a_choice = 0
   for _ in 0..2000 {
     (size, reviews_each) = (rng.between(3, 7), rng.between(1, 2))
-    case = random_case(edit rng, size, reviews_each)
+    case = scarce_case(edit rng, size, reviews_each)
     if case.options().size > 12 { continue }
     expected = Set.of(case.best_answers().map(best => best.short))
     var seen = Set<List<Count>>()
@@ -112,7 +109,7 @@ test "nobody's place in any list makes them likelier to go short" {
   var rng = random.new(1), with_a_choice = 0
   for _ in 0..300 {
     (size, reviews_each) = (rng.between(4, 12), rng.between(1, 3))
-    case = random_case(edit rng, size, reviews_each)
+    case = scarce_case(edit rng, size, reviews_each)
 
     // Most cases leave no choice, which a few seeds show.
     usual = Set.of(case.short_with(0))

@@ -2,16 +2,9 @@
 
 import peer_review { Review, Round, assign }
 import random { Rng }
+import ./samples { class_of, in_teams }
 
 fn secret(edit rng: Rng) -> Int { rng.below(1 << 60) }
-
-fn class_of(size: Size, reviews_each: Size) -> Round {
-  Round { members: List.filled_by(size, number => "m{number}"), reviews_each }
-}
-
-fn in_teams(class: Round, team_size: Size) -> Round {
-  Round { ..class, teams: class.members.chunks(team_size).map(team => copy team) }
-}
 
 // Rounds with one seed, each of which has just the one before as its earlier reviews.
 fn in_a_row(class: Round, seed: Int, count: Size) -> List<List<Review>> {

@@ -117,9 +117,9 @@ test "a repair copes with finished reviews that no assignment asked for" (seed: 
   var rng = random.new(seed)
   (size, reviews_each) = (rng.between(4, 20), rng.between(1, 4))
   round = samples.random_round(edit rng, size, reviews_each)
-  var progress = model.tidied(samples.untidy_progress(edit rng, round))
+  var progress = model.tidied(samples.untidy_progress(edit rng, round, has_mistakes: true))
   while not model.mistakes(round, progress).is_empty() {
-    progress = model.tidied(samples.untidy_progress(edit rng, round))
+    progress = model.tidied(samples.untidy_progress(edit rng, round, has_mistakes: true))
   }
 
   _ = check(round, edit progress)

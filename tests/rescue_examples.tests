@@ -4,11 +4,7 @@ import peer_review {
   Count, HelperError, Helpers, InputError, Progress, Rescue, Review, Round, Shortage, StandIn,
   Volunteer, repair, rescue,
 }
-import /src/shorthand { names, reviews }
-
-fn after(assigned: Str, finished: Str, dropouts: Str) -> Progress {
-  Progress { assigned: reviews(assigned), finished: reviews(finished), dropouts: names(dropouts) }
-}
+import /src/shorthand { after, names, reviews }
 
 // "a1 b2" is one review for a, and two for b.
 fn counts(words: Str) -> List<Count> {

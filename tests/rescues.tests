@@ -57,10 +57,9 @@ fn harm_of_best_flow(case: Case) -> List<Int> {
   case.harm(chosen)
 }
 
-// A round with helpers, some of whose earlier reviews are by or of the stand-ins.
-fn random_case(edit rng: Rng, size: Size, reviews_each: Size) -> Case {
-  round = samples.random_round(edit rng, size, reviews_each)
-  var case = Case { helpers: samples.random_helpers(edit rng, round), progress: Progress {}, round }
+// A random case, some of whose earlier reviews are by or of the stand-ins.
+fn case_with_past(edit rng: Rng, size: Size, reviews_each: Size) -> Case {
+  var case = samples.random_case(edit rng, size, reviews_each)
   everyone = case.everyone()
   for stand_in in case.helpers.stand_ins {
     for other in samples.draw(edit rng, everyone, 2 * size) {
@@ -72,22 +71,12 @@ fn random_case(edit rng: Rng, size: Size, reviews_each: Size) -> Case {
   case
 }
 
-// Progress that no assignment led to, which may list things twice and be over any limit.
-fn untidy_progress(edit rng: Rng, case: Case) -> Progress {
-  most = case.round.members.size * case.round.reviews_each
-  Progress {
-    assigned: samples.draw(edit rng, case.pairs(), 2 * most),
-    finished: samples.draw(edit rng, case.pairs().filter(review => case.allows(review)), most),
-    dropouts: samples.draw(edit rng, case.everyone(), case.round.members.size / 2),
-  }
-}
-
 test "no answer beats a rescue of up to four members" {
   var rng = random.new(each(1..=3)), short = 0, helped = 0, plain = 0
   for _ in 0..300 {
     (size, reviews_each) = (rng.between(1, 4), rng.between(0, 3))
-    var case = random_case(edit rng, size, reviews_each)
-    case.progress = untidy_progress(edit rng, case)
+    var case = case_with_past(edit rng, size, reviews_each)
+    case.progress = samples.untidy_progress(edit rng, case.round, case.helpers)
     rescued = check(case, small => small.least_harm())
     short += Int(not rescued.short.is_empty())
     helped += Int(not rescued.help.is_empty())
@@ -120,7 +109,7 @@ test "every set of reviews that three members and a stand-in could have finished
 test "rescues of up to 30 members, through one wave of dropouts after another" (seed: Int) {
   var rng = random.new(seed), ever_assigned = Set<Review>()
   (size, reviews_each) = (rng.between(5, 30), rng.between(1, 5))
-  var case = random_case(edit rng, size, reviews_each)
+  var case = case_with_past(edit rng, size, reviews_each)
   for _ in 0..4 {
     case.progress.assigned = check(case, harm_of_best_flow).reviews
 
@@ -137,9 +126,9 @@ test "rescues of up to 30 members, through one wave of dropouts after another" (
 test "much help is shared among many helpers, some of whom join late" (seed: Int) {
   var rng = random.new(seed)
   (size, reviews_each) = (rng.between(5, 30), rng.between(1, 3))
-  var case = random_case(edit rng, size, reviews_each)
+  var case = case_with_past(edit rng, size, reviews_each)
   members = copy case.round.members
-  case.round.teams.push(rng.sample(members, rng.between(size / 2, size)))
+  samples.add_large_team(edit rng, edit case.round)
   for number in 0..6 {
     (name, may_not_review) = ("late {number}", samples.draw(edit rng, members, 2 * size))
     case.helpers.stand_ins.push(StandIn { name, limit: rng.below(2 * size), may_not_review })
@@ -158,8 +147,8 @@ test "much help is shared among many helpers, some of whom join late" (seed: Int
 test "a rescue copes with progress that no assignment led to" (seed: Int) {
   var rng = random.new(seed)
   (size, reviews_each) = (rng.between(5, 20), rng.between(1, 6))
-  var case = random_case(edit rng, size, reviews_each)
-  case.progress = untidy_progress(edit rng, case)
+  var case = case_with_past(edit rng, size, reviews_each)
+  case.progress = samples.untidy_progress(edit rng, case.round, case.helpers)
   _ = check(case, harm_of_best_flow)
 }
 
@@ -167,9 +156,9 @@ test "a rescue copes with progress that no assignment led to" (seed: Int) {
 test "authors may be short by many reviews, and by different numbers" (seed: Int) {
   var rng = random.new(seed)
   (size, reviews_each) = (rng.between(5, 16), rng.between(6, 10))
-  var case = random_case(edit rng, size, reviews_each)
-  case.round.teams.push(rng.sample(case.round.members, rng.between(size / 2, size)))
-  case.progress = untidy_progress(edit rng, case)
+  var case = case_with_past(edit rng, size, reviews_each)
+  samples.add_large_team(edit rng, edit case.round)
+  case.progress = samples.untidy_progress(edit rng, case.round, case.helpers)
   case.progress.finished = rng.sample(case.progress.finished, rng.below(2 * size))
   _ = check(case, harm_of_best_flow)
 }

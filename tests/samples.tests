@@ -1,12 +1,22 @@
-// Random rounds, with enough conflicts that some have no assignment and many have few.
+// The rounds, progress and helpers that several tests start from.
 
 import peer_review { Helpers, Progress, Review, Round, StandIn, Volunteer }
 import random { Rng }
-import ./model
+import ./rescue_model { Case }
 
+// The members are m0, m1 and so on.
+pub fn class_of(size: Size, reviews_each: Size) -> Round {
+  Round { members: List.filled_by(size, number => "m{number}"), reviews_each }
+}
+
+pub fn in_teams(class: Round, team_size: Size) -> Round {
+  Round { ..class, teams: class.members.chunks(team_size).map(team => copy team) }
+}
+
+// It has enough conflicts that some have no assignment, and many have few.
 pub fn random_round(edit rng: Rng, size: Size, reviews_each: Size) -> Round {
-  members = List.filled_by(size, number => "m{number}")
-  var round = Round { members, reviews_each, seed: rng.below(1000) }
+  var round = Round { ..class_of(size, reviews_each), seed: rng.below(1000) }
+  members = round.members
   for _ in 0..rng.below(4) {
     round.teams.push(rng.sample(members, rng.below(size / 2 + 2)))
   }
@@ -28,6 +38,18 @@ pub fn random_round(edit rng: Rng, size: Size, reviews_each: Size) -> Round {
   round
 }
 
+// A random round with helpers, and no progress yet.
+pub fn random_case(edit rng: Rng, size: Size, reviews_each: Size) -> Case {
+  round = random_round(edit rng, size, reviews_each)
+  Case { helpers: random_helpers(edit rng, round), progress: Progress {}, round }
+}
+
+// Puts at least half of the members in one more team, so that reviewers are often scarce.
+pub fn add_large_team(edit rng: Rng, edit round: Round) {
+  size = round.members.size
+  round.teams.push(rng.sample(round.members, rng.between(size / 2, size)))
+}
+
 // A few members drop out, after anything from none to all of the reviews are finished.
 pub fn random_progress(edit rng: Rng, round: Round, assigned: [Review]) -> Progress {
   Progress {
@@ -37,22 +59,29 @@ pub fn random_progress(edit rng: Rng, round: Round, assigned: [Review]) -> Progr
   }
 }
 
-// Progress that no assignment led to. Anything in it may be listed twice, have a conflict or be
-// over the numbers, and now and then it names a stranger.
-pub fn untidy_progress(edit rng: Rng, round: Round) -> Progress {
-  names = if rng.chance(0.1) { round.members + ["stranger"] } else { copy round.members }
-  pairs = names.flat_map(reviewer => names.map(author => Review { reviewer, author }))
-  allowed = pairs.filter(review => model.may_review(round, review.reviewer, review.author))
+// Progress that no assignment led to. Anything in it may be listed twice or be over the limits, and
+// what's assigned may have conflicts. With mistakes, it now and then names a stranger, or has a
+// finished review with a conflict.
+pub fn untidy_progress(
+  edit rng: Rng,
+  round: Round,
+  helpers: Helpers = Helpers {},
+  has_mistakes: Bool = false,
+) -> Progress {
+  var case = Case { round, progress: Progress {}, helpers }
+  if has_mistakes and rng.chance(0.1) { case.round.members.push("stranger") }
+  pairs = case.pairs()
+  allowed = pairs.filter(review => case.allows(review))
   most = round.members.size * round.reviews_each
   Progress {
     assigned: draw(edit rng, pairs, 2 * most),
-    finished: draw(edit rng, if rng.chance(0.1) { pairs } else { allowed }, most),
-    dropouts: draw(edit rng, names, names.size / 2),
+    finished: draw(edit rng, if has_mistakes and rng.chance(0.1) { pairs } else { allowed }, most),
+    dropouts: draw(edit rng, case.everyone(), case.round.members.size / 2),
   }
 }
 
 // A few volunteers and stand-ins or none, some of whom offer nothing.
-pub fn random_helpers(edit rng: Rng, round: Round) -> Helpers {
+fn random_helpers(edit rng: Rng, round: Round) -> Helpers {
   size = round.members.size
   var helpers = Helpers {}
   for name in rng.sample(round.members, rng.below(size / 2 + 1)) {

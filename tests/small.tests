@@ -106,7 +106,7 @@ test "untidy progress is repaired, or refused for a mistake that it really has" 
   for _ in 0..1500 {
     (size, reviews_each) = (rng.between(2, 6), rng.between(1, 2))
     round = samples.random_round(edit rng, size, reviews_each)
-    progress = samples.untidy_progress(edit rng, round)
+    progress = samples.untidy_progress(edit rng, round, has_mistakes: true)
     mistakes = model.mistakes(round, model.tidied(progress))
     if not mistakes.is_empty() {
       expect refusal(round, progress) is some(mistake) and mistakes.has(mistake)
