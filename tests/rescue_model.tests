@@ -1,4 +1,4 @@
-// A slow and obvious version of a rescue's rules, from the ticket's words. Like model.tests, it
+// A slow and obvious version of a rescue's rules, as README.md gives them. Like model.tests, it
 // shares no code with the package, and takes for granted that the progress lists nothing twice.
 
 import peer_review { Count, Helpers, Progress, Rescue, Review, Round }
